@@ -1,0 +1,46 @@
+// The map is a grid of square cells, numbered row by row. Points on it are measured in cells, and
+// a cell's middle is at its column and row. The slope falls from west to east.
+import shading { Vec2, vec2 }
+
+pub const cells_per_square_meter = 100
+
+// A side needs a cell between its two borders.
+pub type Side = Int where it >= 3
+
+pub data Grid { columns: Side, rows: Side }
+
+pub fn Grid.size(self) -> Int { @columns * @rows }
+
+pub fn Grid.point_of(self, cell: Int) -> Vec2 { vec2(F32(cell % @columns), F32(cell / @columns)) }
+
+// Lava stays off the outermost cells, so a cell that it's in always has four neighbors.
+pub fn Grid.is_border(self, cell: Int) -> Bool {
+  (column, row) = (cell % @columns, cell / @columns)
+  column == 0 or column == @columns - 1 or row == 0 or row == @rows - 1
+}
+
+pub fn Grid.neighbors(self, cell: Int) -> [Int; 4] {
+  [cell - 1, cell + 1, cell - @columns, cell + @columns]
+}
+
+// The nearest cell that isn't on the border.
+pub fn Grid.cell_at(self, point: Vec2) -> Int {
+  column = point.x.round().to_int_clamped(1, @columns - 2)
+  row = point.y.round().to_int_clamped(1, @rows - 2)
+  row * @columns + column
+}
+
+// The cells of a disc, apart from any on the border.
+pub fn Grid.cells_near(self, center: Vec2, radius: F32) -> List<Int> {
+  first = @cell_at(center - vec2(radius, radius))
+  last = @cell_at(center + vec2(radius, radius))
+  var cells = List<Int>()
+  for row in first / @columns..=last / @columns {
+    for column in first % @columns..=last % @columns {
+      cell = row * @columns + column
+      if (@point_of(cell) - center).length() <= radius { cells.push(cell) }
+    }
+  }
+
+  cells
+}
