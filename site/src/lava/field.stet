@@ -1,0 +1,46 @@
+// A lava field: the ground, the rock that lies on it, and the skin on top of that.
+import ./rock { Rock }
+import ./skin { Patch }
+import ./terrain { Terrain, sea_level }
+
+// A crust bears down on the lava under it, as if that were this much deeper. That's why lava wells
+// up wherever the crust is broken.
+const crust_load: F32 = 0.4
+
+pub data Field { terrain: Terrain, rock: Rock, skin: List<Patch> }
+
+pub fn Field.new(take terrain: Terrain) -> Field {
+  cells = terrain.bed.size
+  Field { terrain, rock: Rock(cells), skin: List.filled(cells, Patch {}) }
+}
+
+pub fn Field.is_molten(self, cell: Int) -> Bool { @rock.molten[cell] > 0 }
+
+// Rock that has set is ground like any other, for later flows to cross.
+pub fn Field.ground(self, cell: Int) -> Int { @terrain.bed[cell] + @rock.solid[cell] }
+
+pub fn Field.surface(self, cell: Int) -> Int { @ground(cell) + @rock.molten[cell] }
+
+pub fn Field.is_under_water(self, cell: Int) -> Bool { @surface(cell) < sea_level }
+
+// The height that the cell's lava would rise to through a hole in its skin.
+pub fn Field.head(self, cell: Int) -> Int {
+  load = F32(@rock.molten[cell]) * crust_load * (1 - @skin[cell].softness())
+  @surface(cell) + load.to_int_clamped()
+}
+
+// The cells that lava is in or beside, which are the only ones that can change.
+pub fn Field.active_cells(self) -> List<Int> {
+  grid = @terrain.grid
+  var cells = List<Int>()
+  for row in 1..grid.rows - 1 {
+    for column in 1..grid.columns - 1 {
+      cell = row * grid.columns + column
+      if @is_molten(cell) or grid.neighbors(cell).any(other => @is_molten(other)) {
+        cells.push(cell)
+      }
+    }
+  }
+
+  cells
+}
