@@ -7,12 +7,18 @@ import ./terrain { Terrain, sea_level }
 // up wherever the crust is broken.
 const crust_load: F32 = 0.4
 
-pub data Field { terrain: Terrain, rock: Rock, skin: List<Patch> }
+pub const ticks_per_second = 30
+pub const tick_seconds: F32 = 1 / F32(ticks_per_second)
+
+pub data Field { terrain: Terrain, rock: Rock, skin: List<Patch>, ticks: Int = 0 }
 
 pub fn Field.new(take terrain: Terrain) -> Field {
   cells = terrain.bed.size
   Field { terrain, rock: Rock(cells), skin: List.filled(cells, Patch {}) }
 }
+
+// The seconds since the eruption began.
+pub fn Field.now(self) -> F32 { F32(@ticks) * tick_seconds }
 
 pub fn Field.is_molten(self, cell: Int) -> Bool { @rock.molten[cell] > 0 }
 

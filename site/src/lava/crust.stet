@@ -1,0 +1,59 @@
+// The contest between the pressure in a flow and the crust that holds it in.
+import shading { random, sqrt }
+
+import ./field { Field }
+
+// A crust thickens with the square root of its age.
+const young_strength: F32 = 3000
+const strength_growth: F32 = 900
+
+// Each cell's crust is weaker than its age suggests, by up to this share.
+const worst_flaw: F32 = 0.2
+
+pub fn has_crust(field: Field, cell: Int) -> Bool {
+  field.is_molten(cell) and field.skin[cell].is_crust()
+}
+
+// How far the lava's head is above the lowest place that it could escape to.
+pub fn pressure(field: Field, cell: Int) -> Int {
+  grid = field.terrain.grid
+  var outlet = field.surface(cell)
+  for neighbor in grid.neighbors(cell) {
+    if not grid.is_border(neighbor) { outlet = min(outlet, field.surface(neighbor)) }
+  }
+
+  field.head(cell) - outlet
+}
+
+pub fn strength(field: Field, cell: Int) -> Int {
+  age = max(field.now() - field.skin[cell].formed_at, 0)
+  flawless = young_strength + strength_growth * sqrt(age)
+  (flawless * (1 - worst_flaw * random(cell))).to_int_clamped(1)
+}
+
+pub fn excess(field: Field, cell: Int) -> Int { pressure(field, cell) - strength(field, cell) }
+
+// The cell where pressure most exceeds the crust's strength, or none if the crust holds everywhere.
+pub fn weakest_spot(field: Field) -> Int? {
+  claim if result is some(spot) {
+    0 <= spot < field.skin.size and has_crust(field, spot) and excess(field, spot) > 0
+  }
+
+  claim every cell in 0..field.skin.size {
+    if has_crust(field, cell) {
+      excess(field, cell) <= if result is some(spot) { excess(field, spot) } else { 0 }
+    }
+  }
+
+  var weakest: Int? = none, most = 0
+  for cell in 0..field.skin.size {
+    invariant most == if weakest is some(spot) { excess(field, spot) } else { 0 }
+    invariant every seen in 0..cell { not has_crust(field, seen) or excess(field, seen) <= most }
+
+    if not has_crust(field, cell) { continue }
+    over = excess(field, cell)
+    if over > most { (weakest, most) = (cell, over) }
+  }
+
+  weakest
+}
