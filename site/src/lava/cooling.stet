@@ -1,0 +1,48 @@
+// How lava sets: slowly where it lies still under a crust, and quickly where waves reach it.
+import shading { Vec2, sin, smoothstep }
+
+import ./field { Field, tick_seconds }
+import ./terrain { sea_level }
+
+// These are the units that set in one cell in one tick.
+const still_setting: F32 = 4
+const quenched_setting: F32 = 40
+
+// Lava that moves this many cells in a second keeps its tube open.
+const scouring_speed: F32 = 1.2
+
+// Under a wave, skin cools this many times faster than in the air.
+const quenched_cooling: F32 = 4
+
+// How hard the sea is washing over a point, from 0 between waves to 1 at a crest.
+pub fn surge(point: Vec2, now: F32) -> F32 {
+  bend = sin(point.y * 0.07) * 1.3 + point.y * 0.03
+  smoothstep(0.2, 1, sin(now * 1.6 + point.x * 0.17 + bend))
+}
+
+pub fn touches_sea(field: Field, cell: Int) -> Bool {
+  field.is_under_water(cell)
+    or field.terrain.grid.neighbors(cell).any(other => field.is_under_water(other))
+}
+
+// Cools a cell whose lava moves at `speed` for one tick, and returns how hard the sea quenched it.
+pub fn cool(edit field: Field, cell: Int, speed: F32) -> F32 {
+  is_wet = field.is_molten(cell) and touches_sea(field, cell)
+  quench = if is_wet { surge(field.terrain.grid.point_of(cell), field.now()) } else { 0 }
+  field.skin[cell].cool(tick_seconds * (1 + quench * (quenched_cooling - 1)))
+
+  stillness = if field.skin[cell].is_crust() { smoothstep(scouring_speed, 0, speed) } else { 0 }
+  units = stillness * still_setting + quench * quenched_setting
+  field.rock.set(cell, units.round().to_int_clamped(0))
+  quench
+}
+
+// The cells that were sea, and where rock that has set now stands clear of the water.
+pub fn new_land(field: Field) -> Int {
+  var cells = 0
+  for cell, bed in field.terrain.bed {
+    if bed < sea_level and field.ground(cell) >= sea_level { cells += 1 }
+  }
+
+  cells
+}
