@@ -4,7 +4,7 @@ import shading { random, sqrt }
 import ./field { Field }
 
 // A crust thickens with the square root of its age.
-const young_strength: F32 = 3000
+const young_strength: F32 = 2200
 const strength_growth: F32 = 900
 
 // Each cell's crust is weaker than its age suggests, by up to this share.
@@ -31,28 +31,45 @@ pub fn strength(field: Field, cell: Int) -> Int {
   (flawless * (1 - worst_flaw * random(cell))).to_int_clamped(1)
 }
 
-pub fn excess(field: Field, cell: Int) -> Int { pressure(field, cell) - strength(field, cell) }
-
-// The cell where pressure most exceeds the crust's strength, or none if the crust holds everywhere.
-pub fn weakest_spot(field: Field) -> Int? {
-  claim if result is some(spot) {
-    0 <= spot < field.skin.size and has_crust(field, spot) and excess(field, spot) > 0
+pub spec fn holds_everywhere(field: Field) -> Bool {
+  every cell in 0..field.skin.size {
+    not has_crust(field, cell) or pressure(field, cell) <= strength(field, cell)
   }
+}
 
-  claim every cell in 0..field.skin.size {
-    if has_crust(field, cell) {
-      excess(field, cell) <= if result is some(spot) { excess(field, spot) } else { 0 }
+// Pressure exceeds the crust's strength at `spot`, and nowhere by more.
+pub spec fn is_weakest(field: Field, spot: Int) -> Bool {
+  0 <= spot < field.skin.size
+    and has_crust(field, spot)
+    and pressure(field, spot) > strength(field, spot)
+    and every cell in 0..field.skin.size {
+      not has_crust(field, cell)
+        or pressure(field, cell) - strength(field, cell)
+          <= pressure(field, spot) - strength(field, spot)
     }
-  }
+}
+
+pub fn weakest_spot(field: Field) -> Int? {
+  claim if result is some(spot) { is_weakest(field, spot) } else { holds_everywhere(field) }
 
   var weakest: Int? = none, most = 0
   for cell in 0..field.skin.size {
-    invariant most == if weakest is some(spot) { excess(field, spot) } else { 0 }
-    invariant every seen in 0..cell { not has_crust(field, seen) or excess(field, seen) <= most }
+    invariant if weakest is some(spot) {
+      0 <= spot < cell
+        and has_crust(field, spot)
+        and most == pressure(field, spot) - strength(field, spot)
+        and most > 0
+    } else {
+      most == 0
+    }
+
+    invariant every seen in 0..cell {
+      not has_crust(field, seen) or pressure(field, seen) - strength(field, seen) <= most
+    }
 
     if not has_crust(field, cell) { continue }
-    over = excess(field, cell)
-    if over > most { (weakest, most) = (cell, over) }
+    excess = pressure(field, cell) - strength(field, cell)
+    if excess > most { (weakest, most) = (cell, excess) }
   }
 
   weakest

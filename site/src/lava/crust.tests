@@ -23,7 +23,7 @@ test "the crust gives way where it's most overmatched, and not where pressure is
   add_lava(edit field, shallow, 6000, warmth: 0)
   field.skin[young].formed_at = 95
   field.skin[shallow].formed_at = 100
-  expect [ancient, young, shallow].all(cell => excess(field, cell) > 0)
+  expect [ancient, young, shallow].all(cell => pressure(field, cell) > strength(field, cell))
   expect pressure(field, ancient) > pressure(field, young)
   expect strength(field, shallow) < strength(field, young)
   expect weakest_spot(field) == young

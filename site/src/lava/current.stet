@@ -15,52 +15,66 @@ const tube_glide: F32 = 0.92
 const free_depth: F32 = 4000
 const spreading_depth = 1500
 
-// The units that leave each cell in one step, eastward and southward.
-pub type Current { east: List<F32>, south: List<F32> }
+const steps_per_tick = 3
+
+// What the lava in one cell was like at the start of a step.
+data Column { depth: Int = 0, head: Int = 0, softness: F32 = 0 }
+
+// `east` and `south` have the units that leave each cell that way in one step.
+pub type Current { east: List<F32>, south: List<F32>, columns: List<Column> }
 
 pub fn Current.new(cells: Size) -> Current {
-  Current { east: List.filled(cells, F32(0)), south: List.filled(cells, F32(0)) }
+  still = List.filled(cells, F32(0))
+  Current { east: still, south: still, columns: List.filled(cells, Column {}) }
 }
 
-pub fn Current.step(edit self, edit field: Field, cells: [Int]) {
+// Moves the lava among `cells` for one tick.
+pub fn Current.flow(edit self, edit field: Field, cells: [Int]) {
   claim field.rock.solid == old field.rock.solid
   claim field.rock.erupted == old field.rock.erupted
 
   grid = field.terrain.grid
-  for cell in cells {
-    (east, south) = (cell + 1, cell + grid.columns)
-    if not grid.is_border(east) { @east[cell] = flux(field, cell, east, @east[cell]) }
-    if not grid.is_border(south) { @south[cell] = flux(field, cell, south, @south[cell]) }
-  }
+  open_east = cells.filter(cell => not grid.is_border(cell + 1))
+  open_south = cells.filter(cell => not grid.is_border(cell + grid.columns))
+  for _ in 0..steps_per_tick {
+    for cell in cells { @columns[cell] = column_at(field, cell) }
+    for cell in open_east {
+      @east[cell] = flux(@columns[cell], @columns[cell + 1], @east[cell])
+      exchange(edit field, cell, cell + 1, @east[cell])
+    }
 
-  for cell in cells {
-    exchange(edit field, cell, cell + 1, @east[cell])
-    exchange(edit field, cell, cell + grid.columns, @south[cell])
+    for cell in open_south {
+      @south[cell] = flux(@columns[cell], @columns[cell + grid.columns], @south[cell])
+      exchange(edit field, cell, cell + grid.columns, @south[cell])
+    }
   }
 }
 
-// How far the lava in a cell moves in one step.
-pub fn Current.velocity(self, field: Field, cell: Int) -> Vec2 {
+// How far the lava in a cell moves in one tick.
+pub fn Current.drift(self, field: Field, cell: Int) -> Vec2 {
   north = cell - field.terrain.grid.columns
   through = vec2(@east[cell - 1] + @east[cell], @south[north] + @south[cell]) * 0.5
-  through * (1 / F32(max(field.rock.molten[cell], spreading_depth)))
+  through * (F32(steps_per_tick) / F32(max(field.rock.molten[cell], spreading_depth)))
+}
+
+fn column_at(field: Field, cell: Int) -> Column {
+  softness = field.skin[cell].softness()
+  Column { depth: field.rock.molten[cell], head: field.head(cell), softness }
 }
 
 // The units that should go from `a` to `b`, or the other way if it's negative.
-fn flux(field: Field, a: Int, b: Int, last_flux: F32) -> F32 {
-  softness = max(field.skin[a].softness(), field.skin[b].softness())
-  depth = min(F32(field.rock.molten[a] + field.rock.molten[b]) * 0.5 / free_depth, 1)
-  push = F32(field.head(a) - field.head(b)) * fluidity * depth * depth
-  wanted = last_flux * tube_glide * (1 - softness) + push
-  wanted * if wanted > 0 { openness(field, a, b) } else { openness(field, b, a) }
+fn flux(a: Column, b: Column, last_flux: F32) -> F32 {
+  depth = min(F32(a.depth + b.depth) * (0.5 / free_depth), 1)
+  push = F32(a.head - b.head) * fluidity * depth * depth
+  wanted = last_flux * tube_glide * (1 - max(a.softness, b.softness)) + push
+  wanted * if wanted > 0 { openness(a, b) } else { openness(b, a) }
 }
 
 // Lava runs freely inside a flow, but takes new ground only while its skin can stretch.
-fn openness(field: Field, from: Int, to: Int) -> F32 {
-  if not field.is_molten(from) { return 0 }
-  if field.is_molten(to) { return 1 }
-  if field.rock.molten[from] < spreading_depth { return 0 }
-  field.skin[from].softness()
+fn openness(from: Column, to: Column) -> F32 {
+  if from.depth == 0 { return 0 }
+  if to.depth > 0 { return 1 }
+  if from.depth < spreading_depth { 0 } else { from.softness }
 }
 
 fn exchange(edit field: Field, a: Int, b: Int, amount: F32) {

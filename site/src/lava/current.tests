@@ -1,9 +1,9 @@
 import ./samples { add_lava, at, plain, plot, ramp }
 import ./skin { Patch }
 
-fn run(edit field: Field, steps: Int) {
+fn run(edit field: Field, ticks: Int) {
   var current = Current(plot.size())
-  for _ in 0..steps { current.step(edit field, field.active_cells()) }
+  for _ in 0..ticks { current.flow(edit field, field.active_cells()) }
 }
 
 fn bare_slope(drop: Int) -> Field {

@@ -7,11 +7,11 @@ import ./grid { Grid }
 pub const sea_level = 0
 
 // These are the drops from one cell to the next.
-const land_slope = 110.0
-const seabed_slope = 190.0
+const land_slope = 60.0
+const seabed_slope = 260.0
 
 const hummock_height = 1100.0
-const valley_depth = 7000.0
+const valley_depth = 5000.0
 
 // The share of the map that's west of the shore.
 const land_share = 0.68

@@ -1,0 +1,134 @@
+// A whole eruption. The rest of the page can change it only by `tick` and `prod`, so their claims
+// cover all that ever happens to the lava.
+import shading { Vec2, vec2 }
+
+import ./cooling
+import ./crust { holds_everywhere, is_weakest }
+import ./current { Current }
+import ./field { Field, ticks_per_second }
+import ./rock { stays_set }
+import ./skin
+import ./terrain { Terrain }
+import ./wound { Wound, bare, well_up }
+
+// A breakout needs this long to ease the pressure, before the crust is tested again.
+const ticks_between_tests = 24
+
+// The stick finds lava that's within this many cells of its tip.
+const stick_reach: F32 = 2.5
+
+pub type Touch = crust | bare_lava | set_rock | ground | sea
+
+pub data Quench { cell: Int, force: F32 }
+
+// What happened in one tick.
+pub data Report { breakout: Int?, quenches: List<Quench> }
+
+pub type Eruption {
+  pub readonly field: Field,
+  pub readonly wounds: List<Wound>,
+  // How far the lava in each cell moved in the last tick.
+  pub readonly drift: List<Vec2>,
+  current: Current,
+}
+
+pub fn Eruption.new(take terrain: Terrain) -> Eruption {
+  cells = terrain.bed.size
+  drift = List.filled(cells, vec2(0, 0))
+  Eruption { field: Field(terrain), wounds: [], drift, current: Current(cells) }
+}
+
+// Lets `supply` units out of the vent, and moves everything on by one tick.
+pub fn Eruption.tick(edit self, supply: Size) -> Report {
+  claim @field.rock.erupted == old @field.rock.erupted + supply
+  claim stays_set(old @field.rock, @field.rock)
+  claim every hole in @wounds { (old @wounds).has(hole) or is_weakest(@field, hole.cell) }
+  claim if result.breakout is some(cell) {
+    is_weakest(@field, cell) and @wounds.has(Wound { cell, opened_at: @field.ticks })
+  } else {
+    @field.ticks % ticks_between_tests != 0 or holds_everywhere(@field)
+  }
+
+  @field.ticks += 1
+  @field.rock.erupt(@field.terrain.vent, supply)
+  ticks = @field.ticks
+  @wounds.retain(hole => hole.is_open(ticks))
+  var holes = @wounds.map(hole => hole.cell)
+  if supply > 0 { holes.push(@field.terrain.vent) }
+
+  cells = @field.active_cells()
+  @move_lava(cells, holes)
+  @move_skin(cells)
+  quenches = @cool(cells)
+
+  breakout = if ticks % ticks_between_tests == 0 { crust.weakest_spot(@field) } else { none }
+  if breakout is some(cell) { @wounds.push(Wound { cell, opened_at: ticks }) }
+  Report { breakout, quenches }
+}
+
+// Pokes the stick in at a point, which breaks the skin if there's molten rock in reach.
+pub fn Eruption.prod(edit self, point: Vec2) -> Touch {
+  claim identical(@field, old @field)
+  claim every hole in @wounds { (old @wounds).has(hole) or @field.is_molten(hole.cell) }
+
+  cell = nearest_lava(@field, point) else return dry_touch(@field, point)
+  @wounds.retain(hole => hole.cell != cell)
+  @wounds.push(Wound { cell, opened_at: @field.ticks })
+  if @field.skin[cell].is_crust() { :crust } else { :bare_lava }
+}
+
+fn nearest_lava(field: Field, point: Vec2) -> Int? {
+  grid = field.terrain.grid
+  molten = grid.cells_near(point, stick_reach).filter(cell => field.is_molten(cell))
+  molten.min_by(cell => (grid.point_of(cell) - point).length())
+}
+
+fn dry_touch(field: Field, point: Vec2) -> Touch {
+  cell = field.terrain.grid.cell_at(point)
+  if field.is_under_water(cell) { return :sea }
+  if field.rock.solid[cell] > 0 { :set_rock } else { :ground }
+}
+
+fn Eruption.move_lava(edit self, cells: [Int], holes: [Int]) {
+  for hole in holes { bare(edit @field, hole) }
+  @current.flow(edit @field, cells)
+
+  @drift.fill(vec2(0, 0))
+  for cell in cells { @drift[cell] = @current.drift(@field, cell) }
+
+  for hole in holes { well_up(edit @drift, @field, hole) }
+}
+
+fn Eruption.move_skin(edit self, cells: [Int]) {
+  grid = @field.terrain.grid
+  molten = cells.filter(cell => @field.is_molten(cell))
+  var steps = List.filled(@drift.size, vec2(0, 0))
+  for cell in molten {
+    steps[cell] = @drift[cell] * (@field.skin[cell].drag() / max(@drift[cell].length(), 1))
+  }
+
+  skin.carry(edit @field.skin, grid, molten, steps)
+
+  // A front rolls its skin out ahead of it, ready for the lava that's about to arrive.
+  for cell in cells {
+    if @field.is_molten(cell) { continue }
+    for neighbor in grid.neighbors(cell) {
+      patch = @field.skin[neighbor]
+      if @field.is_molten(neighbor) and patch.warmth > @field.skin[cell].warmth {
+        @field.skin[cell] = patch
+      }
+    }
+  }
+}
+
+fn Eruption.cool(edit self, cells: [Int]) -> List<Quench> {
+  claim stays_set(old @field.rock, @field.rock)
+
+  var quenches = List<Quench>()
+  for cell in cells {
+    force = cooling.cool(edit @field, cell, @drift[cell].length() * F32(ticks_per_second))
+    if force > 0 { quenches.push(Quench { cell, force }) }
+  }
+
+  quenches
+}

@@ -1,0 +1,81 @@
+import ./grid { Grid }
+import ./samples { plot, ramp }
+
+const map = Grid { columns: 64, rows: 48 }
+
+// Returns the number of unprompted breakouts.
+fn run(edit eruption: Eruption, seconds: Int, supply: Size) -> Int {
+  var breakouts = 0
+  for _ in 0..seconds * ticks_per_second {
+    if eruption.tick(supply).breakout is not none { breakouts += 1 }
+  }
+
+  breakouts
+}
+
+// A pool on level ground, whose edge has crusted over while the vent goes on filling it.
+fn sealed_pool() -> Eruption {
+  vent = map.cell_at(vec2(30, 24))
+  var eruption = Eruption(Terrain { grid: map, bed: List.filled(map.size(), 9000), vent })
+  _ = run(edit eruption, 11, 3000)
+  eruption
+}
+
+test "a prod lets out a lobe where the crust would otherwise have held" {
+  var left = sealed_pool(), prodded = sealed_pool()
+  edge = left.field.rock.molten.find_last_where(units => units > 0) else panic("it's molten")
+  beyond = edge + 2 * map.columns
+  expect prodded.prod(map.point_of(edge)) == :crust
+  _ = run(edit left, 3, 3000)
+  _ = run(edit prodded, 3, 3000)
+  expect prodded.field.is_molten(beyond) and not left.field.is_molten(beyond)
+}
+
+test "left alone, a flow breaks out again and again, and builds land" {
+  set_time_limit(120s)
+  var eruption = Eruption(Terrain.generate(map, 3))
+  expect run(edit eruption, 60, 5000) >= 5
+  expect cooling.new_land(eruption.field) > 0
+}
+
+test "once it has all set, no prod moves it, but the vent can cover it again" {
+  set_time_limit(120s)
+  var eruption = sealed_pool()
+  _ = run(edit eruption, 60, 0)
+  before = eruption.field.rock.solid
+  expect before.sum() == 11 * 30 * 3000
+  expect eruption.prod(vec2(30, 24)) == :set_rock
+  _ = run(edit eruption, 2, 0)
+  expect eruption.field.rock.solid == before
+  _ = run(edit eruption, 1, 4000)
+  expect eruption.prod(vec2(31, 24)) == :bare_lava
+}
+
+test "the stick tells the ground from the sea, and opens nothing in either" {
+  var eruption = Eruption(ramp(1000, 100))
+  expect eruption.prod(vec2(3, 3)) == :ground
+  expect eruption.prod(vec2(17, 3)) == :sea
+  expect eruption.wounds.is_empty()
+}
+
+type Move = feed(u16) | poke(i8, i8)
+type Moves = List<Move> where it.size <= 8
+
+test "whatever anyone does, the rock adds up and what has set stays" (moves: Moves) {
+  set_time_limit(120s)
+  var eruption = Eruption(ramp(700, 100)), supplied = 0
+  for move in moves {
+    before = eruption.field.rock.solid
+    match move {
+      :poke(x, y) => _ = eruption.prod(vec2(F32(x), F32(y)))
+      :feed(supply) => {
+        for _ in 0..20 { _ = eruption.tick(supply) }
+        supplied += 20 * Int(supply)
+      }
+    }
+
+    rock = eruption.field.rock
+    expect rock.molten.sum() + rock.solid.sum() == supplied
+    for cell, units in before { expect rock.solid[cell] >= units }
+  }
+}
