@@ -1,0 +1,34 @@
+// Paints water over whatever lies under it.
+import shading { Rgb, Vec2, abs, rgb, saturate, smoothstep, vec2 }
+
+import ./texture { Texture }
+
+const shallows = rgb(0.012, 0.115, 0.135)
+const deeps = rgb(0.003, 0.018, 0.055)
+const glint = rgb(0.012, 0.028, 0.045)
+const foam = rgb(0.42, 0.52, 0.58)
+
+// A wave runs this far above the sea's level.
+pub const wave_height: F32 = 160
+
+// `height` is that of the bottom, and `surge` is the wave that's passing, from 0 to 1.
+pub inline fn under_water(
+  bottom: Rgb,
+  height: F32,
+  surge: F32,
+  clouds: Texture,
+  spot: Vec2,
+  now: F32,
+) -> Rgb {
+  depth = wave_height * surge - height
+  if depth <= 0 { return bottom }
+
+  swell = clouds.at(vec2(spot.x * 1.1 + now * 9, spot.y * 0.5))
+  chop = clouds.at(vec2(spot.x * 1.5 - now * 4, spot.y * 1.1 + now * 5))
+  water = shallows.mix(deeps, depth / (depth + 2600)) * (1 + swell * 0.22 + surge * 0.3)
+  color = bottom.mix(water, depth / (depth + 350)) + glint * smoothstep(0.4, 1.1, swell + chop)
+
+  surf = saturate(1 - depth / 900) * 0.45 + surge * saturate(1 - depth / 4200) * 0.6
+  lace = smoothstep(0, 0.8, surf - abs(chop + swell * 0.5) * 0.9)
+  color.mix(foam, lace * saturate(depth / 40))
+}
