@@ -1,0 +1,40 @@
+// Fits the map to the stage. The slope runs along the stage's longer side, so on an upright phone
+// the map's two axes are swapped, and the lava flows down the screen.
+import shading { Vec2, vec2 }
+
+import ./lava/grid { Grid }
+
+// A small screen gets fewer cells, which keeps them large enough to see and spares its battery.
+const fewest_columns = 150
+const most_columns = 270
+const screen_pixels_per_cell: F32 = 5
+
+pub fn grid_for(stage: Vec2) -> Grid {
+  (long, short) = (max(stage.x, stage.y), min(stage.x, stage.y))
+  columns = (long / screen_pixels_per_cell).to_int_clamped(fewest_columns, most_columns)
+  rows = (F32(columns) * short / max(long, 1)).to_int_clamped(columns / 3, columns)
+  Grid { columns: columns + 1, rows: rows + 1 }
+}
+
+// `origin` is where on the stage the map's first cell is, and `scale` is the size of a cell there.
+pub data Camera { origin: Vec2, scale: F32, is_upright: Bool }
+
+// The map fills the stage, and is cropped evenly if their shapes differ.
+pub fn Camera.new(grid: Grid, stage: Vec2) -> Camera {
+  is_upright = stage.y > stage.x
+  extent = swapped_if(is_upright, vec2(F32(grid.columns - 1), F32(grid.rows - 1)))
+  scale = max(stage.x / extent.x, stage.y / extent.y)
+  Camera { origin: (stage - extent * scale) * 0.5, scale, is_upright }
+}
+
+pub fn Camera.to_stage(self, point: Vec2) -> Vec2 {
+  @origin + swapped_if(@is_upright, point) * @scale
+}
+
+pub fn Camera.to_map(self, spot: Vec2) -> Vec2 {
+  swapped_if(@is_upright, (spot - @origin) / @scale)
+}
+
+fn swapped_if(is_swapped: Bool, point: Vec2) -> Vec2 {
+  if is_swapped { vec2(point.y, point.x) } else { point }
+}

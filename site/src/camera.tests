@@ -1,0 +1,16 @@
+const map = Grid { columns: 201, rows: 101 }
+
+expect grid_for(vec2(1000, 500)) == map
+expect grid_for(vec2(500, 1000)) == map
+expect grid_for(vec2(0, 0)) == Grid { columns: 151, rows: 51 }
+expect grid_for(vec2(4000, 2000)) == Grid { columns: 271, rows: 136 }
+
+expect Camera(map, vec2(800, 400)).to_stage(vec2(20, 50)) == vec2(80, 200)
+expect Camera(map, vec2(400, 800)).to_stage(vec2(20, 50)) == vec2(200, 80)
+expect Camera(map, vec2(800, 200)).to_stage(vec2(20, 50)) == vec2(80, 100)
+
+test "a point is found where it's drawn" (width: u8, height: u8, x: u8, y: u8) {
+  camera = Camera(map, vec2(F32(width) + 300, F32(height) + 300))
+  point = vec2(F32(x), F32(y))
+  expect (camera.to_map(camera.to_stage(point)) - point).length() < 0.01
+}

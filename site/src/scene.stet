@@ -1,0 +1,23 @@
+// An eruption and its painter. This runs as Wasm in a worker, and hands the page a frame at a time.
+import ./lava/eruption { Eruption }
+import ./lava/grid { Grid }
+import ./lava/terrain { Terrain }
+import ./picture/painter { Painter }
+
+// What the page asks for.
+pub data Orders { ticks: Size, supply: Size }
+
+pub data Frame { pixels: List<u8> }
+
+pub unique type Scene { eruption: Eruption, painter: Painter }
+
+export fn Scene.new(grid: Grid, seed: u32) -> Scene {
+  terrain = Terrain.generate(grid, seed)
+  Scene { painter: Painter(terrain, seed), eruption: Eruption(terrain) }
+}
+
+export fn Scene.advance(edit self, orders: Orders) -> Frame {
+  for _ in 0..orders.ticks { _ = @eruption.tick(orders.supply) }
+  @painter.paint(@eruption.field)
+  Frame { pixels: @painter.pixels }
+}
