@@ -17,7 +17,11 @@ export fn Scene.new(grid: Grid, seed: u32) -> Scene {
 }
 
 export fn Scene.advance(edit self, orders: Orders) -> Frame {
-  for _ in 0..orders.ticks { _ = @eruption.tick(orders.supply) }
+  for _ in 0..orders.ticks {
+    _ = @eruption.tick(orders.supply)
+    @painter.follow(@eruption.field)
+  }
+
   @painter.paint(@eruption.field)
   Frame { pixels: @painter.pixels }
 }

@@ -4,8 +4,8 @@ import shading { random, sqrt }
 import ./field { Field }
 
 // A crust thickens with the square root of its age.
-const young_strength: F32 = 2200
-const strength_growth: F32 = 900
+const young_strength: F32 = 2700
+const strength_growth: F32 = 650
 
 // Each cell's crust is weaker than its age suggests, by up to this share.
 const worst_flaw: F32 = 0.2

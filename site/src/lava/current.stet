@@ -1,11 +1,12 @@
 // How molten rock moves. Floats decide how much should cross each side of each cell, and the ledger
 // then moves whole units, so rounding can't make or lose any.
-import shading { Vec2, vec2 }
+import shading { Vec2, mix, vec2 }
 
 import ./field { Field }
 
 // The share of a difference in head that crosses a side in one step. Much more would overshoot.
-const fluidity: F32 = 0.2
+const tube_fluidity: F32 = 0.2
+const open_fluidity: F32 = 0.06
 
 // Lava under a crust is insulated, and keeps this share of its flow from one step to the next.
 // That lets a tube feed a front that's far from the vent.
@@ -65,8 +66,9 @@ fn column_at(field: Field, cell: Int) -> Column {
 // The units that should go from `a` to `b`, or the other way if it's negative.
 fn flux(a: Column, b: Column, last_flux: F32) -> F32 {
   depth = min(F32(a.depth + b.depth) * (0.5 / free_depth), 1)
-  push = F32(a.head - b.head) * fluidity * depth * depth
-  wanted = last_flux * tube_glide * (1 - max(a.softness, b.softness)) + push
+  softness = max(a.softness, b.softness)
+  push = F32(a.head - b.head) * mix(tube_fluidity, open_fluidity, softness) * depth * depth
+  wanted = last_flux * tube_glide * (1 - softness) + push
   wanted * if wanted > 0 { openness(a, b) } else { openness(b, a) }
 }
 

@@ -12,7 +12,7 @@ import ./terrain { Terrain }
 import ./wound { Wound, bare, well_up }
 
 // A breakout needs this long to ease the pressure, before the crust is tested again.
-const ticks_between_tests = 24
+const ticks_between_tests = 18
 
 // The stick finds lava that's within this many cells of its tip.
 const stick_reach: F32 = 2.5

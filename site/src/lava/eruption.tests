@@ -23,11 +23,16 @@ fn sealed_pool() -> Eruption {
 
 test "a prod lets out a lobe where the crust would otherwise have held" {
   var left = sealed_pool(), prodded = sealed_pool()
-  edge = left.field.rock.molten.find_last_where(units => units > 0) else panic("it's molten")
-  beyond = edge + 2 * map.columns
-  expect prodded.prod(map.point_of(edge)) == :crust
   _ = run(edit left, 3, 3000)
+  southward = map.columns
+  held = prodded.field.active_cells().filter(cell => {
+    crust.has_crust(prodded.field, cell) and not left.field.is_molten(cell + southward)
+  })
+
+  edge = held.last() else panic("some of the edge holds")
+  expect prodded.prod(map.point_of(edge)) == :crust
   _ = run(edit prodded, 3, 3000)
+  beyond = edge + 2 * southward
   expect prodded.field.is_molten(beyond) and not left.field.is_molten(beyond)
 }
 

@@ -11,6 +11,9 @@ const cooling_seconds: F32 = 2.6
 const crust_warmth: F32 = 0.16
 const runny_warmth: F32 = 0.5
 
+// Any less than this counts as none, since arithmetic on tiny floats is very slow.
+const least_warmth: F32 = 0.001
+
 const crumpling_rate: F32 = 0.9
 
 // The way from each of a cell's neighbors to the cell, in the order of `Grid.neighbors`.
@@ -33,7 +36,9 @@ pub fn Patch.softness(self) -> F32 { smoothstep(crust_warmth, runny_warmth, @war
 // The share of the lava's speed that the skin takes on.
 pub fn Patch.drag(self) -> F32 { smoothstep(crust_warmth * 0.6, crust_warmth * 2, @warmth) }
 
-pub fn Patch.cool(edit self, seconds: F32) { @warmth *= exp(-seconds / cooling_seconds) }
+pub fn Patch.cool(edit self, seconds: F32) {
+  @warmth = if @warmth < least_warmth { 0 } else { @warmth * exp(-seconds / cooling_seconds) }
+}
 
 // Replaces `share` of this skin with `other`. Warm skin rides over cold, so it counts for more.
 pub fn Patch.blend(self, other: Patch, share: F32) -> Patch {

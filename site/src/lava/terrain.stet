@@ -10,7 +10,7 @@ pub const sea_level = 0
 const land_slope = 60.0
 const seabed_slope = 260.0
 
-const hummock_height = 1100.0
+const hummock_height = 950.0
 const valley_depth = 5000.0
 
 // The share of the map that's west of the shore.
@@ -28,10 +28,10 @@ fn height_of(grid: Grid, cell: Int, seed: u64) -> F64 {
   point = grid.point_of(cell).to_f64()
   (length, breadth) = (F64(grid.columns), F64(grid.rows))
   bays = Noise { grid_spacing: 90.0, seed, octaves: 3, gain: 0.4 }.sample(point.x, point.y)
-  hummocks = Noise { grid_spacing: 26.0, seed: seed + 1, octaves: 2 }.sample(point.x, point.y)
+  hummocks = Noise { grid_spacing: 38.0, seed: seed + 1, octaves: 2 }.sample(point.x, point.y)
   inland = length * (land_share + 0.05 * bays) - point.x
   slope = if inland > 0.0 { land_slope } else { seabed_slope }
   off_middle = (point.y / breadth * 2.0 - 1.0).abs()
   walls = valley_depth * off_middle.powi(3) * (1.0 - point.x / length)
-  inland * slope + walls + hummock_height * hummocks * 0.5
+  inland * slope + walls + hummock_height * hummocks
 }

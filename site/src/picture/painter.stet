@@ -1,74 +1,132 @@
 // Turns an eruption into pixels. It works out how each cell looks, and blends those looks across
 // the square of pixels that lies between each four cells.
-import shading { Rgb, vec2 }
+import shading { Rgb, rgb, smoothstep, vec2 }
 
 import ./ground { paint_ground }
 import ./image { Image, pixels_per_cell, to_byte }
-import ./sea { under_water, wave_height }
+import ./look { Look, look_at }
+import ./pahoehoe
+import ./relief { Relief }
+import ./sea { surf_depth, under_water, wave_height }
+import ./setting { Setting, settings_of }
 import ./texture { Texture }
-import /site/src/lava/cooling { surge }
 import /site/src/lava/field { Field }
 import /site/src/lava/terrain { Terrain }
 
-// What surrounds the lava at a cell.
-data Setting { height: F32 = 0, surge: F32 = 0 }
-Setting is vector
+// Firelight brightens what it falls on, and hangs in the air as a haze.
+const firelight = rgb(42, 6, 0.2)
+const haze = rgb(0.5, 0.05, 0.002)
+
+const pixel_size: F32 = 1 / F32(pixels_per_cell)
 
 pub type Painter {
   clouds: Texture,
+  plates: Texture,
+  relief: Relief,
+  // The map with no glow or water. Lava is painted into it too, and stays there when it has set.
   ground: Image,
+  looks: List<Look>,
+  // Whether each square showed just the ground when it was last painted.
+  is_plain: List<Bool>,
+  frames: Int = 0,
   // There are four bytes for each pixel, as a canvas wants them.
   pub readonly pixels: List<u8>,
 }
 
 pub fn Painter.new(terrain: Terrain, seed: u32) -> Painter {
+  cells = terrain.grid.size()
   clouds = Texture.clouds()
   ground = paint_ground(terrain, clouds, seed)
-  var pixels = List.filled(ground.colors.size * 4, u8(255))
-  for pixel, color in ground.colors { put(edit pixels, pixel, color) }
-  Painter { clouds, ground, pixels }
+  Painter {
+    pixels: List.filled(ground.colors.size * 4, u8(255)),
+    clouds,
+    plates: Texture.plates(),
+    relief: Relief(cells),
+    ground,
+    looks: List.filled(cells, Look {}),
+    is_plain: List.filled(cells, false),
+  }
 }
+
+// Call this after every tick, whether or not that tick is painted.
+pub fn Painter.follow(edit self, field: Field) { @relief.follow(field) }
 
 // Repaints the squares that may have changed.
 pub fn Painter.paint(edit self, field: Field) {
   grid = field.terrain.grid
-  settings = List.filled_by(grid.size(), cell => setting_at(field, cell))
+  settings = settings_of(field)
+  heights = @relief.heights(field)
+  for cell, here in settings {
+    if here.has_lava() {
+      @looks[cell] = look_at(field, heights, grid.cell_at(grid.point_of(cell)))
+    }
+  }
+
   for row in 0..grid.rows - 1 {
     for column in 0..grid.columns - 1 {
       cell = row * grid.columns + column
       corners = [cell, cell + 1, cell + grid.columns, cell + grid.columns + 1]
-      if corners.all(corner => settings[corner].height > wave_height) { continue }
-      @paint_square(column, row, corners, settings, field.now())
+      is_plain = corners.all(corner => settings[corner].is_plain())
+      is_due = @frames == 0 or (@frames + row) % patience(settings[cell], @looks[cell]) == 0
+      if not is_due or (is_plain and @is_plain[cell]) { continue }
+      @is_plain[cell] = is_plain
+      @paint_square(Square { column, row, corners }, settings, field.now())
     }
   }
+
+  @frames += 1
 }
 
-fn setting_at(field: Field, cell: Int) -> Setting {
-  height = F32(field.surface(cell))
-  Setting { height, surge: surge(field.terrain.grid.point_of(cell), field.now()) }
+// Most of the picture changes slowly, so its rows take turns. This is how many frames one may wait.
+fn patience(here: Setting, lava: Look) -> Int {
+  if here.has_lava() and lava.warmth > 0.1 { return 1 }
+  if here.height < wave_height {
+    return if here.height > -surf_depth { 2 } else { 5 }
+  }
+
+  if here.firelight > 0.02 or lava.warmth > 0.02 { 3 } else { 10 }
 }
 
-fn Painter.paint_square(
-  edit self,
-  column: Int,
-  row: Int,
-  corners: [Int; 4],
-  settings: [Setting],
-  now: F32,
-) {
+// Its corners are the cells to its northwest, northeast, southwest and southeast.
+data Square { column: Int, row: Int, corners: [Int; 4] }
+
+fn Painter.paint_square(edit self, square: Square, settings: [Setting], now: F32) {
+  [northwest, northeast, southwest, southeast] = square.corners
   for down in 0..pixels_per_cell {
-    south = F32(down) / F32(pixels_per_cell)
-    left = settings[corners[0]] * (1 - south) + settings[corners[2]] * south
-    right = settings[corners[1]] * (1 - south) + settings[corners[3]] * south
+    south = F32(down) * pixel_size
+    west_setting = settings[northwest] * (1 - south) + settings[southwest] * south
+    east_setting = settings[northeast] * (1 - south) + settings[southeast] * south
+    west_look = @looks[northwest] * (1 - south) + @looks[southwest] * south
+    east_look = @looks[northeast] * (1 - south) + @looks[southeast] * south
     for across in 0..pixels_per_cell {
-      setting = left + (right - left) * (F32(across) / F32(pixels_per_cell))
-      (x, y) = (column * pixels_per_cell + across, row * pixels_per_cell + down)
+      east = F32(across) * pixel_size
+      (x, y) = (square.column * pixels_per_cell + across, square.row * pixels_per_cell + down)
       pixel = y * @ground.width + x
-      spot = vec2(F32(x), F32(y))
-      color = under_water(@ground.colors[pixel], setting.height, setting.surge, @clouds, spot, now)
-      put(edit @pixels, pixel, color)
+      here = west_setting + (east_setting - west_setting) * east
+      dry = if here.has_lava() {
+        @lay_lava(x, y, here.cover, west_look + (east_look - west_look) * east)
+      } else {
+        @ground.colors[pixel]
+      }
+
+      color = under_water(dry, here.height, here.surge, @clouds, vec2(F32(x), F32(y)), now)
+      lit = color.times(firelight) * smoothstep(0.5, 0.2, here.cover)
+        + haze * (1 - here.cover * 0.7)
+      put(edit @pixels, pixel, color + lit * here.firelight)
     }
   }
+}
+
+// Returns the color of a pixel on or beside the lava, and leaves the lava's rock in the ground.
+inline fn Painter.lay_lava(edit self, x: Int, y: Int, cover: F32, lava: Look) -> Rgb {
+  pixel = y * @ground.width + x
+  shaded_ground = @ground.colors[pixel] * (1 - smoothstep(0, 0.5, cover) * 0.8)
+  opacity = smoothstep(0.42, 0.5, cover)
+  if opacity == 0 { return shaded_ground }
+
+  shade = pahoehoe.shade(lava, @clouds.texel(x * 7 + y * 3, y * 7 - x * 2), @clouds, @plates)
+  if opacity > 0.5 { @ground.colors[pixel] = shade.rock }
+  shaded_ground.mix(shade.rock + shade.glow, opacity)
 }
 
 inline fn put(edit pixels: [u8], pixel: Int, color: Rgb) {

@@ -1,4 +1,4 @@
-import /site/src/lava/samples { ramp }
+import /site/src/lava/samples { add_lava, plain, plot, ramp }
 
 data Shade { red: Int, green: Int, blue: Int }
 
@@ -19,4 +19,27 @@ test "the sea is painted just where the ground is below it" {
   (land, sea) = (shade_at(painter, 8, 5), shade_at(painter, 12, 5))
   expect sea.blue > 2 * sea.red
   expect land.blue < 2 * land.red
+}
+
+fn pool(warmth: F32) -> Field {
+  var field = plain()
+  for cell in plot.cells_near(vec2(5, 5), 4) { add_lava(edit field, cell, 4000, warmth) }
+  field
+}
+
+test "bare lava glows where it lies, and its skin darkens as it cools" {
+  (bare, warm, cold) = (painted(pool(1)), painted(pool(0.4)), painted(pool(0)))
+  expect shade_at(bare, 5, 5).red == 255 and shade_at(bare, 5, 5).green > 200
+  expect shade_at(bare, 18, 5).red < 100
+  expect shade_at(warm, 5, 5).red > 2 * shade_at(warm, 5, 5).green
+  expect shade_at(cold, 5, 5).green < 100
+}
+
+test "lava that has set stays in the picture, as dark rock with no glow" {
+  var field = pool(1), painter = painted(field)
+  for cell in 0..plot.size() { field.rock.set(cell, 4000) }
+  for _ in 0..10 { painter.paint(field) }
+  (rock, ground) = (shade_at(painter, 5, 5), shade_at(painted(plain()), 5, 5))
+  expect rock.red < rock.blue < 100
+  expect ground.blue < ground.green
 }

@@ -5,11 +5,14 @@ import ./texture { Texture }
 
 const shallows = rgb(0.012, 0.115, 0.135)
 const deeps = rgb(0.003, 0.018, 0.055)
-const glint = rgb(0.012, 0.028, 0.045)
+const glint = rgb(0.007, 0.017, 0.028)
 const foam = rgb(0.42, 0.52, 0.58)
 
 // A wave runs this far above the sea's level.
 pub const wave_height: F32 = 160
+
+// Waves break where the water is shallower than this.
+pub const surf_depth: F32 = 4200
 
 // `height` is that of the bottom, and `surge` is the wave that's passing, from 0 to 1.
 pub inline fn under_water(
@@ -23,12 +26,13 @@ pub inline fn under_water(
   depth = wave_height * surge - height
   if depth <= 0 { return bottom }
 
-  swell = clouds.at(vec2(spot.x * 1.1 + now * 9, spot.y * 0.5))
+  swell = clouds.at(vec2(spot.x * 1.1 + now * 9, spot.y * 0.35))
   chop = clouds.at(vec2(spot.x * 1.5 - now * 4, spot.y * 1.1 + now * 5))
   water = shallows.mix(deeps, depth / (depth + 2600)) * (1 + swell * 0.22 + surge * 0.3)
-  color = bottom.mix(water, depth / (depth + 350)) + glint * smoothstep(0.4, 1.1, swell + chop)
+  ripple = saturate(1 - abs(swell + chop * 0.5) * 1.4) * saturate(0.8 + chop * 0.4)
+  color = bottom.mix(water, depth / (depth + 350)) + glint * (ripple * ripple * ripple)
 
-  surf = saturate(1 - depth / 900) * 0.45 + surge * saturate(1 - depth / 4200) * 0.6
+  surf = saturate(1 - depth / 900) * 0.45 + surge * saturate(1 - depth / surf_depth) * 0.6
   lace = smoothstep(0, 0.8, surf - abs(chop + swell * 0.5) * 0.9)
   color.mix(foam, lace * saturate(depth / 40))
 }
