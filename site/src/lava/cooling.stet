@@ -9,7 +9,7 @@ const still_setting: F32 = 4
 const quenched_setting: F32 = 40
 
 // Lava that moves this many cells in a second keeps its tube open.
-const scouring_speed: F32 = 1.2
+const scouring_speed: F32 = 1.6
 
 // Under a wave, skin cools this many times faster than in the air.
 const quenched_cooling: F32 = 4

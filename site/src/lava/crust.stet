@@ -4,7 +4,7 @@ import shading { random, sqrt }
 import ./field { Field }
 
 // A crust thickens with the square root of its age.
-const young_strength: F32 = 2700
+const young_strength: F32 = 4600
 const strength_growth: F32 = 650
 
 // Each cell's crust is weaker than its age suggests, by up to this share.

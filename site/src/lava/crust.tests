@@ -4,7 +4,7 @@ import ./samples { add_lava, at, plain, ramp }
 test "pressure counts the lava, the crust's load and the drop beyond" {
   var field = Field(ramp(50_000, 300))
   add_lava(edit field, at(5, 5), 1000, warmth: 0)
-  expect pressure(field, at(5, 5)) == 1000 + 400 + 300
+  expect pressure(field, at(5, 5)) == 1000 + 600 + 300
 }
 
 test "nothing gives way on bare ground, or under a crust that's strong enough" {

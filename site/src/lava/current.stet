@@ -10,16 +10,16 @@ const open_fluidity: F32 = 0.06
 
 // Lava under a crust is insulated, and keeps this share of its flow from one step to the next.
 // That lets a tube feed a front that's far from the vent.
-const tube_glide: F32 = 0.92
+const tube_glide: F32 = 0.89
 
 // Lava is sluggish when it's shallower than the first depth, and can't spread below the second.
 const free_depth: F32 = 4000
-const spreading_depth = 1500
+const spreading_depth = 1250
 
 const steps_per_tick = 3
 
 // What the lava in one cell was like at the start of a step.
-data Column { depth: Int = 0, head: Int = 0, softness: F32 = 0 }
+data Column { depth: Int = 0, head: Int = 0, softness: F32 = 0, stretch: F32 = 0 }
 
 // `east` and `south` have the units that leave each cell that way in one step.
 pub type Current { east: List<F32>, south: List<F32>, columns: List<Column> }
@@ -59,15 +59,15 @@ pub fn Current.drift(self, field: Field, cell: Int) -> Vec2 {
 }
 
 fn column_at(field: Field, cell: Int) -> Column {
-  softness = field.skin[cell].softness()
-  Column { depth: field.rock.molten[cell], head: field.head(cell), softness }
+  (softness, stretch) = (field.skin[cell].softness(), field.skin[cell].stretch())
+  Column { depth: field.rock.molten[cell], head: field.head(cell), softness, stretch }
 }
 
 // The units that should go from `a` to `b`, or the other way if it's negative.
 fn flux(a: Column, b: Column, last_flux: F32) -> F32 {
   depth = min(F32(a.depth + b.depth) * (0.5 / free_depth), 1)
   softness = max(a.softness, b.softness)
-  push = F32(a.head - b.head) * mix(tube_fluidity, open_fluidity, softness) * depth * depth
+  push = F32(a.head - b.head) * mix(tube_fluidity, open_fluidity, softness) * depth
   wanted = last_flux * tube_glide * (1 - softness) + push
   wanted * if wanted > 0 { openness(a, b) } else { openness(b, a) }
 }
@@ -76,7 +76,7 @@ fn flux(a: Column, b: Column, last_flux: F32) -> F32 {
 fn openness(from: Column, to: Column) -> F32 {
   if from.depth == 0 { return 0 }
   if to.depth > 0 { return 1 }
-  if from.depth < spreading_depth { 0 } else { from.softness }
+  if from.depth < spreading_depth { 0 } else { from.stretch }
 }
 
 fn exchange(edit field: Field, a: Int, b: Int, amount: F32) {

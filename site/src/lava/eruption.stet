@@ -44,7 +44,8 @@ pub fn Eruption.tick(edit self, supply: Size) -> Report {
   claim stays_set(old @field.rock, @field.rock)
   claim every hole in @wounds { (old @wounds).has(hole) or is_weakest(@field, hole.cell) }
   claim if result.breakout is some(cell) {
-    is_weakest(@field, cell) and @wounds.has(Wound { cell, opened_at: @field.ticks })
+    is_weakest(@field, cell)
+      and @wounds.has(Wound { cell, cause: :breakout, opened_at: @field.ticks })
   } else {
     @field.ticks % ticks_between_tests != 0 or holds_everywhere(@field)
   }
@@ -53,8 +54,10 @@ pub fn Eruption.tick(edit self, supply: Size) -> Report {
   @field.rock.erupt(@field.terrain.vent, supply)
   ticks = @field.ticks
   @wounds.retain(hole => hole.is_open(ticks))
-  var holes = @wounds.map(hole => hole.cell)
-  if supply > 0 { holes.push(@field.terrain.vent) }
+  var holes = copy @wounds
+  if supply > 0 {
+    holes.push(Wound { cell: @field.terrain.vent, cause: :vent, opened_at: ticks })
+  }
 
   cells = @field.active_cells()
   @move_lava(cells, holes)
@@ -62,7 +65,10 @@ pub fn Eruption.tick(edit self, supply: Size) -> Report {
   quenches = @cool(cells)
 
   breakout = if ticks % ticks_between_tests == 0 { crust.weakest_spot(@field) } else { none }
-  if breakout is some(cell) { @wounds.push(Wound { cell, opened_at: ticks }) }
+  if breakout is some(cell) {
+    @wounds.push(Wound { cell, cause: :breakout, opened_at: ticks })
+  }
+
   Report { breakout, quenches }
 }
 
@@ -73,7 +79,7 @@ pub fn Eruption.prod(edit self, point: Vec2) -> Touch {
 
   cell = nearest_lava(@field, point) else return dry_touch(@field, point)
   @wounds.retain(hole => hole.cell != cell)
-  @wounds.push(Wound { cell, opened_at: @field.ticks })
+  @wounds.push(Wound { cell, cause: :prod, opened_at: @field.ticks })
   if @field.skin[cell].is_crust() { :crust } else { :bare_lava }
 }
 
@@ -89,7 +95,7 @@ fn dry_touch(field: Field, point: Vec2) -> Touch {
   if field.rock.solid[cell] > 0 { :set_rock } else { :ground }
 }
 
-fn Eruption.move_lava(edit self, cells: [Int], holes: [Int]) {
+fn Eruption.move_lava(edit self, cells: [Int], holes: [Wound]) {
   for hole in holes { bare(edit @field, hole) }
   @current.flow(edit @field, cells)
 

@@ -17,7 +17,7 @@ fn run(edit eruption: Eruption, seconds: Int, supply: Size) -> Int {
 fn sealed_pool() -> Eruption {
   vent = map.cell_at(vec2(30, 24))
   var eruption = Eruption(Terrain { grid: map, bed: List.filled(map.size(), 9000), vent })
-  _ = run(edit eruption, 11, 3000)
+  _ = run(edit eruption, 20, 3000)
   eruption
 }
 
@@ -48,7 +48,7 @@ test "once it has all set, no prod moves it, but the vent can cover it again" {
   var eruption = sealed_pool()
   _ = run(edit eruption, 60, 0)
   before = eruption.field.rock.solid
-  expect before.sum() == 11 * 30 * 3000
+  expect before.sum() == 20 * 30 * 3000
   expect eruption.prod(vec2(30, 24)) == :set_rock
   _ = run(edit eruption, 2, 0)
   expect eruption.field.rock.solid == before

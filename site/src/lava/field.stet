@@ -5,7 +5,7 @@ import ./terrain { Terrain, sea_level }
 
 // A crust bears down on the lava under it, as if that were this much deeper. That's why lava wells
 // up wherever the crust is broken.
-const crust_load: F32 = 0.4
+const crust_load: F32 = 0.6
 
 pub const ticks_per_second = 30
 pub const tick_seconds: F32 = 1 / F32(ticks_per_second)

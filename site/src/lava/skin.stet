@@ -5,7 +5,7 @@ import shading { Vec2, exp, mix, smoothstep, vec2 }
 import ./grid { Grid }
 
 // Skin loses about two thirds of its warmth in this time.
-const cooling_seconds: F32 = 2.6
+const cooling_seconds: F32 = 2.7
 
 // Skin is crust at the first warmth, and doesn't hold the lava back at all at the second.
 const crust_warmth: F32 = 0.16
@@ -32,6 +32,9 @@ pub fn Patch.bare(now: F32) -> Patch { Patch { warmth: 1, formed_at: now } }
 pub fn Patch.is_crust(self) -> Bool { @warmth <= crust_warmth }
 
 pub fn Patch.softness(self) -> F32 { smoothstep(crust_warmth, runny_warmth, @warmth) }
+
+// How freely a front can advance. It stalls while the skin behind it is still coming on.
+pub fn Patch.stretch(self) -> F32 { smoothstep(crust_warmth * 1.6, runny_warmth * 1.2, @warmth) }
 
 // The share of the lava's speed that the skin takes on.
 pub fn Patch.drag(self) -> F32 { smoothstep(crust_warmth * 0.6, crust_warmth * 2, @warmth) }

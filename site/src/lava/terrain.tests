@@ -10,3 +10,12 @@ test "a seed decides the slope" {
   expect Terrain.generate(map, 1) == Terrain.generate(map, 1)
   expect Terrain.generate(map, 1) != Terrain.generate(map, 2)
 }
+
+test "the cone is open only toward the sea" (seed: u32) {
+  terrain = Terrain.generate(map, seed)
+  rises = [-11, 11, -11 * map.columns, 11 * map.columns].map(step => {
+    terrain.bed[terrain.vent + step] - terrain.bed[terrain.vent]
+  })
+
+  expect rises.map(rise => rise > 5000) == [true, false, true, true]
+}

@@ -1,23 +1,23 @@
 // A hole in the crust, where bare lava wells up until it heals.
-import shading { Vec2, smoothstep }
+import shading { Vec2, sin, smoothstep }
 
 import ./field { Field, tick_seconds, ticks_per_second }
 import ./skin { Patch }
 
-const open_ticks = ticks_per_second * 3 / 2
-const radius: F32 = 3
+// Lava rolls out over the crust around a hole, at up to `welling_speed` cells a second.
+pub table Cause | radius: F32 | open_ticks: Int      | welling_speed: F32 {
+  vent          | 4           | 1                    | 2.5
+  breakout      | 2.8         | ticks_per_second * 2 | 0.5
+  prod          | 3.4         | ticks_per_second * 3 | 2
+}
 
-// Lava rolls out over the crust around the hole, at up to this many cells a second.
-const welling_speed: F32 = 2.5
-const welling_radius: F32 = 9
+pub data Wound { cell: Int, cause: Cause, opened_at: Int }
 
-pub data Wound { cell: Int, opened_at: Int }
+pub fn Wound.is_open(self, ticks: Int) -> Bool { ticks - @opened_at < @cause.open_ticks }
 
-pub fn Wound.is_open(self, ticks: Int) -> Bool { ticks - @opened_at < open_ticks }
-
-pub fn bare(edit field: Field, hole: Int) {
+pub fn bare(edit field: Field, hole: Wound) {
   grid = field.terrain.grid
-  center = grid.point_of(hole)
+  (center, radius) = (grid.point_of(hole.cell), hole.cause.radius)
   for cell in grid.cells_near(center, radius) {
     if not field.is_molten(cell) { continue }
     share = 0.5 * smoothstep(radius, 0.5, (grid.point_of(cell) - center).length())
@@ -26,13 +26,14 @@ pub fn bare(edit field: Field, hole: Int) {
 }
 
 // Adds one tick's welling from the hole to how far the lava in each cell has moved.
-pub fn well_up(edit drift: [Vec2], field: Field, hole: Int) {
+pub fn well_up(edit drift: [Vec2], field: Field, hole: Wound) {
   grid = field.terrain.grid
-  center = grid.point_of(hole)
-  for cell in grid.cells_near(center, welling_radius) {
+  (center, radius) = (grid.point_of(hole.cell), hole.cause.radius)
+  for cell in grid.cells_near(center, radius * 3) {
     if not field.is_molten(cell) { continue }
     away = grid.point_of(cell) - center
-    speed = welling_speed * smoothstep(welling_radius, radius, away.length())
+    unevenness = 1 + 0.8 * sin(away.y.atan2(away.x) * F32(1 + hole.cell % 3) + F32(hole.cell))
+    speed = hole.cause.welling_speed * unevenness * smoothstep(radius * 3, radius, away.length())
     drift[cell] += away.normalize_or_zero() * (speed * tick_seconds)
   }
 }

@@ -4,12 +4,13 @@ import shading { Rgb, Vec2, black, direction, mix, rgb, smoothstep, vec2 }
 
 import ./image { Image, pixels_per_cell }
 import ./texture { Texture }
-import /site/src/lava/terrain { Terrain }
+import /site/src/lava/terrain { Terrain, cone_radius }
 
 const soil = rgb(0.052, 0.043, 0.038)
 const dark_moss = rgb(0.014, 0.036, 0.025)
 const pale_moss = rgb(0.042, 0.07, 0.032)
 const sand = rgb(0.15, 0.13, 0.11)
+const cinders = rgb(0.05, 0.028, 0.024)
 const stone = rgb(0.06, 0.062, 0.072)
 const dark_frond = rgb(0.022, 0.085, 0.05)
 const pale_frond = rgb(0.075, 0.16, 0.055)
@@ -22,14 +23,18 @@ pub fn paint_ground(terrain: Terrain, clouds: Texture, seed: u32) -> Image {
   for y in 0..image.height {
     for x in 0..image.width {
       spot = vec2(F32(x), F32(y)) + shift
-      image.colors[y * image.width + x] = earth(clouds, spot, bed_under(terrain, x, y))
+      height = bed_under(terrain, x, y)
+      rise = bed_under(terrain, min(x + 4, image.width - 1), min(y + 4, image.height - 1)) - height
+      color = earth(clouds, spot, height, from_vent(terrain, x, y))
+      image.colors[y * image.width + x] = color * (1 + 0.85 * rise / (rise.abs() + 1100))
     }
   }
 
   for _ in 0..terrain.grid.size() / 45 {
     (x, y) = (rng.below(image.width), rng.below(image.height))
     spot = vec2(F32(x), F32(y))
-    if lushness(clouds, spot + shift) < 0.1 or bed_under(terrain, x, y) < top_of_beach * 1.6 {
+    is_barren = from_vent(terrain, x, y) < 1.3 or bed_under(terrain, x, y) < top_of_beach * 1.6
+    if is_barren or lushness(clouds, spot + shift) < 0.1 {
       paint_stone(edit image, spot, 1 + 4 * between(edit rng, 0, 1).powi(5))
     } else if rng.chance(0.6) {
       paint_fern(edit image, spot, edit rng)
@@ -50,12 +55,20 @@ fn bed_under(terrain: Terrain, x: Int, y: Int) -> F32 {
   mix(above, below, part.y)
 }
 
+// This is 1 at the foot of the cone.
+fn from_vent(terrain: Terrain, x: Int, y: Int) -> F32 {
+  point = vec2(F32(x), F32(y)) / F32(pixels_per_cell)
+  (point - terrain.grid.point_of(terrain.vent)).length() / cone_radius
+}
+
 fn lushness(clouds: Texture, spot: Vec2) -> F32 { clouds.at(spot * 0.13) }
 
-fn earth(clouds: Texture, spot: Vec2, height: F32) -> Rgb {
+fn earth(clouds: Texture, spot: Vec2, height: F32, remoteness: F32) -> Rgb {
   (tufts, grit) = (clouds.at(spot * 1.7), clouds.at(spot * 9.3))
   moss = dark_moss.mix(pale_moss, smoothstep(-0.9, 0.9, clouds.at(spot * 0.37) + tufts * 0.5))
-  inland = soil.mix(moss, smoothstep(-0.5, -0.1, lushness(clouds, spot) + tufts * 0.3))
+  meadow = soil.mix(moss, smoothstep(-0.65, -0.2, lushness(clouds, spot) + tufts * 0.3))
+  inland =
+    (cinders * (1 + tufts * 0.4)).mix(meadow, smoothstep(0.8, 1.25, remoteness + tufts * 0.12))
   damp_sand = sand * mix(0.4, 1, smoothstep(0, top_of_beach * 0.5, height))
   color = damp_sand.mix(inland, smoothstep(0.7, 1.2, height / top_of_beach + tufts * 0.3))
   facing_light = clouds.at((spot + vec2(3, 3)) * 0.3) - clouds.at(spot * 0.3)

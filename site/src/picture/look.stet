@@ -37,7 +37,7 @@ pub fn look_at(field: Field, heights: [F32], cell: Int) -> Look {
     formed_at: patch.formed_at,
     // Where new skin meets old, the ropes would be too close together to draw.
     crumple: patch.crumple * smoothstep(2.2, 0.9, seconds_per_cell),
-    grain: grid.point_of(cell) - patch.traveled * 0.8 + vec2(0.3, 0.2) * patch.formed_at,
+    grain: grid.point_of(cell) - patch.traveled * 0.55 + vec2(0.6, 0.4) * patch.formed_at,
     height: heights[cell],
     slope: gradient(grid.columns, cell, other => heights[other]),
     hollow: hollow(grid.neighbors(cell), heights, cell),

@@ -38,9 +38,9 @@ pub inline fn shade(look: Look, grit: F32, clouds: Texture, plates: Texture) -> 
   crease = smoothstep(0.02, 0.19, look.hollow + mottle * 0.05)
 
   // Skin forms first on the crests and in flecks, and the heat lingers in between.
-  warmth = sqrt(max(look.warmth, 0))
+  warmth = sqrt(max(look.warmth, 0)) * 0.97
   forming = warmth * (1 - warmth) * 4
-  thinness = mottle * 0.13 + grit * 0.05 + max(trough * 0.5, max(crease, crack) * 0.4) - 0.3
+  thinness = mottle * 0.15 + grit * 0.05 + max(trough * 0.5, max(crease, crack) * 0.3) - 0.3
   heat =
     max(warmth + forming * thinness, look.embers * max(crack * 0.8, crease * (0.6 + mottle * 0.2)))
 
