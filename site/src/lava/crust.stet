@@ -2,6 +2,7 @@
 import shading { random, sqrt }
 
 import ./field { Field }
+import ./terrain { sea_level }
 
 // A crust thickens with the square root of its age.
 const young_strength: F32 = 4600
@@ -14,7 +15,8 @@ pub fn has_crust(field: Field, cell: Int) -> Bool {
   field.is_molten(cell) and field.skin[cell].is_crust()
 }
 
-// How far the lava's head is above the lowest place that it could escape to.
+// How far the lava's head is above the lowest place that it could escape to. The sea pushes back,
+// so no place counts as lower than that.
 pub fn pressure(field: Field, cell: Int) -> Int {
   grid = field.terrain.grid
   var outlet = field.surface(cell)
@@ -22,7 +24,7 @@ pub fn pressure(field: Field, cell: Int) -> Int {
     if not grid.is_border(neighbor) { outlet = min(outlet, field.surface(neighbor)) }
   }
 
-  field.head(cell) - outlet
+  field.head(cell) - max(outlet, sea_level)
 }
 
 pub fn strength(field: Field, cell: Int) -> Int {

@@ -36,3 +36,9 @@ test "neither bare lava nor set rock has a crust to break" {
   field.rock.set(at(9, 5), 90_000)
   expect weakest_spot(field) is none
 }
+
+test "under the sea, only the head above the water is pressure" {
+  var field = Field(ramp(-1500, 0))
+  add_lava(edit field, at(5, 5), 1000, warmth: 0)
+  expect pressure(field, at(5, 5)) == 100
+}
