@@ -16,7 +16,7 @@ pub fn has_crust(field: Field, cell: Int) -> Bool {
 }
 
 // How far the lava's head is above the lowest place that it could escape to. The sea pushes back,
-// so no place counts as lower than that.
+// so a drop under water counts for half.
 pub fn pressure(field: Field, cell: Int) -> Int {
   grid = field.terrain.grid
   var outlet = field.surface(cell)
@@ -24,7 +24,7 @@ pub fn pressure(field: Field, cell: Int) -> Int {
     if not grid.is_border(neighbor) { outlet = min(outlet, field.surface(neighbor)) }
   }
 
-  field.head(cell) - max(outlet, sea_level)
+  field.head(cell) - max(outlet, (outlet + sea_level) / 2)
 }
 
 pub fn strength(field: Field, cell: Int) -> Int {

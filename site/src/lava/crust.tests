@@ -37,8 +37,8 @@ test "neither bare lava nor set rock has a crust to break" {
   expect weakest_spot(field) is none
 }
 
-test "under the sea, only the head above the water is pressure" {
+test "a drop under water counts for half" {
   var field = Field(ramp(-1500, 0))
   add_lava(edit field, at(5, 5), 1000, warmth: 0)
-  expect pressure(field, at(5, 5)) == 100
+  expect pressure(field, at(5, 5)) == 100 + 750
 }

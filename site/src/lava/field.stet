@@ -7,6 +7,9 @@ import ./terrain { Terrain, sea_level }
 // up wherever the crust is broken.
 const crust_load: F32 = 0.6
 
+// The load stops growing at this depth, or the roof of a deep pond would never stop bursting.
+const loaded_depth = 6000
+
 pub const ticks_per_second = 30
 pub const tick_seconds: F32 = 1 / F32(ticks_per_second)
 
@@ -31,7 +34,7 @@ pub fn Field.is_under_water(self, cell: Int) -> Bool { @surface(cell) < sea_leve
 
 // The height that the cell's lava would rise to through a hole in its skin.
 pub fn Field.head(self, cell: Int) -> Int {
-  load = F32(@rock.molten[cell]) * crust_load * (1 - @skin[cell].softness())
+  load = F32(min(@rock.molten[cell], loaded_depth)) * crust_load * (1 - @skin[cell].softness())
   @surface(cell) + load.to_int_clamped()
 }
 

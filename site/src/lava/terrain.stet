@@ -39,7 +39,7 @@ fn height_of(grid: Grid, cell: Int, seed: u64) -> F64 {
   inland = length * (land_share + 0.05 * bays) - point.x
   slope = if inland > 0.0 { land_slope } else { seabed_slope }
   off_middle = (point.y / breadth * 2.0 - 1.0).abs()
-  walls = valley_depth * off_middle.powi(3) * (1.0 - point.x / length)
+  walls = valley_depth * off_middle.powi(3) * (1.0 - 0.6 * point.x / length)
 
   // Hummocks fade toward the shore, where their hollows would be below the sea.
   inland * slope + walls + hummocks * min(hummock_height, inland.abs() * land_slope * 0.6)

@@ -5,10 +5,10 @@ import ./field { Field, tick_seconds, ticks_per_second }
 import ./skin { Patch }
 
 // Lava rolls out over the crust around a hole, at up to `welling_speed` cells a second.
-pub table Cause | radius: F32 | open_ticks: Int      | welling_speed: F32 {
-  vent          | 4           | 1                    | 2.5
-  breakout      | 2.8         | ticks_per_second * 2 | 0.5
-  prod          | 3.4         | ticks_per_second * 3 | 2
+pub table Cause | radius: F32 | open_ticks: Int          | welling_speed: F32 {
+  vent          | 4           | 1                        | 2.5
+  breakout      | 2.8         | ticks_per_second * 5 / 3 | 0.5
+  prod          | 3.4         | ticks_per_second * 3     | 2
 }
 
 pub data Wound { cell: Int, cause: Cause, opened_at: Int }
