@@ -29,6 +29,9 @@ main {
   position: absolute;
   width: 100%;
   height: 100%;
+  cursor: none;
+  touch-action: none;
+  outline-offset: -3px;
 }
 
 .scene header {
@@ -42,4 +45,9 @@ h1 {
   margin: 0;
   font-size: clamp(1.4rem, 3.2vw, 2.4rem);
   line-height: 1.1;
+}
+
+.scene header p {
+  margin: 0.3rem 0 0;
+  font-size: clamp(0.85rem, 1.4vw, 1.05rem);
 }

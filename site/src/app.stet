@@ -1,5 +1,6 @@
 import site
 
+import ./session
 import ./stage { Stage }
 
 const config = site.Config { base: "./", wasm: ["site/src/scene"] }
@@ -8,7 +9,10 @@ view Page() {
   <main class="dark">
     <section class="scene">
       <Stage/>
-      <header><h1>"Poke the Lava"</h1></header>
+      <header>
+        <h1>"Poke the Lava"</h1>
+        <p role="status">{session.remark}</p>
+      </header>
     </section>
   </main>
 }

@@ -1,5 +1,7 @@
 import test_tabs { BrowserTab, css, open_blank_tab, wait }
 
+import ./remarks
+
 with test_tabs
 
 const canvas = css("canvas")
@@ -15,6 +17,7 @@ fn open_page(width: Int = 750, height: Int = 520) -> BrowserTab {
 }
 
 test "the sea is on the right, or at the bottom of an upright phone" {
+  set_time_limit(3m)
   tab = open_page()
   right = tab.color_at(canvas, 740, 200)
   expect right.b > 2 * right.r
@@ -22,4 +25,64 @@ test "the sea is on the right, or at the bottom of an upright phone" {
   wait(1s)
   bottom = tab.color_at(canvas, 100, tab.bounding_box(canvas).height - 5)
   expect bottom.b > 2 * bottom.r
+}
+
+fn remark(tab: BrowserTab) -> Text { tab.texts(css("header p")).join("") }
+
+fn poke(tab: BrowserTab, x: F64, y: F64) {
+  tab.point_at(canvas, x, y)
+  tab.pointer_down()
+  tab.pointer_up()
+  wait(600ms)
+}
+
+// The flow starts out along the middle of the stage, and has a crust by this far from the left.
+const crust_x = 220.0
+
+fn middle(tab: BrowserTab) -> F64 { tab.bounding_box(canvas).height / 2.0 }
+
+// This looks just beside the point, since the stick may be covering it.
+fn is_bare(tab: BrowserTab, x: F64, y: F64) -> Bool {
+  color = tab.color_at(canvas, x - 7.0, y)
+  color.r > 240 and color.g > 130 and color.b < 130
+}
+
+test "a poke bares the lava under the crust, which then skins over" {
+  set_time_limit(3m)
+  tab = open_page()
+  expect remark(tab) == remarks.welcome and not is_bare(tab, crust_x, middle(tab))
+  poke(tab, crust_x, middle(tab))
+  expect remark(tab).starts_with("You're through!") and is_bare(tab, crust_x, middle(tab))
+  wait(6s)
+  expect not is_bare(tab, crust_x, middle(tab))
+}
+
+test "a held finger keeps its hole open, until the touch is canceled" {
+  set_time_limit(3m)
+  tab = open_page()
+  tab.finger_down(canvas, crust_x, middle(tab))
+  wait(7s)
+  expect is_bare(tab, crust_x, middle(tab))
+  tab.cancel_touch()
+  wait(7s)
+  expect not is_bare(tab, crust_x, middle(tab))
+}
+
+test "a poke that misses says what it hit" {
+  set_time_limit(3m)
+  tab = open_page()
+  poke(tab, 100, 400)
+  expect remark(tab).starts_with("That's only the ground.") and not is_bare(tab, 100, 400)
+  poke(tab, 730, 200)
+  expect remark(tab).starts_with("That's the sea.")
+}
+
+test "the keyboard moves the stick and pokes" {
+  set_time_limit(3m)
+  tab = open_page()
+  tab.focus(canvas)
+  for _ in 0..30 { tab.press("right") }
+  tab.press("space")
+  wait(600ms)
+  expect remark(tab).starts_with("That's the sea.")
 }

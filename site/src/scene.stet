@@ -1,13 +1,15 @@
 // An eruption and its painter. This runs as Wasm in a worker, and hands the page a frame at a time.
-import ./lava/eruption { Eruption }
+import shading { Vec2 }
+
+import ./lava/eruption { Eruption, Touch }
 import ./lava/grid { Grid }
 import ./lava/terrain { Terrain }
 import ./picture/painter { Painter }
 
 // What the page asks for.
-pub data Orders { ticks: Size, supply: Size }
+pub data Orders { ticks: Size, supply: Size, prods: List<Vec2> = [] }
 
-pub data Frame { pixels: List<u8> }
+pub data Frame { pixels: List<u8>, touches: List<Touch> }
 
 pub unique type Scene { eruption: Eruption, painter: Painter }
 
@@ -17,11 +19,12 @@ export fn Scene.new(grid: Grid, seed: u32) -> Scene {
 }
 
 export fn Scene.advance(edit self, orders: Orders) -> Frame {
+  touches = orders.prods.map(point => @eruption.prod(point))
   for _ in 0..orders.ticks {
     _ = @eruption.tick(orders.supply)
     @painter.follow(@eruption.field)
   }
 
   @painter.paint(@eruption.field)
-  Frame { pixels: @painter.pixels }
+  Frame { pixels: @painter.pixels, touches }
 }

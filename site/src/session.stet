@@ -6,7 +6,9 @@ import worker
 import ./camera { Camera, grid_for }
 import ./lava/field { ticks_per_second }
 import ./picture/image
+import ./remarks
 import ./scene { Frame, Orders, Scene }
+import ./stick { Hand, Stick }
 
 const tick_milliseconds = 1000.0 / F64(ticks_per_second)
 
@@ -19,10 +21,36 @@ const head_start_ticks = 20 * ticks_per_second
 pub var stage = vec2(0, 0)
 pub var grid = grid_for(vec2(0, 0))
 pub var picture: OffscreenCanvas? = none
+pub var poker = Stick(vec2(0, 0))
+pub var remark: Text = remarks.welcome
+
+// Only the first thing that a poke hits gets a remark, so that a drag doesn't chatter.
+var is_remark_due = false
 
 pub live camera = Camera(@grid, @stage)
 
 pub fn resize(size: Vec2) { @stage = size }
+
+pub fn move_stick(hand: Hand, spot: Vec2) {
+  @poker.move_to(hand, @camera.to_map(spot.max(vec2(0, 0)).min(@stage)))
+}
+
+pub fn press_stick(hand: Hand) {
+  if @poker.pressed_by is none { @is_remark_due = true }
+  @poker.press(hand)
+}
+
+pub fn release_stick(hand: Hand) { @poker.release(hand) }
+
+pub fn pass_time(seconds: F32) { @poker.pass_time(seconds) }
+
+// A button that's let go in another window is never reported.
+task drop_stick {
+  loop {
+    await Window.wait_for(["blur"])
+    if @poker.pressed_by is some(hand) { release_stick(hand) }
+  }
+}
 
 task erupt {
   run while @stage.x > 0
@@ -31,9 +59,13 @@ task erupt {
   var kept = await worker.keep(() => Scene(map, seed)) else return
   var ticks = head_start_ticks, played_until = await Window.next_frame()
   @grid = map
+  @poker = Stick(vec2(F32(map.columns), F32(map.rows)) * 0.56)
   loop {
-    orders = Orders { ticks, supply: 7500 }
-    if ticks > 0 { show(await kept.run((edit it) => it.advance(orders))) }
+    if ticks > 0 {
+      orders = Orders { ticks, supply: 10_000, prods: @poker.take_prods() }
+      show(await kept.run((edit it) => it.advance(orders)))
+    }
+
     due = ((await Window.next_frame() - played_until) / tick_milliseconds).round()
     played_until += due * tick_milliseconds
     ticks = due.to_int_clamped(0, most_ticks_per_frame)
@@ -41,9 +73,18 @@ task erupt {
 }
 
 fn show(frame: Frame) {
+  keep_picture(frame.pixels)
+  for touch in frame.touches { @poker.feel(touch) }
+  if @is_remark_due and frame.touches.first() is some(touch) {
+    @remark = remarks.about(touch)
+    @is_remark_due = false
+  }
+}
+
+fn keep_picture(pixels: [u8]) {
   (width, height) = (image.width_for(@grid), image.height_for(@grid))
   canvas = @picture else OffscreenCanvas(width, height)
   pen = canvas.get_context("2d") else return
-  pen.put_image_data(ImageData(Uint8ClampedArray(frame.pixels), width), 0, 0)
+  pen.put_image_data(ImageData(Uint8ClampedArray(pixels), width), 0, 0)
   @picture = canvas
 }

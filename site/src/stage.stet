@@ -3,21 +3,64 @@ import browser
 import shading { vec2 }
 
 import ./session
+import ./stick_drawing { draw_stick }
+
+// An arrow key moves the stick this many pixels.
+const key_step: F32 = 14
 
 pub view Stage() {
   <canvas
-    role="img"
-    aria-label="A lava flow, creeping down a slope to the sea"
+    role="application"
+    aria-label="The lava flow. The arrow keys move the stick, and Space pokes."
+    tabindex="0"
     on.mount={await animate(element)}
+    on.pointerdown={
+      follow(event)
+      if event.button == 0 { session.press_stick(:pointer(event.id)) }
+    }
+    on.pointermove={follow(event)}
+    on.pointerup={session.release_stick(:pointer(event.id))}
+    on.pointercancel={session.release_stick(:pointer(event.id))}
+    on.keydown={steer(event)}
+    on.keyup={if event.key == " " { session.release_stick(:keyboard) }}
+    on.blur={session.release_stick(:keyboard)}
   ></canvas>
+}
+
+fn follow(event: PointerEvent) {
+  session.move_stick(:pointer(event.id), vec2(F32(event.x), F32(event.y)))
+}
+
+fn steer(event: KeyEvent) {
+  match event.key {
+    "ArrowLeft" => nudge(-key_step, 0)
+    "ArrowRight" => nudge(key_step, 0)
+    "ArrowUp" => nudge(0, -key_step)
+    "ArrowDown" => nudge(0, key_step)
+    " " => session.press_stick(:keyboard)
+    else => return
+  }
+
+  event.prevent_default()
+}
+
+fn nudge(right: F32, down: F32) {
+  session.move_stick(:keyboard, session.camera.to_stage(session.poker.tip) + vec2(right, down))
 }
 
 fn animate(canvas: HTMLCanvasElement) {
   pen = canvas.get_context("2d", alpha: false) else return
+  var last_frame = await Window.next_frame()
   loop {
-    _ = await Window.next_frame()
     fit(canvas, pen)
-    draw_map(pen)
+    if session.picture is some(picture) {
+      draw_map(pen, picture)
+      draw_stick(pen, session.poker, session.camera, session.stage)
+    }
+
+    now = await Window.next_frame()
+    session.pass_time(F32(min(now - last_frame, 200.0) / 1000.0))
+    last_frame = now
   }
 }
 
@@ -33,8 +76,7 @@ fn fit(canvas: HTMLCanvasElement, pen: CanvasRenderingContext2D) {
   session.resize(size)
 }
 
-fn draw_map(pen: CanvasRenderingContext2D) {
-  picture = session.picture else return
+fn draw_map(pen: CanvasRenderingContext2D, picture: OffscreenCanvas) {
   camera = session.camera
   pen.save()
   pen.transform(camera.scale, 0, 0, camera.scale, camera.origin.x, camera.origin.y)

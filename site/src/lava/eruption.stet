@@ -77,15 +77,17 @@ pub fn Eruption.prod(edit self, point: Vec2) -> Touch {
   claim identical(@field, old @field)
   claim every hole in @wounds { (old @wounds).has(hole) or @field.is_molten(hole.cell) }
 
-  cell = nearest_lava(@field, point) else return dry_touch(@field, point)
+  cell = lava_in_reach(@field, @wounds, point) else return dry_touch(@field, point)
   @wounds.retain(hole => hole.cell != cell)
   @wounds.push(Wound { cell, cause: :prod, opened_at: @field.ticks })
   if @field.skin[cell].is_crust() { :crust } else { :bare_lava }
 }
 
-fn nearest_lava(field: Field, point: Vec2) -> Int? {
+// The stick slips into a hole that's already open, so that holes don't pile up as it's wiggled.
+fn lava_in_reach(field: Field, holes: [Wound], point: Vec2) -> Int? {
   grid = field.terrain.grid
   molten = grid.cells_near(point, stick_reach).filter(cell => field.is_molten(cell))
+  if holes.first_where(hole => molten.has(hole.cell)) is some(open) { return open.cell }
   molten.min_by(cell => (grid.point_of(cell) - point).length())
 }
 

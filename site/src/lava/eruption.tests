@@ -63,6 +63,13 @@ test "the stick tells the ground from the sea, and opens nothing in either" {
   expect eruption.wounds.is_empty()
 }
 
+test "a stick that's wiggled in a hole keeps just that one open" {
+  var eruption = Eruption(ramp(50_000, 0))
+  _ = run(edit eruption, 1, 5000)
+  for x in [4, 5, 3, 4] { _ = eruption.prod(vec2(F32(x), 5)) }
+  expect eruption.wounds.map(hole => plot.point_of(hole.cell)) == [vec2(4, 5)]
+}
+
 type Move = feed(u16) | poke(i8, i8)
 type Moves = List<Move> where it.size <= 8
 

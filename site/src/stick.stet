@@ -1,0 +1,68 @@
+// The stick: where its tip is on the map, who is pressing it down, and how hot it has got.
+import shading { Vec2, exp, mix }
+
+import ./lava/eruption { Touch }
+
+// A dragged tip prods this many cells apart, which leaves no gaps in the gash.
+const prod_spacing: F32 = 2
+
+const burning_seconds: F32 = 9
+
+pub type Hand = pointer(id: Int) | keyboard
+
+pub type Stick {
+  pub readonly tip: Vec2,
+  pub readonly pressed_by: Hand? = none,
+  // Each of these is from 0 to 1.
+  pub readonly lift: F32 = 1,
+  pub readonly heat: F32 = 0,
+  pub readonly charring: F32 = 0,
+  // Where it has prodded since the lava was last told.
+  prods: List<Vec2> = [],
+}
+
+pub fn Stick.new(tip: Vec2) -> Stick { Stick { tip } }
+
+// While one hand presses the stick down, any other is ignored.
+fn Stick.obeys(self, hand: Hand) -> Bool { @pressed_by is none or @pressed_by == hand }
+
+pub fn Stick.move_to(edit self, hand: Hand, point: Vec2) {
+  if not @obeys(hand) { return }
+  if @pressed_by is not none {
+    steps = ((point - @tip).length() / prod_spacing).ceil().to_int_clamped(0)
+    for step in 1..=steps { @prods.push(@tip.mix(point, F32(step) / F32(steps))) }
+  }
+
+  @tip = point
+}
+
+pub fn Stick.press(edit self, hand: Hand) {
+  if @pressed_by is not none { return }
+  @pressed_by = hand
+  @lift = 0
+  @prods.push(@tip)
+}
+
+pub fn Stick.release(edit self, hand: Hand) {
+  if @obeys(hand) { @pressed_by = none }
+}
+
+// A stick that's held down goes on prodding, which keeps its hole open.
+pub fn Stick.take_prods(edit self) -> List<Vec2> {
+  if @pressed_by is not none and @prods.is_empty() { return [@tip] }
+  replace(edit @prods, [])
+}
+
+pub fn Stick.feel(edit self, touch: Touch) {
+  match touch {
+    :crust | :bare_lava => @heat = 1
+    :sea => @heat = 0
+    :set_rock | :ground => {}
+  }
+}
+
+pub fn Stick.pass_time(edit self, seconds: F32) {
+  if @pressed_by is none { @lift = mix(1, @lift, exp(-seconds * 9)) }
+  @charring = min(@charring + @heat * seconds / 30, 1)
+  @heat = max(@heat - seconds / burning_seconds, 0)
+}
