@@ -25,6 +25,7 @@ export fn Scene.advance(edit self, orders: Orders) -> Frame {
     @painter.follow(@eruption.field)
   }
 
-  @painter.paint(@eruption.field)
+  // If frames are far apart, more rows are repainted in each, or they'd show as stripes.
+  @painter.paint(@eruption.field, orders.ticks.ceil_div(2))
   Frame { pixels: @painter.pixels, touches }
 }

@@ -17,6 +17,8 @@ import /site/src/lava/terrain { Terrain }
 const firelight = rgb(42, 6, 0.2)
 const haze = rgb(0.5, 0.05, 0.002)
 
+const longest_wait = 10
+
 const pixel_size: F32 = 1 / F32(pixels_per_cell)
 
 pub type Painter {
@@ -28,7 +30,7 @@ pub type Painter {
   looks: List<Look>,
   // Whether each square showed just the ground when it was last painted.
   is_plain: List<Bool>,
-  frames: Int = 0,
+  turn: Int = 0,
   // There are four bytes for each pixel, as a canvas wants them.
   pub readonly pixels: List<u8>,
 }
@@ -51,9 +53,13 @@ pub fn Painter.new(terrain: Terrain, seed: u32) -> Painter {
 // Call this after every tick, whether or not that tick is painted.
 pub fn Painter.follow(edit self, field: Field) { @relief.follow(field) }
 
-// Repaints the squares that may have changed.
-pub fn Painter.paint(edit self, field: Field) {
+// Repaints every square that isn't just ground.
+pub fn Painter.paint_all(edit self, field: Field) { @paint(field, longest_wait) }
+
+// Most of the picture changes slowly, so its rows take turns to be repainted.
+pub fn Painter.paint(edit self, field: Field, turns: Int) {
   grid = field.terrain.grid
+  @turn += turns
   settings = settings_of(field)
   heights = @relief.heights(field)
   for cell, here in settings {
@@ -67,24 +73,28 @@ pub fn Painter.paint(edit self, field: Field) {
       cell = row * grid.columns + column
       corners = [cell, cell + 1, cell + grid.columns, cell + grid.columns + 1]
       is_plain = corners.all(corner => settings[corner].is_plain())
-      is_due = @frames == 0 or (@frames + row) % patience(settings[cell], @looks[cell]) == 0
+      is_due = (@turn + row) % patience(settings[cell], @looks[cell]) < turns
       if not is_due or (is_plain and @is_plain[cell]) { continue }
       @is_plain[cell] = is_plain
       @paint_square(Square { column, row, corners }, settings, field.now())
     }
   }
-
-  @frames += 1
 }
 
-// Most of the picture changes slowly, so its rows take turns. This is how many frames one may wait.
+// How many turns a square may wait.
 fn patience(here: Setting, lava: Look) -> Int {
   if here.has_lava() and lava.warmth > 0.1 { return 1 }
   if here.height < wave_height {
     return if here.height > -surf_depth { 2 } else { 5 }
   }
 
-  if here.firelight > 0.02 or lava.warmth > 0.02 { 3 } else { 10 }
+  is_changing = if here.has_lava() {
+    lava.warmth > 0.02 or here.firelight > 0.02
+  } else {
+    here.firelight > 0
+  }
+
+  if is_changing { 2 } else { longest_wait }
 }
 
 // Its corners are the cells to its northwest, northeast, southwest and southeast.

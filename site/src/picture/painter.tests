@@ -10,7 +10,7 @@ fn shade_at(painter: Painter, column: Int, row: Int) -> Shade {
 
 fn painted(field: Field) -> Painter {
   var painter = Painter(field.terrain, 1)
-  painter.paint(field)
+  painter.paint_all(field)
   painter
 }
 
@@ -38,8 +38,18 @@ test "bare lava glows where it lies, and its skin darkens as it cools" {
 test "lava that has set stays in the picture, as dark rock with no glow" {
   var field = pool(1), painter = painted(field)
   for cell in 0..plot.size() { field.rock.set(cell, 4000) }
-  for _ in 0..10 { painter.paint(field) }
+  painter.paint_all(field)
   (rock, ground) = (shade_at(painter, 5, 5), shade_at(painted(plain()), 5, 5))
   expect rock.red < rock.blue < 100
   expect ground.blue < ground.green
+}
+
+test "taking turns soon gives the same picture as painting it all" {
+  turns = each(1, 2, 3)
+  var patient = painted(pool(1)), thorough = painted(pool(1))
+  for _ in 0..longest_wait.ceil_div(turns) { patient.paint(pool(0), turns) }
+  for _ in 0..longest_wait.ceil_div(turns) { patient.paint(plain(), turns) }
+  thorough.paint_all(pool(0))
+  thorough.paint_all(plain())
+  expect patient.pixels == thorough.pixels
 }

@@ -26,13 +26,13 @@ pub inline fn under_water(
   depth = wave_height * surge - height
   if depth <= 0 { return bottom }
 
-  swell = clouds.at(vec2(spot.x * 1.1 + now * 9, spot.y * 0.35))
-  chop = clouds.at(vec2(spot.x * 1.5 - now * 4, spot.y * 1.1 + now * 5))
+  swell = clouds.at(vec2(spot.x * 1.1 + now * 6, spot.y * 0.35))
+  chop = clouds.at(vec2(spot.x * 1.5 - now * 3, spot.y * 1.1 + now * 4))
   water = shallows.mix(deeps, depth / (depth + 2600)) * (1 + swell * 0.22 + surge * 0.3)
   ripple = saturate(1 - abs(swell + chop * 0.5) * 1.4) * saturate(0.8 + chop * 0.4)
   color = bottom.mix(water, depth / (depth + 350)) + glint * (ripple * ripple * ripple)
 
   surf = saturate(1 - depth / 900) * 0.45 + surge * saturate(1 - depth / surf_depth) * 0.6
   lace = smoothstep(0, 0.8, surf - abs(chop + swell * 0.5) * 0.9)
-  color.mix(foam, lace * saturate(depth / 40))
+  color.mix(foam, lace * saturate(depth / 120))
 }
