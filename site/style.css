@@ -51,3 +51,67 @@ h1 {
   margin: 0.3rem 0 0;
   font-size: clamp(0.85rem, 1.4vw, 1.05rem);
 }
+
+.dashboard {
+  display: flex;
+  flex-wrap: wrap;
+  align-items: center;
+  justify-content: space-between;
+  gap: 0.5rem 1.5rem;
+  padding: 0.6rem 1.4rem;
+  border-top: 1px solid #2e2827;
+}
+
+.dashboard dl {
+  display: flex;
+  gap: 1.5rem;
+  margin: 0;
+}
+
+.dashboard dt {
+  color: var(--ash);
+  font-size: 0.68rem;
+  letter-spacing: 0.07em;
+  text-transform: uppercase;
+  white-space: nowrap;
+}
+
+.dashboard dd {
+  position: relative;
+  margin: 0;
+  font-size: 1.05rem;
+  font-variant-numeric: tabular-nums;
+  line-height: 1.5rem;
+  white-space: nowrap;
+}
+
+/* Each figure has room to grow, so that nothing shifts as it does. */
+.ledger div { min-width: 6.2rem }
+.land { min-width: 4.8rem }
+
+.molten dd { color: var(--lava) }
+.solid dd::before { content: "+" }
+.erupted dd::before { content: "=" }
+
+.ledger dd::before {
+  position: absolute;
+  left: -1.1rem;
+  color: var(--ash);
+}
+
+.strain {
+  width: 6.5rem;
+  height: 0.5rem;
+  margin-block: 0.5rem;
+  overflow: hidden;
+  border-radius: 1rem;
+  background: linear-gradient(90deg, #5c1408, #e8390c 60%, #ffd35c);
+}
+
+/* This covers the part of the gauge that hasn't been reached. */
+.strain div {
+  height: 100%;
+  margin-left: auto;
+  background: #332d2c;
+  transition: width 0.25s linear;
+}

@@ -1,5 +1,6 @@
 import site
 
+import ./dashboard { Dashboard }
 import ./session
 import ./stage { Stage }
 
@@ -14,5 +15,6 @@ view Page() {
         <p role="status">{session.remark}</p>
       </header>
     </section>
+    <Dashboard/>
   </main>
 }

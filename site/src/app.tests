@@ -71,8 +71,8 @@ test "a held finger keeps its hole open, until the touch is canceled" {
 test "a poke that misses says what it hit" {
   set_time_limit(3m)
   tab = open_page()
-  poke(tab, 100, 400)
-  expect remark(tab).starts_with("That's only the ground.") and not is_bare(tab, 100, 400)
+  poke(tab, 400, 30)
+  expect remark(tab).starts_with("That's only the ground.") and not is_bare(tab, 400, 30)
   poke(tab, 730, 200)
   expect remark(tab).starts_with("That's the sea.")
 }
@@ -85,4 +85,19 @@ test "the keyboard moves the stick and pokes" {
   tab.press("space")
   wait(600ms)
   expect remark(tab).starts_with("That's the sea.")
+}
+
+fn figure(tab: BrowserTab, name: Str) -> Int {
+  tab.texts(css(".{name} dd")).join("").replace(",", "").to_int() else panic("it's a number")
+}
+
+test "the figures add up, and grow by 300,000 units a second" {
+  set_time_limit(3m)
+  tab = open_page()
+  before = figure(tab, "erupted")
+  wait(2s)
+  expect figure(tab, "erupted") == before + 600_000
+  expect figure(tab, "molten") + figure(tab, "solid") == before + 600_000
+  expect figure(tab, "molten") > figure(tab, "solid") > 0
+  expect tab.texts(css(".land dd")) == ["0.00 m²"]
 }

@@ -5,11 +5,12 @@ import ./lava/eruption { Eruption, Touch }
 import ./lava/grid { Grid }
 import ./lava/terrain { Terrain }
 import ./picture/painter { Painter }
+import ./readings { Readings }
 
 // What the page asks for.
 pub data Orders { ticks: Size, supply: Size, prods: List<Vec2> = [] }
 
-pub data Frame { pixels: List<u8>, touches: List<Touch> }
+pub data Frame { pixels: List<u8>, readings: Readings, touches: List<Touch> }
 
 pub unique type Scene { eruption: Eruption, painter: Painter }
 
@@ -27,5 +28,5 @@ export fn Scene.advance(edit self, orders: Orders) -> Frame {
 
   // If frames are far apart, more rows are repainted in each, or they'd show as stripes.
   @painter.paint(@eruption.field, orders.ticks.ceil_div(2))
-  Frame { pixels: @painter.pixels, touches }
+  Frame { pixels: @painter.pixels, readings: Readings.of(@eruption.field), touches }
 }

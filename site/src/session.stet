@@ -6,6 +6,7 @@ import worker
 import ./camera { Camera, grid_for }
 import ./lava/field { ticks_per_second }
 import ./picture/image
+import ./readings { Readings }
 import ./remarks
 import ./scene { Frame, Orders, Scene }
 import ./stick { Hand, Stick }
@@ -21,6 +22,7 @@ const head_start_ticks = 20 * ticks_per_second
 pub var stage = vec2(0, 0)
 pub var grid = grid_for(vec2(0, 0))
 pub var picture: OffscreenCanvas? = none
+pub var figures = Readings {}
 pub var poker = Stick(vec2(0, 0))
 pub var remark: Text = remarks.welcome
 
@@ -74,6 +76,7 @@ task erupt {
 
 fn show(frame: Frame) {
   keep_picture(frame.pixels)
+  @figures = frame.readings
   for touch in frame.touches { @poker.feel(touch) }
   if @is_remark_due and frame.touches.first() is some(touch) {
     @remark = remarks.about(touch)

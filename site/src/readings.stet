@@ -1,0 +1,42 @@
+// The figures that the page shows. They're counted afresh from the cells each time.
+import ./lava/cooling
+import ./lava/crust { has_crust, pressure, strength }
+import ./lava/field { Field }
+import ./lava/grid { cells_per_square_meter }
+
+pub data Readings {
+  molten: Int = 0,
+  solid: Int = 0,
+  erupted: Int = 0,
+  new_land_cells: Int = 0,
+  // The highest pressure under any crust, as a percentage of that crust's strength.
+  strain: Int = 0,
+}
+
+pub fn Readings.of(field: Field) -> Readings {
+  claim result.molten + result.solid == result.erupted
+  claim result.erupted == field.rock.erupted
+
+  Readings {
+    molten: field.rock.molten.sum(),
+    solid: field.rock.solid.sum(),
+    erupted: field.rock.erupted,
+    new_land_cells: cooling.new_land(field),
+    strain: highest_strain(field),
+  }
+}
+
+pub fn Readings.new_land(self) -> Text {
+  "{(F64(@new_land_cells) / F64(cells_per_square_meter)).to_fixed(2)} m²"
+}
+
+fn highest_strain(field: Field) -> Int {
+  var highest = 0
+  for cell in 0..field.skin.size {
+    if has_crust(field, cell) {
+      highest = max(highest, 100 * pressure(field, cell) / strength(field, cell))
+    }
+  }
+
+  highest
+}
