@@ -68,7 +68,7 @@ h1 {
   margin: 0;
 }
 
-.dashboard dt {
+.dashboard dt, #vent-label {
   color: var(--ash);
   font-size: 0.68rem;
   letter-spacing: 0.07em;
@@ -115,3 +115,11 @@ h1 {
   background: #332d2c;
   transition: width 0.25s linear;
 }
+
+.vent, .tools {
+  display: flex;
+  align-items: center;
+}
+
+.vent { gap: 0.6rem }
+.tools [aria-pressed="true"] { color: var(--lava) }

@@ -1,4 +1,5 @@
 import site
+import widgets/tooltips
 
 import ./dashboard { Dashboard }
 import ./session
@@ -16,5 +17,6 @@ view Page() {
       </header>
     </section>
     <Dashboard/>
+    <tooltips.Tooltips/>
   </main>
 }

@@ -91,13 +91,52 @@ fn figure(tab: BrowserTab, name: Str) -> Int {
   tab.texts(css(".{name} dd")).join("").replace(",", "").to_int() else panic("it's a number")
 }
 
-test "the figures add up, and grow by 300,000 units a second" {
+test "the figures add up, and grow as fast as the vent is set to" {
   set_time_limit(3m)
   tab = open_page()
-  before = figure(tab, "erupted")
-  wait(2s)
-  expect figure(tab, "erupted") == before + 600_000
-  expect figure(tab, "molten") + figure(tab, "solid") == before + 600_000
+
+  // This window's map has 151 columns.
+  rates = [("Surge", 407_700), ("Shut", 0), ("Trickle", 72_480), ("Steady", 181_200)]
+  for (setting, units_a_second) in rates {
+    tab.click(setting)
+    wait(400ms)
+    before = figure(tab, "erupted")
+    wait(1s)
+    expect tab.texts(css(".vent [aria-pressed=true]")) == [setting]
+    expect figure(tab, "erupted") == before + units_a_second
+    expect figure(tab, "molten") + figure(tab, "solid") == before + units_a_second
+  }
+
   expect figure(tab, "molten") > figure(tab, "solid") > 0
   expect tab.texts(css(".land dd")) == ["0.00 m²"]
+}
+
+test "a pause stops the lava until Play or a poke, and isn't made up for" {
+  set_time_limit(3m)
+  tab = open_page()
+  tab.click("Pause")
+  wait(400ms)
+  before = figure(tab, "erupted")
+  wait(2s)
+  expect figure(tab, "erupted") == before
+  tab.click("Play")
+  wait(1s)
+  expect before < figure(tab, "erupted") <= before + 181_200
+  tab.click("Pause")
+  poke(tab, crust_x, middle(tab))
+  expect tab.is_visible("Pause") and is_bare(tab, crust_x, middle(tab))
+}
+
+test "a new slope starts afresh, even if it's asked for twice while all is shut and paused" {
+  set_time_limit(3m)
+  tab = open_page()
+  at_first = figure(tab, "erupted")
+  wait(2s)
+  poke(tab, 730, 200)
+  tab.click("Shut")
+  tab.click("Pause")
+  tab.double_click("New slope")
+  wait(1s)
+  expect remark(tab) == remarks.welcome and tab.is_visible("Pause")
+  expect 30 * 181_200 < figure(tab, "erupted") <= at_first + 36_240
 }

@@ -1,9 +1,14 @@
 // The strip under the stage, with the figures and the controls.
+import icons { Icon }
+
+import ./scene { Vent }
 import ./session
 
 pub view Dashboard() {
   <footer class="dashboard">
     <Figures/>
+    <VentControl/>
+    <Tools/>
   </footer>
 }
 
@@ -27,4 +32,33 @@ view Figures() {
     </div>
     <div class="land"><dt>"New land"</dt><dd>{@readings.new_land()}</dd></div>
   </dl>
+}
+
+view VentControl() {
+  <div class="vent">
+    <span id="vent-label">"Vent"</span>
+    <div class="segmented" role="group" aria-labelledby="vent-label">
+      for setting in Vent.all {
+        <button aria-pressed={session.vent == setting} on.click={session.set_vent(setting)}>
+          {setting.label}
+        </button>
+      }
+    </div>
+  </div>
+}
+
+view Tools() {
+  <div class="tools">
+    <Tool
+      label={if session.is_paused { "Play" } else { "Pause" }}
+      on.click={session.toggle_pause()}
+    >
+      <Icon name={if session.is_paused { icons.play } else { icons.pause }}/>
+    </Tool>
+    <Tool label="New slope" on.click={session.start_over()}><Icon name={icons.rotate_ccw}/></Tool>
+  </div>
+}
+
+view Tool(label: Str, children: view(), ...button) {
+  <button class="ghost icon" aria-label={label} data-tip={label} ...>children()</button>
 }

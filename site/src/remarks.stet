@@ -1,6 +1,8 @@
 // What the page says about what has just happened.
 import ./lava/eruption { Touch }
 
+pub const loading = "Waking the volcano…"
+pub const not_loaded = "The volcano couldn't be loaded. Check your connection, and reload the page."
 pub const welcome = "Here's your stick. Poke the dark crust near its edge."
 
 pub table about(touch: Touch) -> Str {

@@ -5,10 +5,11 @@ import worker
 
 import ./camera { Camera, grid_for }
 import ./lava/field { ticks_per_second }
+import ./lava/grid { Grid }
 import ./picture/image
 import ./readings { Readings }
 import ./remarks
-import ./scene { Frame, Orders, Scene }
+import ./scene { Frame, Orders, Scene, Vent }
 import ./stick { Hand, Stick }
 
 const tick_milliseconds = 1000.0 / F64(ticks_per_second)
@@ -16,22 +17,33 @@ const tick_milliseconds = 1000.0 / F64(ticks_per_second)
 // A slow device, or a tab that was hidden, gets slower lava and doesn't try to catch up.
 const most_ticks_per_frame = 6
 
-// Nobody should have to wait for something to poke.
-const head_start_ticks = 20 * ticks_per_second
-
 pub var stage = vec2(0, 0)
-pub var grid = grid_for(vec2(0, 0))
+pub var layout = grid_for(vec2(0, 0))
 pub var picture: OffscreenCanvas? = none
 pub var figures = Readings {}
 pub var poker = Stick(vec2(0, 0))
-pub var remark: Text = remarks.welcome
+pub var remark: Text = remarks.loading
+pub var vent = Vent.steady
+pub var is_paused = false
+
+var slopes_begun = 1
 
 // Only the first thing that a poke hits gets a remark, so that a drag doesn't chatter.
 var is_remark_due = false
 
-pub live camera = Camera(@grid, @stage)
+pub live camera = Camera(@layout, @stage)
 
 pub fn resize(size: Vec2) { @stage = size }
+
+pub fn set_vent(setting: Vent) { @vent = setting }
+
+pub fn toggle_pause() { @is_paused = not @is_paused }
+
+pub fn start_over() {
+  @slopes_begun += 1
+  @vent = :steady
+  @is_paused = false
+}
 
 pub fn move_stick(hand: Hand, spot: Vec2) {
   @poker.move_to(hand, @camera.to_map(spot.max(vec2(0, 0)).min(@stage)))
@@ -40,6 +52,7 @@ pub fn move_stick(hand: Hand, spot: Vec2) {
 pub fn press_stick(hand: Hand) {
   if @poker.pressed_by is none { @is_remark_due = true }
   @poker.press(hand)
+  @is_paused = false
 }
 
 pub fn release_stick(hand: Hand) { @poker.release(hand) }
@@ -56,22 +69,35 @@ task drop_stick {
 
 task erupt {
   run while @stage.x > 0
+  restart on @slopes_begun
 
   (map, seed) = (grid_for(@stage), u32(Random.below(1_000_000)))
-  var kept = await worker.keep(() => Scene(map, seed)) else return
-  var ticks = head_start_ticks, played_until = await Window.next_frame()
-  @grid = map
-  @poker = Stick(vec2(F32(map.columns), F32(map.rows)) * 0.56)
-  loop {
-    if ticks > 0 {
-      orders = Orders { ticks, supply: 10_000, prods: @poker.take_prods() }
-      show(await kept.run((edit it) => it.advance(orders)))
-    }
+  begin_on(map)
+  var kept = await worker.keep(() => Scene(map, seed)) else {
+    @remark = remarks.not_loaded
+    return
+  }
 
+  // Pokes that were made in the dark are dropped.
+  _ = @poker.take_prods()
+  @remark = remarks.welcome
+  var played_until = await Window.next_frame()
+  loop {
     due = ((await Window.next_frame() - played_until) / tick_milliseconds).round()
     played_until += due * tick_milliseconds
-    ticks = due.to_int_clamped(0, most_ticks_per_frame)
+    ticks = if @is_paused { 0 } else { due.to_int_clamped(0, most_ticks_per_frame) }
+    if ticks == 0 and @picture is not none { continue }
+    orders = Orders { ticks, vent: @vent, prods: @poker.take_prods() }
+    show(await kept.run((edit it) => it.advance(orders)))
   }
+}
+
+fn begin_on(map: Grid) {
+  @layout = map
+  @picture = none
+  @figures = Readings {}
+  @poker = Stick(vec2(F32(map.columns), F32(map.rows)) * 0.56)
+  @remark = remarks.loading
 }
 
 fn show(frame: Frame) {
@@ -85,7 +111,7 @@ fn show(frame: Frame) {
 }
 
 fn keep_picture(pixels: [u8]) {
-  (width, height) = (image.width_for(@grid), image.height_for(@grid))
+  (width, height) = (image.width_for(@layout), image.height_for(@layout))
   canvas = @picture else OffscreenCanvas(width, height)
   pen = canvas.get_context("2d") else return
   pen.put_image_data(ImageData(Uint8ClampedArray(pixels), width), 0, 0)

@@ -81,6 +81,6 @@ fn draw_map(pen: CanvasRenderingContext2D, picture: OffscreenCanvas) {
   pen.save()
   pen.transform(camera.scale, 0, 0, camera.scale, camera.origin.x, camera.origin.y)
   if camera.is_upright { pen.transform(0, 1, 1, 0, 0, 0) }
-  pen.draw_image(picture, 0, 0, session.grid.columns - 1, session.grid.rows - 1)
+  pen.draw_image(picture, 0, 0, session.layout.columns - 1, session.layout.rows - 1)
   pen.restore()
 }
