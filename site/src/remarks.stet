@@ -1,13 +1,25 @@
 // What the page says about what has just happened.
 import ./lava/eruption { Touch }
+import ./readings { Readings }
 
 pub const loading = "Waking the volcano…"
 pub const not_loaded = "The volcano couldn't be loaded. Check your connection, and reload the page."
 pub const welcome = "Here's your stick. Poke the dark crust near its edge."
+pub const first_land = "It has reached the sea, and is building new land."
+pub const all_set = "It has all set. Open the vent to send a new flow across it."
+pub const revived = "Here it comes again."
 
 pub table about(touch: Touch) -> Str {
   :crust or :bare_lava => "You're through! Hold to keep it open, or drag to cut a gash."
   :set_rock            => "That has set for good. Try where the cracks still glow."
   :ground              => "That's only the ground. Go on, poke the lava."
   :sea                 => "That's the sea. It's good for putting a stick out."
+}
+
+pub fn about_change(before: Readings, after: Readings) -> Text? {
+  if before.erupted == 0 { return none }
+  if before.molten > 0 and after.molten == 0 { return all_set }
+  if before.molten == 0 and after.molten > 0 { return revived }
+  if before.new_land_cells == 0 and after.new_land_cells > 0 { return first_land }
+  none
 }

@@ -1,15 +1,18 @@
 // An eruption and its painter. This runs as Wasm in a worker, and hands the page a frame at a time.
-import shading { Vec2 }
+import shading { Vec2, random }
 
-import ./lava/eruption { Eruption, Report, Touch }
-import ./lava/field { ticks_per_second }
+import ./lava/eruption { Eruption, Quench, Report, Touch }
+import ./lava/field { Field, ticks_per_second }
 import ./lava/grid { Grid }
-import ./lava/terrain { Terrain }
+import ./lava/terrain { Terrain, sea_level }
 import ./picture/painter { Painter }
 import ./readings { Readings }
 
 // Nobody should have to wait for something to poke.
 const head_start_seconds = 30
+
+// Steam from any deeper than this condenses before it gets to the surface.
+const steaming_depth = 2500
 
 // `rate` is the units in a tick for each column of the map, since a longer slope needs more lava.
 pub table Vent | label: Str | rate: Int {
@@ -22,7 +25,17 @@ pub table Vent | label: Str | rate: Int {
 // What the page asks for.
 pub data Orders { ticks: Size, vent: Vent, prods: List<Vec2> = [] }
 
-pub data Frame { pixels: List<u8>, readings: Readings, touches: List<Touch> }
+pub data Poke { at: Vec2, touch: Touch }
+
+// How things stand, and what has happened since the last frame.
+pub data Frame {
+  pixels: List<u8>,
+  readings: Readings,
+  vent_at: Vec2,
+  pokes: List<Poke>,
+  breakouts: List<Vec2>,
+  steam: List<Vec2>,
+}
 
 pub unique type Scene { eruption: Eruption, painter: Painter }
 
@@ -40,16 +53,38 @@ export fn Scene.new(grid: Grid, seed: u32) -> Scene {
 }
 
 export fn Scene.advance(edit self, orders: Orders) -> Frame {
-  touches = orders.prods.map(point => @eruption.prod(point))
-  for _ in 0..orders.ticks { _ = @tick(orders.vent) }
+  grid = @eruption.field.terrain.grid
+  pokes = orders.prods.map(at => Poke { at, touch: @eruption.prod(at) })
+  var breakouts = List<Vec2>(), steam = List<Vec2>()
+  for _ in 0..orders.ticks {
+    report = @tick(orders.vent)
+    if report.breakout is some(cell) { breakouts.push(grid.point_of(cell)) }
+    for quench in report.quenches {
+      if raises_steam(@eruption.field, quench) { steam.push(grid.point_of(quench.cell)) }
+    }
+  }
 
   // If frames are far apart, more rows are repainted in each, or they'd show as stripes.
   @painter.paint(@eruption.field, orders.ticks.ceil_div(2))
-  Frame { pixels: @painter.pixels, readings: Readings.of(@eruption.field), touches }
+  Frame {
+    pixels: @painter.pixels,
+    readings: Readings.of(@eruption.field),
+    vent_at: grid.point_of(@eruption.field.terrain.vent),
+    pokes,
+    breakouts,
+    steam,
+  }
 }
 
 fn Scene.tick(edit self, vent: Vent) -> Report {
   report = @eruption.tick(vent.rate * @eruption.field.terrain.grid.columns)
   @painter.follow(@eruption.field)
   report
+}
+
+// A puff is likeliest where a wave's crest meets bare lava.
+fn raises_steam(field: Field, quench: Quench) -> Bool {
+  chance = quench.force * (0.002 + 0.06 * field.skin[quench.cell].warmth)
+  field.surface(quench.cell) > sea_level - steaming_depth
+    and random(field.ticks * field.skin.size + quench.cell) < chance
 }

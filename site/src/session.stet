@@ -4,12 +4,13 @@ import shading { Vec2, vec2 }
 import worker
 
 import ./camera { Camera, grid_for }
-import ./lava/field { ticks_per_second }
+import ./effects
+import ./lava/field { tick_seconds, ticks_per_second }
 import ./lava/grid { Grid }
 import ./picture/image
 import ./readings { Readings }
 import ./remarks
-import ./scene { Frame, Orders, Scene, Vent }
+import ./scene { Frame, Orders, Poke, Scene, Vent }
 import ./stick { Hand, Stick }
 
 const tick_milliseconds = 1000.0 / F64(ticks_per_second)
@@ -29,7 +30,7 @@ pub var is_paused = false
 var slopes_begun = 1
 
 // Only the first thing that a poke hits gets a remark, so that a drag doesn't chatter.
-var is_remark_due = false
+var is_new_poke = false
 
 pub live camera = Camera(@layout, @stage)
 
@@ -50,14 +51,19 @@ pub fn move_stick(hand: Hand, spot: Vec2) {
 }
 
 pub fn press_stick(hand: Hand) {
-  if @poker.pressed_by is none { @is_remark_due = true }
+  if @poker.pressed_by is none { @is_new_poke = true }
   @poker.press(hand)
   @is_paused = false
 }
 
 pub fn release_stick(hand: Hand) { @poker.release(hand) }
 
-pub fn pass_time(seconds: F32) { @poker.pass_time(seconds) }
+pub fn pass_time(seconds: F32) {
+  if @is_paused { return }
+  @poker.pass_time(seconds)
+  effects.pass_time(seconds)
+  effects.burn(@camera.to_map(@poker.tip_on_stage(@camera)), @poker.heat, seconds)
+}
 
 // A button that's let go in another window is never reported.
 task drop_stick {
@@ -88,7 +94,9 @@ task erupt {
     ticks = if @is_paused { 0 } else { due.to_int_clamped(0, most_ticks_per_frame) }
     if ticks == 0 and @picture is not none { continue }
     orders = Orders { ticks, vent: @vent, prods: @poker.take_prods() }
-    show(await kept.run((edit it) => it.advance(orders)))
+    frame = await kept.run((edit it) => it.advance(orders))
+    show(frame)
+    effects.follow(frame, orders.vent, F32(ticks) * tick_seconds)
   }
 }
 
@@ -98,16 +106,22 @@ fn begin_on(map: Grid) {
   @figures = Readings {}
   @poker = Stick(vec2(F32(map.columns), F32(map.rows)) * 0.56)
   @remark = remarks.loading
+  effects.clear()
 }
 
 fn show(frame: Frame) {
   keep_picture(frame.pixels)
+  if remarks.about_change(@figures, frame.readings) is some(news) { @remark = news }
   @figures = frame.readings
-  for touch in frame.touches { @poker.feel(touch) }
-  if @is_remark_due and frame.touches.first() is some(touch) {
-    @remark = remarks.about(touch)
-    @is_remark_due = false
-  }
+  for poke in frame.pokes { answer(poke) }
+}
+
+fn answer(poke: Poke) {
+  effects.strike(poke, @is_new_poke)
+  if poke.touch == :sea { effects.douse(poke.at, @poker.heat) }
+  @poker.feel(poke.touch)
+  if @is_new_poke { @remark = remarks.about(poke.touch) }
+  @is_new_poke = false
 }
 
 fn keep_picture(pixels: [u8]) {

@@ -2,6 +2,8 @@
 import browser
 import shading { vec2 }
 
+import ./air_drawing { draw_air, make_sprites }
+import ./effects
 import ./session
 import ./stick_drawing { draw_stick }
 
@@ -50,12 +52,14 @@ fn nudge(right: F32, down: F32) {
 
 fn animate(canvas: HTMLCanvasElement) {
   pen = canvas.get_context("2d", alpha: false) else return
+  sprites = make_sprites()
   var last_frame = await Window.next_frame()
   loop {
     fit(canvas, pen)
     if session.picture is some(picture) {
       draw_map(pen, picture)
       draw_stick(pen, session.poker, session.camera, session.stage)
+      draw_air(pen, effects.sky, session.camera, sprites)
     }
 
     now = await Window.next_frame()

@@ -1,12 +1,16 @@
 // The stick: where its tip is on the map, who is pressing it down, and how hot it has got.
-import shading { Vec2, exp, mix }
+import shading { Vec2, exp, mix, vec2 }
 
+import ./camera { Camera }
 import ./lava/eruption { Touch }
 
 // A dragged tip prods this many cells apart, which leaves no gaps in the gash.
 const prod_spacing: F32 = 2
 
 const burning_seconds: F32 = 9
+
+// How many pixels from its shadow the tip hovers, until it's pressed down.
+const hover = vec2(5, -13)
 
 pub type Hand = pointer(id: Int) | keyboard
 
@@ -22,6 +26,8 @@ pub type Stick {
 }
 
 pub fn Stick.new(tip: Vec2) -> Stick { Stick { tip } }
+
+pub fn Stick.tip_on_stage(self, camera: Camera) -> Vec2 { camera.to_stage(@tip) + hover * @lift }
 
 // While one hand presses the stick down, any other is ignored.
 fn Stick.obeys(self, hand: Hand) -> Bool { @pressed_by is none or @pressed_by == hand }

@@ -7,13 +7,6 @@ import ./stick { Stick }
 
 const segment_length: F32 = 14
 
-// How far above its shadow the tip hovers, until it's pressed down.
-const hover = vec2(5, -13)
-
-pub fn tip_on_stage(stick: Stick, camera: Camera) -> Vec2 {
-  camera.to_stage(stick.tip) + hover * stick.lift
-}
-
 pub fn draw_stick(pen: CanvasRenderingContext2D, stick: Stick, camera: Camera, stage: Vec2) {
   aim = camera.to_stage(stick.tip)
   hand = vec2(aim.x * 0.6 + stage.x * 0.4 + 60, stage.y + 220)
@@ -26,7 +19,7 @@ pub fn draw_stick(pen: CanvasRenderingContext2D, stick: Stick, camera: Camera, s
   pen.restore()
 
   pen.save()
-  point_along(pen, tip_on_stage(stick, camera), hand)
+  point_along(pen, stick.tip_on_stage(camera), hand)
   draw_wood(pen, length)
   draw_burn(pen, stick)
   pen.restore()

@@ -3,7 +3,7 @@ import /site/src/lava/grid { Grid }
 
 // Each value becomes the mean of those within `radius` columns and rows of it.
 pub fn blurred(values: [F32], grid: Grid, radius: Int) -> List<F32> {
-  var along_rows = List.filled(values.size, F32(0)), along_both = copy along_rows
+  var along_rows = List.filled(values.size, F32(0)), along_both = List.filled(values.size, F32(0))
   for row in 0..grid.rows {
     blur_line(values, edit along_rows, grid.columns, radius, column => row * grid.columns + column)
   }

@@ -1,0 +1,34 @@
+// Turns what happens to the lava and the stick into steam, sparks and flames.
+import shading { Vec2 }
+
+import ./air { Air }
+import ./scene { Frame, Poke, Vent }
+
+pub var sky = Air()
+
+pub fn clear() { @sky = Air() }
+
+pub fn pass_time(seconds: F32) { @sky.pass_time(seconds) }
+
+pub fn follow(frame: Frame, vent: Vent, seconds: F32) {
+  @sky.release(:spark, frame.vent_at, F32(vent.rate) * seconds * 0.6)
+  for point in frame.breakouts { @sky.release(:spark, point, 7) }
+  for point in frame.steam { @sky.release(:steam, point, 1) }
+}
+
+// The stick's first blow throws up more than holding it there does.
+pub fn strike(poke: Poke, is_first: Bool) {
+  force: F32 = if is_first { 1 } else { 0.03 }
+  match poke.touch {
+    :crust | :bare_lava => @sky.release(:spark, poke.at, 26 * force)
+    :set_rock | :ground => @sky.release(:smoke, poke.at, 3 * force)
+    :sea => {}
+  }
+}
+
+pub fn burn(tip: Vec2, heat: F32, seconds: F32) {
+  @sky.release(:flame, tip, max(heat - 0.3, 0) * seconds * 90)
+  @sky.release(:smoke, tip, min(heat, 0.3) * seconds * 50)
+}
+
+pub fn douse(tip: Vec2, heat: F32) { @sky.release(:steam, tip, heat * 9) }
