@@ -5,14 +5,17 @@ import shading { Vec2, vec2 }
 import ./lava/grid { Grid }
 
 // A small screen gets fewer cells, which keeps them large enough to see and spares its battery.
+// A large one gets no more than can be painted smoothly.
 const fewest_columns = 150
-const most_columns = 270
+const most_cells: F32 = 33_800
 const screen_pixels_per_cell: F32 = 5
 
 pub fn grid_for(stage: Vec2) -> Grid {
   (long, short) = (max(stage.x, stage.y), min(stage.x, stage.y))
-  columns = (long / screen_pixels_per_cell).to_int_clamped(fewest_columns, most_columns)
-  rows = (F32(columns) * short / max(long, 1)).to_int_clamped(columns / 3, columns)
+  narrowness = max(short / max(long, 1), 0.34)
+  wanted = min(long / screen_pixels_per_cell, (most_cells / narrowness).sqrt())
+  columns = wanted.to_int_clamped(fewest_columns)
+  rows = (F32(columns) * narrowness).round().to_int_clamped()
   Grid { columns: columns + 1, rows: rows + 1 }
 }
 

@@ -2,8 +2,9 @@ const map = Grid { columns: 201, rows: 101 }
 
 expect grid_for(vec2(1000, 500)) == map
 expect grid_for(vec2(500, 1000)) == map
-expect grid_for(vec2(0, 0)) == Grid { columns: 151, rows: 51 }
-expect grid_for(vec2(4000, 2000)) == Grid { columns: 271, rows: 136 }
+expect grid_for(vec2(0, 0)) == Grid { columns: 151, rows: 52 }
+expect grid_for(vec2(4000, 2000)) == Grid { columns: 261, rows: 131 }
+expect grid_for(vec2(3000, 3000)) == Grid { columns: 184, rows: 184 }
 
 expect Camera(map, vec2(800, 400)).to_stage(vec2(20, 50)) == vec2(80, 200)
 expect Camera(map, vec2(400, 800)).to_stage(vec2(20, 50)) == vec2(200, 80)

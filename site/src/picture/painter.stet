@@ -17,7 +17,7 @@ import /site/src/lava/terrain { Terrain }
 const firelight = rgb(42, 6, 0.2)
 const haze = rgb(0.5, 0.05, 0.002)
 
-const longest_wait = 10
+const longest_wait = 24
 
 const pixel_size: F32 = 1 / F32(pixels_per_cell)
 
@@ -83,18 +83,12 @@ pub fn Painter.paint(edit self, field: Field, turns: Int) {
 
 // How many turns a square may wait.
 fn patience(here: Setting, lava: Look) -> Int {
-  if here.has_lava() and lava.warmth > 0.1 { return 1 }
-  if here.height < wave_height {
-    return if here.height > -surf_depth { 2 } else { 5 }
-  }
-
-  is_changing = if here.has_lava() {
-    lava.warmth > 0.02 or here.firelight > 0.02
-  } else {
-    here.firelight > 0
-  }
-
-  if is_changing { 2 } else { longest_wait }
+  warmth = if here.has_lava() { lava.warmth } else { 0 }
+  is_surf = here.surge > 0 and -surf_depth < here.height < wave_height
+  if warmth > 0.13 or (is_surf and here.height > -wave_height) { return 1 }
+  if is_surf { return 2 }
+  if warmth > 0.03 or (here.firelight > 0.004 and here.cover < 0.9) { return 3 }
+  if here.height < wave_height or here.firelight > 0 { 8 } else { longest_wait }
 }
 
 // Its corners are the cells to its northwest, northeast, southwest and southeast.

@@ -26,8 +26,8 @@ pub inline fn under_water(
   depth = wave_height * surge - height
   if depth <= 0 { return bottom }
 
-  swell = clouds.at(vec2(spot.x * 1.1 + now * 6, spot.y * 0.35))
-  chop = clouds.at(vec2(spot.x * 1.5 - now * 3, spot.y * 1.1 + now * 4))
+  swell = clouds.at(vec2(spot.x * 1.1 + now * 4.5, spot.y * 0.35))
+  chop = clouds.at(vec2(spot.x * 1.5 - now * 2.5, spot.y * 1.1 + now * 3))
   water = shallows.mix(deeps, depth / (depth + 2600)) * (1 + swell * 0.22 + surge * 0.3)
   ripple = saturate(1 - abs(swell + chop * 0.5) * 1.4) * saturate(0.8 + chop * 0.4)
   color = bottom.mix(water, depth / (depth + 350)) + glint * (ripple * ripple * ripple)
