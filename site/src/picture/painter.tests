@@ -53,3 +53,10 @@ test "taking turns soon gives the same picture as painting it all" {
   thorough.paint_all(plain())
   expect patient.pixels == thorough.pixels
 }
+
+test "bare lava glows up through the sea" {
+  var field = pool(1)
+  field.terrain = ramp(-8000, 0)
+  (over_lava, open_sea) = (shade_at(painted(field), 5, 5), shade_at(painted(field), 18, 5))
+  expect over_lava.red > 220 and open_sea.red < open_sea.blue
+}

@@ -30,7 +30,10 @@ pub inline fn under_water(
   chop = clouds.at(vec2(spot.x * 1.5 - now * 2.5, spot.y * 1.1 + now * 3))
   water = shallows.mix(deeps, depth / (depth + 2600)) * (1 + swell * 0.22 + surge * 0.3)
   ripple = saturate(1 - abs(swell + chop * 0.5) * 1.4) * saturate(0.8 + chop * 0.4)
-  color = bottom.mix(water, depth / (depth + 350)) + glint * (ripple * ripple * ripple)
+
+  // Glowing lava can be seen through much more water than the seabed can.
+  clarity = 350 + 9000 * max(bottom.r - 0.2, 0)
+  color = bottom.mix(water, depth / (depth + clarity)) + glint * (ripple * ripple * ripple)
 
   surf = saturate(1 - depth / 900) * 0.45 + surge * saturate(1 - depth / surf_depth) * 0.6
   lace = smoothstep(0, 0.8, surf - abs(chop + swell * 0.5) * 0.9)
