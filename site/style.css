@@ -52,6 +52,30 @@ h1 {
   font-size: clamp(0.85rem, 1.4vw, 1.05rem);
 }
 
+.legend {
+  display: flex;
+  gap: 1rem;
+  margin: 0.5rem 0 0;
+  padding: 0;
+  font-size: 0.85rem;
+  list-style: none;
+}
+
+.legend li::before {
+  content: "";
+  display: inline-block;
+  width: 0.75em;
+  height: 0.75em;
+  margin-right: 0.4em;
+  border-radius: 50%;
+  background: var(--swatch);
+  box-shadow: 0 0 0 1px #fff6;
+}
+
+.still { --swatch: #3f1468 }
+.running { --swatch: #ffc52c }
+.bursting { --swatch: #8bffff }
+
 .dashboard {
   display: flex;
   flex-wrap: wrap;

@@ -14,9 +14,18 @@ view Page() {
       <header>
         <h1>"Poke the Lava"</h1>
         <p role="status">{session.remark}</p>
+        if session.shows_xray { <Legend/> }
       </header>
     </section>
     <Dashboard/>
     <tooltips.Tooltips/>
   </main>
+}
+
+view Legend() {
+  <ul class="legend">
+    <li class="still">"Still"</li>
+    <li class="running">"Running"</li>
+    <li class="bursting">"Near bursting"</li>
+  </ul>
 }

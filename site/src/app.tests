@@ -140,3 +140,18 @@ test "a new slope starts afresh, even if it's asked for twice while all is shut 
   expect remark(tab) == remarks.welcome and tab.is_visible("Pause")
   expect 30 * 181_200 < figure(tab, "erupted") <= at_first + 36_240
 }
+
+test "the view under the crust comes and goes, even during a pause" {
+  set_time_limit(3m)
+  tab = open_page()
+  tab.click("Pause")
+  wait(400ms)
+  (crust, erupted) = (tab.color_at(canvas, crust_x, middle(tab)), figure(tab, "erupted"))
+  tab.click("See under the crust")
+  wait(600ms)
+  expect tab.is_visible("Near bursting") and tab.color_at(canvas, crust_x, middle(tab)) != crust
+  tab.click("See under the crust")
+  wait(600ms)
+  expect not tab.is_visible("Near bursting") and tab.color_at(canvas, crust_x, middle(tab)) == crust
+  expect figure(tab, "erupted") == erupted
+}

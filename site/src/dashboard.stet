@@ -50,6 +50,13 @@ view VentControl() {
 view Tools() {
   <div class="tools">
     <Tool
+      label="See under the crust"
+      aria-pressed={session.shows_xray}
+      on.click={session.toggle_xray()}
+    >
+      <Icon name={icons.scan_eye}/>
+    </Tool>
+    <Tool
       label={if session.is_paused { "Play" } else { "Pause" }}
       on.click={session.toggle_pause()}
     >

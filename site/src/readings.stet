@@ -1,6 +1,6 @@
 // The figures that the page shows. They're counted afresh from the cells each time.
 import ./lava/cooling
-import ./lava/crust { has_crust, pressure, strength }
+import ./lava/crust
 import ./lava/field { Field }
 import ./lava/grid { cells_per_square_meter }
 
@@ -32,11 +32,6 @@ pub fn Readings.new_land(self) -> Text {
 
 fn highest_strain(field: Field) -> Int {
   var highest = 0
-  for cell in 0..field.skin.size {
-    if has_crust(field, cell) {
-      highest = max(highest, 100 * pressure(field, cell) / strength(field, cell))
-    }
-  }
-
+  for cell in 0..field.skin.size { highest = max(highest, crust.strain(field, cell)) }
   highest
 }

@@ -17,5 +17,5 @@ test "the strain is that of the crust that's nearest to bursting" {
   add_lava(edit field, at(6, 5), 2000, warmth: 0)
   add_lava(edit field, at(9, 5), 1000, warmth: 0)
   add_lava(edit field, at(12, 5), 9000)
-  expect Readings.of(field).strain == 320_000 / strength(field, at(6, 5))
+  expect Readings.of(field).strain == 320_000 / crust.strength(field, at(6, 5))
 }

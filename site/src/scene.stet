@@ -6,6 +6,7 @@ import ./lava/field { Field, ticks_per_second }
 import ./lava/grid { Grid }
 import ./lava/terrain { Terrain, sea_level }
 import ./picture/painter { Painter }
+import ./picture/xray { xray_of }
 import ./readings { Readings }
 
 // Nobody should have to wait for something to poke.
@@ -23,13 +24,14 @@ pub table Vent | label: Str | rate: Int {
 }
 
 // What the page asks for.
-pub data Orders { ticks: Size, vent: Vent, prods: List<Vec2> = [] }
+pub data Orders { ticks: Size, vent: Vent, prods: List<Vec2> = [], wants_xray: Bool = false }
 
 pub data Poke { at: Vec2, touch: Touch }
 
 // How things stand, and what has happened since the last frame.
 pub data Frame {
   pixels: List<u8>,
+  xray: List<u8>?,
   readings: Readings,
   vent_at: Vec2,
   pokes: List<Poke>,
@@ -68,6 +70,7 @@ export fn Scene.advance(edit self, orders: Orders) -> Frame {
   @painter.paint(@eruption.field, orders.ticks.ceil_div(2))
   Frame {
     pixels: @painter.pixels,
+    xray: if orders.wants_xray { xray_of(@eruption.field, @eruption.drift) } else { none },
     readings: Readings.of(@eruption.field),
     vent_at: grid.point_of(@eruption.field.terrain.vent),
     pokes,

@@ -1,13 +1,12 @@
 // The page's state, and the loop that keeps the eruption going.
-import browser
 import shading { Vec2, vec2 }
 import worker
 
 import ./camera { Camera, grid_for }
 import ./effects
+import ./film
 import ./lava/field { tick_seconds, ticks_per_second }
 import ./lava/grid { Grid }
-import ./picture/image
 import ./readings { Readings }
 import ./remarks
 import ./scene { Frame, Orders, Poke, Scene, Vent }
@@ -20,12 +19,12 @@ const most_ticks_per_frame = 6
 
 pub var stage = vec2(0, 0)
 pub var layout = grid_for(vec2(0, 0))
-pub var picture: OffscreenCanvas? = none
 pub var figures = Readings {}
 pub var poker = Stick(vec2(0, 0))
 pub var remark: Text = remarks.loading
 pub var vent = Vent.steady
 pub var is_paused = false
+pub var shows_xray = false
 
 var slopes_begun = 1
 
@@ -39,6 +38,8 @@ pub fn resize(size: Vec2) { @stage = size }
 pub fn set_vent(setting: Vent) { @vent = setting }
 
 pub fn toggle_pause() { @is_paused = not @is_paused }
+
+pub fn toggle_xray() { @shows_xray = not @shows_xray }
 
 pub fn start_over() {
   @slopes_begun += 1
@@ -92,8 +93,9 @@ task erupt {
     due = ((await Window.next_frame() - played_until) / tick_milliseconds).round()
     played_until += due * tick_milliseconds
     ticks = if @is_paused { 0 } else { due.to_int_clamped(0, most_ticks_per_frame) }
-    if ticks == 0 and @picture is not none { continue }
-    orders = Orders { ticks, vent: @vent, prods: @poker.take_prods() }
+    is_up_to_date = not film.is_blank and film.has_xray == @shows_xray
+    if ticks == 0 and is_up_to_date { continue }
+    orders = Orders { ticks, vent: @vent, prods: @poker.take_prods(), wants_xray: @shows_xray }
     frame = await kept.run((edit it) => it.advance(orders))
     show(frame)
     effects.follow(frame, orders.vent, F32(ticks) * tick_seconds)
@@ -102,7 +104,7 @@ task erupt {
 
 fn begin_on(map: Grid) {
   @layout = map
-  @picture = none
+  film.clear()
   @figures = Readings {}
   @poker = Stick(vec2(F32(map.columns), F32(map.rows)) * 0.56)
   @remark = remarks.loading
@@ -110,7 +112,7 @@ fn begin_on(map: Grid) {
 }
 
 fn show(frame: Frame) {
-  keep_picture(frame.pixels)
+  film.keep(frame, @layout)
   if remarks.about_change(@figures, frame.readings) is some(news) { @remark = news }
   @figures = frame.readings
   for poke in frame.pokes { answer(poke) }
@@ -122,12 +124,4 @@ fn answer(poke: Poke) {
   @poker.feel(poke.touch)
   if @is_new_poke { @remark = remarks.about(poke.touch) }
   @is_new_poke = false
-}
-
-fn keep_picture(pixels: [u8]) {
-  (width, height) = (image.width_for(@layout), image.height_for(@layout))
-  canvas = @picture else OffscreenCanvas(width, height)
-  pen = canvas.get_context("2d") else return
-  pen.put_image_data(ImageData(Uint8ClampedArray(pixels), width), 0, 0)
-  @picture = canvas
 }

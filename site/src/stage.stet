@@ -4,6 +4,7 @@ import shading { vec2 }
 
 import ./air_drawing { draw_air, make_sprites }
 import ./effects
+import ./film
 import ./session
 import ./stick_drawing { draw_stick }
 
@@ -56,8 +57,10 @@ fn animate(canvas: HTMLCanvasElement) {
   var last_frame = await Window.next_frame()
   loop {
     fit(canvas, pen)
-    if session.picture is some(picture) {
-      draw_map(pen, picture)
+    if film.is_blank {
+      pen.clear_rect(0, 0, session.stage.x, session.stage.y)
+    } else {
+      film.draw(pen, session.camera)
       draw_stick(pen, session.poker, session.camera, session.stage)
       draw_air(pen, effects.sky, session.camera, sprites)
     }
@@ -78,13 +81,4 @@ fn fit(canvas: HTMLCanvasElement, pen: CanvasRenderingContext2D) {
   if canvas.height != height { canvas.height = height }
   pen.set_transform(sharpness, 0, 0, sharpness, 0, 0)
   session.resize(size)
-}
-
-fn draw_map(pen: CanvasRenderingContext2D, picture: OffscreenCanvas) {
-  camera = session.camera
-  pen.save()
-  pen.transform(camera.scale, 0, 0, camera.scale, camera.origin.x, camera.origin.y)
-  if camera.is_upright { pen.transform(0, 1, 1, 0, 0, 0) }
-  pen.draw_image(picture, 0, 0, session.layout.columns - 1, session.layout.rows - 1)
-  pen.restore()
 }

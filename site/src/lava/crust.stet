@@ -33,6 +33,11 @@ pub fn strength(field: Field, cell: Int) -> Int {
   (flawless * (1 - worst_flaw * random(cell))).to_int_clamped(1)
 }
 
+// The pressure as a percentage of the crust's strength, or 0 where there's no crust.
+pub fn strain(field: Field, cell: Int) -> Int {
+  if has_crust(field, cell) { 100 * pressure(field, cell) / strength(field, cell) } else { 0 }
+}
+
 pub spec fn holds_everywhere(field: Field) -> Bool {
   every cell in 0..field.skin.size {
     not has_crust(field, cell) or pressure(field, cell) <= strength(field, cell)

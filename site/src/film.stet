@@ -1,0 +1,43 @@
+// The latest pictures from the worker, kept on canvases of their own until the stage draws them.
+import browser
+
+import ./camera { Camera }
+import ./lava/grid { Grid }
+import ./picture/image { pixels_per_cell }
+import ./scene { Frame }
+
+var photo: OffscreenCanvas? = none
+var xray: OffscreenCanvas? = none
+
+pub live is_blank = @photo is none
+pub live has_xray = @xray is not none
+
+pub fn clear() {
+  @photo = none
+  @xray = none
+}
+
+pub fn keep(frame: Frame, grid: Grid) {
+  @photo = filled(@photo, frame.pixels, image.width_for(grid))
+  @xray = if frame.xray is some(pixels) { filled(@xray, pixels, grid.columns) } else { none }
+}
+
+fn filled(last: OffscreenCanvas?, pixels: [u8], width: Int) -> OffscreenCanvas {
+  contents = ImageData(Uint8ClampedArray(pixels), width)
+  canvas = last else OffscreenCanvas(width, contents.height)
+  pen = canvas.get_context("2d") else panic("this canvas has only been used in 2D")
+  pen.put_image_data(contents, 0, 0)
+  canvas
+}
+
+pub fn draw(pen: CanvasRenderingContext2D, camera: Camera) {
+  pen.save()
+  pen.transform(camera.scale, 0, 0, camera.scale, camera.origin.x, camera.origin.y)
+  if camera.is_upright { pen.transform(0, 1, 1, 0, 0, 0) }
+  if @photo is some(photo) {
+    pen.draw_image(photo, 0, 0, photo.width / pixels_per_cell, photo.height / pixels_per_cell)
+  }
+
+  if @xray is some(xray) { pen.draw_image(xray, -0.5, -0.5) }
+  pen.restore()
+}
