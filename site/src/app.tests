@@ -155,3 +155,16 @@ test "the view under the crust comes and goes, even during a pause" {
   expect not tab.is_visible("Near bursting") and tab.color_at(canvas, crust_x, middle(tab)) == crust
   expect figure(tab, "erupted") == erupted
 }
+
+test "the sound starts off, and the page goes on working with it on" {
+  set_time_limit(3m)
+  tab = open_page()
+  expect tab.attribute("Sound", "aria-pressed") == "false"
+  tab.click("Sound")
+  poke(tab, crust_x, middle(tab))
+  poke(tab, 730, 200)
+  expect tab.attribute("Sound", "aria-pressed") == "true"
+  expect remark(tab).starts_with("That's the sea.")
+  tab.click("Sound")
+  expect tab.attribute("Sound", "aria-pressed") == "false"
+}

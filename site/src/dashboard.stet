@@ -1,6 +1,7 @@
 // The strip under the stage, with the figures and the controls.
 import icons { Icon }
 
+import ./audio
 import ./scene { Vent }
 import ./session
 
@@ -61,6 +62,9 @@ view Tools() {
       on.click={session.toggle_pause()}
     >
       <Icon name={if session.is_paused { icons.play } else { icons.pause }}/>
+    </Tool>
+    <Tool label="Sound" aria-pressed={audio.is_on} on.click={audio.toggle()}>
+      <Icon name={if audio.is_on { icons.volume_2 } else { icons.volume_x }}/>
     </Tool>
     <Tool label="New slope" on.click={session.start_over()}><Icon name={icons.rotate_ccw}/></Tool>
   </div>

@@ -1,7 +1,9 @@
-// Turns what happens to the lava and the stick into steam, sparks and flames.
+// Turns what happens to the lava and the stick into steam, sparks, flames and sounds.
 import shading { Vec2 }
 
 import ./air { Air }
+import ./audio { Sound }
+import ./lava/eruption { Touch }
 import ./scene { Frame, Poke, Vent }
 
 pub var sky = Air()
@@ -14,10 +16,15 @@ pub fn follow(frame: Frame, vent: Vent, seconds: F32) {
   @sky.release(:spark, frame.vent_at, F32(vent.rate) * seconds * 0.6)
   for point in frame.breakouts { @sky.release(:spark, point, 7) }
   for point in frame.steam { @sky.release(:steam, point, 1) }
+
+  if vent != :shut { audio.play(:rumble, F64(vent.rate) / F64(Vent.surge.rate)) }
+  if not frame.breakouts.is_empty() { audio.play(:pop) }
+  if not frame.steam.is_empty() { audio.play(:hiss, min(F64(frame.steam.size) / 5.0, 1.0)) }
 }
 
 // The stick's first blow throws up more than holding it there does.
 pub fn strike(poke: Poke, is_first: Bool) {
+  if is_first { audio.play(sound_of(poke.touch)) }
   force: F32 = if is_first { 1 } else { 0.03 }
   match poke.touch {
     :crust | :bare_lava => @sky.release(:spark, poke.at, 26 * force)
@@ -26,9 +33,20 @@ pub fn strike(poke: Poke, is_first: Bool) {
   }
 }
 
+table sound_of(touch: Touch) -> Sound {
+  :crust     => :crunch
+  :bare_lava => :pop
+  :set_rock  => :clink
+  :ground    => :thud
+  :sea       => :splash
+}
+
 pub fn burn(tip: Vec2, heat: F32, seconds: F32) {
   @sky.release(:flame, tip, max(heat - 0.3, 0) * seconds * 90)
   @sky.release(:smoke, tip, min(heat, 0.3) * seconds * 50)
 }
 
-pub fn douse(tip: Vec2, heat: F32) { @sky.release(:steam, tip, heat * 9) }
+pub fn douse(tip: Vec2, heat: F32) {
+  @sky.release(:steam, tip, heat * 9)
+  if heat > 0 { audio.play(:hiss, heat) }
+}
