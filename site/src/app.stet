@@ -1,14 +1,29 @@
 import site
+import widgets/shortcuts
 import widgets/tooltips
 
+import ./audio
 import ./dashboard { Dashboard }
+import ./help { Guide, Shortcut }
 import ./session
 import ./stage { Stage }
 
 const config = site.Config { base: "./", wasm: ["site/src/scene"] }
 
 view Page() {
-  <main class="dark">
+  var shows_guide = false
+  var listener = shortcuts.Listener()
+
+  fn run(shortcut: Shortcut) {
+    match shortcut {
+      :xray => session.toggle_xray()
+      :pause => session.toggle_pause()
+      :sound => audio.toggle()
+      :help => @shows_guide = true
+    }
+  }
+
+  <main class="dark" on.keydown={if @listener.press(event, help.commands) is some(id) { run(id) }}>
     <section class="scene">
       <Stage/>
       <header>
@@ -17,7 +32,8 @@ view Page() {
         if session.shows_xray { <Legend/> }
       </header>
     </section>
-    <Dashboard/>
+    <Dashboard on.help={@shows_guide = true}/>
+    if @shows_guide { <Guide on.close={@shows_guide = false}/> }
     <tooltips.Tooltips/>
   </main>
 }

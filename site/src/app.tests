@@ -168,3 +168,17 @@ test "the sound starts off, and the page goes on working with it on" {
   tab.click("Sound")
   expect tab.attribute("Sound", "aria-pressed") == "false"
 }
+
+test "the guide opens and closes, and the keys that it lists work" {
+  set_time_limit(3m)
+  tab = open_page()
+  tab.click("Field guide")
+  expect tab.is_visible("A field guide")
+  tab.click("Back to the lava")
+  expect not tab.is_visible("A field guide")
+  for key in ["x", "p", "s"] { tab.press(key) }
+  expect tab.is_visible("Near bursting") and tab.is_visible("Play")
+  expect tab.attribute("Sound", "aria-pressed") == "true"
+  tab.press("?")
+  expect tab.is_visible("A field guide")
+}

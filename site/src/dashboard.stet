@@ -5,11 +5,11 @@ import ./audio
 import ./scene { Vent }
 import ./session
 
-pub view Dashboard() {
+pub view Dashboard(on.help) {
   <footer class="dashboard">
     <Figures/>
     <VentControl/>
-    <Tools/>
+    <Tools on.help={on.help()}/>
   </footer>
 }
 
@@ -48,7 +48,7 @@ view VentControl() {
   </div>
 }
 
-view Tools() {
+view Tools(on.help) {
   <div class="tools">
     <Tool
       label="See under the crust"
@@ -67,6 +67,7 @@ view Tools() {
       <Icon name={if audio.is_on { icons.volume_2 } else { icons.volume_x }}/>
     </Tool>
     <Tool label="New slope" on.click={session.start_over()}><Icon name={icons.rotate_ccw}/></Tool>
+    <Tool label="Field guide" on.click={on.help()}><Icon name={icons.book_open}/></Tool>
   </div>
 }
 
