@@ -147,3 +147,36 @@ h1 {
 
 .vent { gap: 0.6rem }
 .tools [aria-pressed="true"] { color: var(--lava) }
+
+.tools svg { width: 1.15rem; height: 1.15rem }
+
+.guide { width: min(33rem, 100vw - 2rem) }
+.guide h2 { outline: none; font: bold 1.6rem var(--font-heading) }
+.guide li { margin-block: 0.3rem }
+
+@media (width < 1080px) {
+  .dashboard { gap: 0.3rem 0.75rem; padding: 0.5rem 0.75rem }
+  .dashboard dl { gap: 1rem }
+  .dashboard dt, #vent-label { font-size: 0.6rem }
+  .dashboard dd { font-size: 0.85rem }
+  .ledger div { min-width: 4.9rem }
+  .ledger dd::before { left: -0.8rem }
+  .land { min-width: 3.9rem }
+  .strain { width: 4rem }
+  .vent button { padding-inline: 0.5rem; font-size: 0.8rem }
+}
+
+@media (width < 940px) {
+  .dashboard { display: grid; grid-template-columns: auto auto }
+}
+
+@media (width < 560px) {
+  /* The vent is at the top here, so the remarks go over the sea. */
+  .scene header { display: flex; flex-direction: column; inset: 0.7rem 0.75rem }
+  .scene header p { margin-top: auto }
+  .ledger { grid-column: 1 / -1 }
+  .ledger div { flex: 1 }
+  .vent { grid-area: 3 / 1 / 4 / -1 }
+  .vent .segmented, .vent button { flex: 1 }
+  .tools button { width: 2.2rem; min-width: 0 }
+}

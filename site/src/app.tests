@@ -182,3 +182,28 @@ test "the guide opens and closes, and the keys that it lists work" {
   tab.press("?")
   expect tab.is_visible("A field guide")
 }
+
+test "it fits a phone, where the lava flows down the screen and a finger finds it" {
+  set_time_limit(3m)
+  tab = open_page(360, 740)
+  expect not tab.overflows_horizontally(css("html"))
+  height = tab.bounding_box(canvas).height
+  expect height > 550
+  crust_y = crust_x * height / 750.0
+  expect not is_bare(tab, 180, crust_y)
+  tab.finger_down(canvas, 178, crust_y)
+  wait(1s)
+  expect is_bare(tab, 180, crust_y)
+}
+
+test "for someone who prefers less motion, it opens paused, with the flow in view" {
+  set_time_limit(3m)
+  tab = open_blank_tab()
+  tab.resize(750, 520)
+  tab.set_frame_rate(5)
+  tab.set_reduced_motion(true)
+  tab.visit("/")
+  wait(1s)
+  expect tab.is_visible("Play") and figure(tab, "erupted") == 30 * 181_200
+  expect is_bare(tab, 92, middle(tab))
+}

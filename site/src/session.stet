@@ -23,7 +23,7 @@ pub var figures = Readings {}
 pub var poker = Stick(vec2(0, 0))
 pub var remark: Text = remarks.loading
 pub var vent = Vent.steady
-pub var is_paused = false
+pub var is_paused = Window.matches_media("(prefers-reduced-motion: reduce)")
 pub var shows_xray = false
 
 var slopes_begun = 1
