@@ -1,4 +1,4 @@
-// How lava sets: slowly where it lies still under a crust, and quickly where waves reach it.
+// How lava sets: slowly where it lies still under a crust, and quickly where the sea reaches it.
 import shading { Vec2, sin, smoothstep }
 
 import ./field { Field, tick_seconds }
@@ -32,7 +32,8 @@ pub fn cool(edit field: Field, cell: Int, speed: F32) -> F32 {
   field.skin[cell].cool(tick_seconds * (1 + quench * (quenched_cooling - 1)))
 
   stillness = if field.skin[cell].is_crust() { smoothstep(scouring_speed, 0, speed) } else { 0 }
-  units = stillness * still_setting + quench * quenched_setting
+  soaking = if field.is_under_water(cell) and field.skin[cell].is_crust() { 1 } else { quench }
+  units = stillness * still_setting + soaking * quenched_setting
   field.rock.set(cell, units.round().to_int_clamped(0))
   quench
 }

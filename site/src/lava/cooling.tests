@@ -42,3 +42,10 @@ test "only set rock that stands out of what was sea is new land" {
   for column in [5, 12, 18] { field.rock.set(at(column, 5), 500) }
   expect new_land(field) == 1
 }
+
+test "no tube stays open under the sea, so lava piles up at the shore" {
+  var field = Field(ramp(-9000, 0))
+  add_lava(edit field, at(9, 5), 4000, warmth: 0)
+  _ = leave(edit field, at(9, 5), 4, speed: 3)
+  expect not field.is_molten(at(9, 5))
+}
