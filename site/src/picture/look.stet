@@ -61,5 +61,5 @@ fn hollow(neighbors: [Int; 4], heights: [F32], cell: Int) -> F32 {
 fn embers(field: Field, cell: Int) -> F32 {
   if not field.is_molten(cell) { return 0 }
   strain = saturate(F32(pressure(field, cell)) / F32(strength(field, cell)))
-  smoothstep(300, 2000, F32(field.rock.molten[cell])) * (0.62 + 0.38 * strain)
+  smoothstep(100, 1100, F32(field.rock.molten[cell])) * (0.62 + 0.38 * strain)
 }

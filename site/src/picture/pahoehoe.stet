@@ -37,8 +37,8 @@ pub inline fn shade(look: Look, grit: F32, clouds: Texture, plates: Texture) -> 
     * (1 - ropiness * folds.height * 0.6)
   crease = smoothstep(0.02, 0.19, look.hollow + mottle * 0.05)
 
-  // Skin forms first on the crests and in flecks, and the heat lingers in between.
-  warmth = sqrt(max(look.warmth, 0)) * 0.97
+  // Skin forms first at a toe's rim, on the crests and in flecks, and the heat lingers in between.
+  warmth = sqrt(max(look.warmth, 0)) * mix(0.8, 0.98, smoothstep(0.15, 0.6, look.height))
   forming = warmth * (1 - warmth) * 4
   thinness = mottle * 0.15 + grit * 0.05 + max(trough * 0.5, max(crease, crack) * 0.3) - 0.3
   heat =

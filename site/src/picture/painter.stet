@@ -68,13 +68,16 @@ pub fn Painter.paint(edit self, field: Field, turns: Int) {
     }
   }
 
+  waits = List.filled_by(grid.size(), cell => patience(settings[cell], @looks[cell]))
   for row in 0..grid.rows - 1 {
     for column in 0..grid.columns - 1 {
       cell = row * grid.columns + column
       corners = [cell, cell + 1, cell + grid.columns, cell + grid.columns + 1]
       is_plain = corners.all(corner => settings[corner].is_plain())
-      is_due = (@turn + row) % patience(settings[cell], @looks[cell]) < turns
-      if not is_due or (is_plain and @is_plain[cell]) { continue }
+      if is_plain and @is_plain[cell] { continue }
+      wait =
+        min(min(waits[corners[0]], waits[corners[1]]), min(waits[corners[2]], waits[corners[3]]))
+      if (@turn + row) % wait >= turns { continue }
       @is_plain[cell] = is_plain
       @paint_square(Square { column, row, corners }, settings, field.now())
     }

@@ -10,6 +10,7 @@ fn shade_at(painter: Painter, column: Int, row: Int) -> Shade {
 
 fn painted(field: Field) -> Painter {
   var painter = Painter(field.terrain, 1)
+  for _ in 0..30 { painter.follow(field) }
   painter.paint_all(field)
   painter
 }
@@ -59,4 +60,26 @@ test "bare lava glows up through the sea" {
   field.terrain = ramp(-8000, 0)
   (over_lava, open_sea) = (shade_at(painted(field), 5, 5), shade_at(painted(field), 18, 5))
   expect over_lava.red > 220 and open_sea.red < open_sea.blue
+}
+
+// The glow along 20 pixels of the pool's middle, across skin that gets younger to the east.
+fn glow_across(crumple: F32) -> List<Int> {
+  var field = pool(0.25)
+  for cell in 0..plot.size() {
+    field.skin[cell].formed_at = plot.point_of(cell).x * 0.3
+    field.skin[cell].crumple = crumple
+  }
+
+  painter = painted(field)
+  List.filled_by(20, x => Int(painter.pixels[(25 * painter.ground.width + 15 + x) * 4]))
+}
+
+test "crumpled skin has a glowing trough every eight or nine pixels, and smooth skin doesn't" {
+  (ropy, smooth) = (glow_across(1), glow_across(0))
+  (troughs, crests) = ([2, 10, 18], [6, 14])
+
+  // Ropes are drawn wandering by up to two pixels.
+  expect troughs.all(x => ropy[x - 2..x + 2].any(red => red > 240))
+  expect crests.all(x => ropy[x - 2..x + 2].all(red => red < 240))
+  expect not troughs.all(x => smooth[x - 2..x + 2].any(red => red > 240))
 }
