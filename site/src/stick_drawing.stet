@@ -1,8 +1,10 @@
 // Draws the stick, held from below the stage. Lengths are in stage pixels from its tip.
 import browser
+import math { tau }
 import shading { Vec2, sin, vec2 }
 
 import ./camera { Camera }
+import ./lava/eruption { stick_reach }
 import ./stick { Stick }
 
 const segment_length: F32 = 14
@@ -11,6 +13,8 @@ pub fn draw_stick(pen: CanvasRenderingContext2D, stick: Stick, camera: Camera, s
   aim = camera.to_stage(stick.tip)
   hand = vec2(aim.x * 0.6 + stage.x * 0.4 + 60, stage.y + 220)
   length = (hand - aim).length()
+
+  draw_ring(pen, aim, stick_reach * camera.scale, stick.lift)
 
   pen.save()
   point_along(pen, aim, hand + vec2(90, 40))
@@ -23,6 +27,15 @@ pub fn draw_stick(pen: CanvasRenderingContext2D, stick: Stick, camera: Camera, s
   draw_wood(pen, length)
   draw_burn(pen, stick)
   pen.restore()
+}
+
+// A charred tip is hard to see against the crust, so a ring shows where it will land.
+fn draw_ring(pen: CanvasRenderingContext2D, center: Vec2, radius: F32, lift: F32) {
+  pen.stroke_style = "rgb(255 240 225 / {0.6 * lift})"
+  pen.line_width = 1.2
+  pen.begin_path()
+  pen.arc(center.x, center.y, radius, 0, tau)
+  pen.stroke()
 }
 
 fn point_along(pen: CanvasRenderingContext2D, from: Vec2, to: Vec2) {

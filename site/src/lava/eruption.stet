@@ -15,7 +15,7 @@ import ./wound { Wound, bare, well_up }
 const ticks_between_tests = 18
 
 // The stick finds lava that's within this many cells of its tip.
-const stick_reach: F32 = 2.5
+pub const stick_reach: F32 = 2.5
 
 pub type Touch = crust | bare_lava | set_rock | ground | sea
 
