@@ -1,4 +1,4 @@
-import test_tabs { BrowserTab, css, open_blank_tab, wait }
+import test_tabs { BrowserTab, becomes_true, css, open_blank_tab, wait }
 
 import ./remarks
 
@@ -206,4 +206,48 @@ test "for someone who prefers less motion, it opens paused, with the flow in vie
   wait(1s)
   expect tab.is_visible("Play") and figure(tab, "erupted") == 30 * 181_200
   expect is_bare(tab, 92, middle(tab))
+}
+
+fn pressure(tab: BrowserTab) -> Int {
+  percent = tab.attribute(css(".strain"), "aria-valuenow")?.to_int() else panic("it's a number")
+  covered = tab.bounding_box(css(".strain div")).width / tab.bounding_box(css(".strain")).width
+  expect (covered * 100.0).is_near(F64(100 - percent), 1.0)
+  percent
+}
+
+test "a whole eruption builds land, sets for good, and is crossed by the next" {
+  set_time_limit(10m)
+  tab = open_page(750, 360)
+  expect becomes_true(60s, () => remark(tab) == remarks.first_land)
+  expect tab.texts(css(".land dd")) != ["0.00 m²"]
+  tab.click("Pause")
+  wait(1s)
+  expect pressure(tab) > 50
+
+  tab.click("Play")
+  tab.click("Shut")
+  expect becomes_true(150s, () => remark(tab) == remarks.all_set)
+  poke(tab, crust_x, middle(tab))
+  expect remark(tab).starts_with("That has set for good.")
+    and not is_bare(tab, crust_x, middle(tab))
+  expect figure(tab, "molten") == 0 and figure(tab, "solid") == figure(tab, "erupted")
+  expect pressure(tab) == 0
+
+  tab.click("Surge")
+  wait(15s)
+  poke(tab, crust_x, middle(tab))
+  expect remark(tab).starts_with("You're through!")
+}
+
+test "the stick is lifted if the focus leaves while Space is down" {
+  set_time_limit(3m)
+  tab = open_page()
+  tab.point_at(canvas, crust_x, middle(tab))
+  tab.focus(canvas)
+  tab.key_down("space")
+  wait(1s)
+  expect is_bare(tab, crust_x, middle(tab))
+  tab.focus("Sound")
+  wait(7s)
+  expect not is_bare(tab, crust_x, middle(tab))
 }
