@@ -8,7 +8,10 @@ pub const sea_level = 0
 
 // These are the drops from one cell to the next.
 const land_slope = 45.0
-const seabed_slope = 260.0
+const seabed_slope = 180.0
+
+// The seabed gets steeper by this much with each cell, so that the bay is slow to fill.
+const seabed_steepening = 10.0
 
 const hummock_height = 750.0
 const cone_height = 70_000.0
@@ -37,7 +40,7 @@ fn height_of(grid: Grid, cell: Int, seed: u64) -> F64 {
   bays = Noise { grid_spacing: 90.0, seed, octaves: 3, gain: 0.4 }.sample(point.x, point.y)
   hummocks = Noise { grid_spacing: 38.0, seed: seed + 1, octaves: 2 }.sample(point.x, point.y)
   inland = length * (land_share + 0.05 * bays) - point.x
-  slope = if inland > 0.0 { land_slope } else { seabed_slope }
+  slope = if inland > 0.0 { land_slope } else { seabed_slope - inland * seabed_steepening }
   off_middle = (point.y / breadth * 2.0 - 1.0).abs()
   walls = valley_depth * off_middle.powi(3) * (1.0 - 0.6 * point.x / length)
 
