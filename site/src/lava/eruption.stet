@@ -33,6 +33,8 @@ pub type Eruption {
 }
 
 pub fn Eruption.new(take terrain: Terrain) -> Eruption {
+  claim result.field.rock.erupted == 0 and result.wounds.is_empty()
+
   cells = terrain.bed.size
   drift = List.filled(cells, vec2(0, 0))
   Eruption { field: Field(terrain), wounds: [], drift, current: Current(cells) }
@@ -42,6 +44,8 @@ pub fn Eruption.new(take terrain: Terrain) -> Eruption {
 pub fn Eruption.tick(edit self, supply: Size) -> Report {
   claim @field.rock.erupted == old @field.rock.erupted + supply
   claim stays_set(old @field.rock, @field.rock)
+
+  // The crust opens only at its weakest spot, and does open there whenever it's tested.
   claim every hole in @wounds { (old @wounds).has(hole) or is_weakest(@field, hole.cell) }
   claim if result.breakout is some(cell) {
     is_weakest(@field, cell)
@@ -74,6 +78,7 @@ pub fn Eruption.tick(edit self, supply: Size) -> Report {
 
 // Pokes the stick in at a point, which breaks the skin if there's molten rock in reach.
 pub fn Eruption.prod(edit self, point: Vec2) -> Touch {
+  // The stick can't add, take or move any rock, or open a hole in rock that has set.
   claim identical(@field, old @field)
   claim every hole in @wounds { (old @wounds).has(hole) or @field.is_molten(hole.cell) }
 
