@@ -251,3 +251,21 @@ test "the stick is lifted if the focus leaves while Space is down" {
   wait(7s)
   expect not is_bare(tab, crust_x, middle(tab))
 }
+
+// Whether anything redder than the sea is in a short row that starts at the point.
+fn is_over_sea(tab: BrowserTab, x: Int, y: F64) -> Bool {
+  List.filled_by(9, step => tab.color_at(canvas, F64(x + step * 4), y)).any(it => it.r > it.b)
+}
+
+test "the stick follows the pointer, with a flame once it has been in the lava" {
+  set_time_limit(3m)
+  tab = open_page()
+  expect not is_over_sea(tab, 680, 260)
+  tab.point_at(canvas, 680, 160)
+  wait(1s)
+  expect is_over_sea(tab, 680, 260) and not is_over_sea(tab, 680, 125)
+  poke(tab, crust_x, middle(tab))
+  tab.point_at(canvas, 680, 160)
+  wait(1s)
+  expect is_over_sea(tab, 680, 125)
+}

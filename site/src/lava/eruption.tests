@@ -36,6 +36,21 @@ test "a prod lets out a lobe where the crust would otherwise have held" {
   expect prodded.field.is_molten(beyond) and not left.field.is_molten(beyond)
 }
 
+test "a cold crust stays put while lava runs beneath it" {
+  set_time_limit(120s)
+  var eruption = Eruption(Terrain.generate(map, 3))
+  _ = run(edit eruption, 30, 5000)
+  before = eruption.field.skin
+  _ = eruption.tick(5000)
+  roof = eruption.field.active_cells().filter(cell => {
+    is_cold = map.neighbors(cell).all(other => before[other].warmth < 0.05)
+    is_cold and eruption.drift[cell].length() > 0.01
+  })
+
+  expect roof.size > 20
+  expect roof.all(cell => eruption.field.skin[cell].traveled == before[cell].traveled)
+}
+
 test "left alone, a flow breaks out again and again, and builds land" {
   set_time_limit(120s)
   var eruption = Eruption(Terrain.generate(map, 3))
