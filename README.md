@@ -21,14 +21,14 @@ this one has been tried only in Chromium.
 
 ## The rules, and what's proved
 
-These are proved for every tick and every poke, in `site/src/lava`. A proof says nothing about a
-call that panics, and the code isn't proved never to panic.
+These are proved for every poke and every tick, of which there are 30 in a second. A proof says
+nothing about a call that panics, and the code isn't proved never to panic.
 
 1. **Molten and solid rock together always equal the whole units that have left the vent.** No cell
    ever holds less than nothing, a tick adds exactly the vent's supply, and a poke adds and removes
    none. The three figures that are handed to the page add up in the same way.
 2. **An unprompted breakout happens where pressure most exceeds the crust's strength.** The crust is
-   tested every 0.6 seconds. It then breaks at that spot, or nowhere if it holds everywhere. The
+   tested every 18 ticks. It then breaks at that spot, or nowhere if it holds everywhere. The
    formulas for pressure, for strength and for what counts as crust are only tested, and so is the
    crust's holding lava back in between. The vent keeps its own mouth open, which isn't a breakout.
 3. **Rock that has fully set never flows again.** No cell's solid rock ever decreases, and the stick

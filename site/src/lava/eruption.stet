@@ -42,6 +42,7 @@ pub fn Eruption.new(take terrain: Terrain) -> Eruption {
 
 // Lets `supply` units out of the vent, and moves everything on by one tick.
 pub fn Eruption.tick(edit self, supply: Size) -> Report {
+  claim @field.ticks == old @field.ticks + 1
   claim @field.rock.erupted == old @field.rock.erupted + supply
   claim stays_set(old @field.rock, @field.rock)
 
