@@ -6,7 +6,7 @@ import ./cooling
 import ./crust { holds_everywhere, is_weakest }
 import ./current { Current }
 import ./field { Field, ticks_per_second }
-import ./rock { stays_set }
+import ./rock { Rock, stays_set }
 import ./skin
 import ./terrain { Terrain }
 import ./wound { Wound, bare, well_up }
@@ -31,9 +31,14 @@ pub type Eruption {
   pub readonly drift: List<Vec2>,
   current: Current,
 }
+  // Rock that has set stays where it is, and so does the ground that it lies on.
+  claim every pub method {
+    stays_set(old @field.rock, @field.rock) and identical(@field.terrain, old @field.terrain)
+  }
 
 pub fn Eruption.new(take terrain: Terrain) -> Eruption {
   claim result.field.rock.erupted == 0 and result.wounds.is_empty()
+  claim identical(result.field.terrain, terrain)
 
   cells = terrain.bed.size
   drift = List.filled(cells, vec2(0, 0))
@@ -44,7 +49,7 @@ pub fn Eruption.new(take terrain: Terrain) -> Eruption {
 pub fn Eruption.tick(edit self, supply: Size) -> Report {
   claim @field.ticks == old @field.ticks + 1
   claim @field.rock.erupted == old @field.rock.erupted + supply
-  claim stays_set(old @field.rock, @field.rock)
+  claim before Rock.erupt(_, cell, _) { cell == old @field.terrain.vent }
 
   // The crust opens only at its weakest spot, and does open there whenever it's tested.
   claim every hole in @wounds { (old @wounds).has(hole) or is_weakest(@field, hole.cell) }

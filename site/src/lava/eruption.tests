@@ -104,5 +104,6 @@ test "whatever anyone does, the rock adds up and what has set stays" (moves: Mov
     rock = eruption.field.rock
     expect rock.molten.sum() + rock.solid.sum() == supplied
     for cell, units in before { expect rock.solid[cell] >= units }
+    expect eruption.field.terrain == ramp(700, 100)
   }
 }

@@ -28,6 +28,7 @@ pub fn Rock.erupt(edit self, cell: Int, units: Int) {
   require 0 <= cell < @molten.size, units >= 0
   claim @erupted == old @erupted + units
   claim @molten[cell] == old @molten[cell] + units
+  claim every other in 0..@molten.size { other == cell or @molten[other] == (old @molten)[other] }
   claim @solid == old @solid
 
   @molten[cell] += units
@@ -42,6 +43,10 @@ pub fn Rock.pour(edit self, from: Int, to: Int, units: Int) {
     @molten[to] == old @molten[to] + min(units, old @molten[from])
   }
 
+  claim every other in 0..@molten.size {
+    other == from or other == to or @molten[other] == (old @molten)[other]
+  }
+
   poured = min(units, @molten[from])
   @molten[from] -= poured
   @molten[to] += poured
@@ -52,6 +57,10 @@ pub fn Rock.set(edit self, cell: Int, units: Int) {
   require 0 <= cell < @molten.size, units >= 0
   claim stays_set(old self, self) and @erupted == old @erupted
   claim @solid[cell] == old @solid[cell] + min(units, old @molten[cell])
+  claim every other in 0..@molten.size {
+    @molten[other] + @solid[other] == (old @molten)[other] + (old @solid)[other]
+      and (other == cell or @solid[other] == (old @solid)[other])
+  }
 
   frozen = min(units, @molten[cell])
   @molten[cell] -= frozen
