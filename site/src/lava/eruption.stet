@@ -7,7 +7,7 @@ import ./crust { holds_everywhere, is_weakest }
 import ./current { Current }
 import ./field { Field, ticks_per_second }
 import ./rock { Rock, stays_set }
-import ./skin
+import ./skin { Patch }
 import ./terrain { Terrain }
 import ./wound { Wound, bare, well_up }
 
@@ -47,18 +47,33 @@ pub fn Eruption.new(take terrain: Terrain) -> Eruption {
 
 // Lets `supply` units out of the vent, and moves everything on by one tick.
 pub fn Eruption.tick(edit self, supply: Size) -> Report {
+  spec unhealed = (old @wounds).filter(hole => hole.is_open(old @field.ticks + 1))
   claim @field.ticks == old @field.ticks + 1
   claim @field.rock.erupted == old @field.rock.erupted + supply
   claim before Rock.erupt(_, cell, _) { cell == old @field.terrain.vent }
 
   // The crust opens only at its weakest spot, and does open there whenever it's tested.
-  claim every hole in @wounds { (old @wounds).has(hole) or is_weakest(@field, hole.cell) }
   claim if result.breakout is some(cell) {
-    is_weakest(@field, cell)
-      and @wounds.has(Wound { cell, cause: :breakout, opened_at: @field.ticks })
+    @field.ticks % ticks_between_tests == 0 and is_weakest(@field, cell)
   } else {
     @field.ticks % ticks_between_tests != 0 or holds_everywhere(@field)
   }
+
+  // A hole stays for just as long as it's open, and the only new one is that breakout's.
+  claim if result.breakout is some(cell) {
+    @wounds == unhealed + [Wound { cell, cause: :breakout, opened_at: @field.ticks }]
+  } else {
+    @wounds == unhealed
+  }
+
+  // Lava is bared at each of those holes and at an open vent, and nowhere else.
+  claim every hole in unhealed { bare(hole: hole) called }
+  claim before bare(_, hole) {
+    unhealed.has(hole)
+      or (supply > 0 and hole.cause == :vent and hole.cell == old @field.terrain.vent)
+  }
+
+  claim never uses Patch.bare except [bare]
 
   @field.ticks += 1
   @field.rock.erupt(@field.terrain.vent, supply)

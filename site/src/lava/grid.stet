@@ -30,8 +30,14 @@ pub fn Grid.cell_at(self, point: Vec2) -> Int {
   row * @columns + column
 }
 
+pub spec fn Grid.is_near(self, cell: Int, center: Vec2, radius: F32) -> Bool {
+  (@point_of(cell) - center).length() <= radius
+}
+
 // The cells of a disc, apart from any on the border.
 pub fn Grid.cells_near(self, center: Vec2, radius: F32) -> List<Int> {
+  claim every cell in result { @is_near(cell, center, radius) }
+
   first = @cell_at(center - vec2(radius, radius))
   last = @cell_at(center + vec2(radius, radius))
   var cells = List<Int>()

@@ -2,6 +2,7 @@
 import shading { Vec2, sin, smoothstep }
 
 import ./field { Field, tick_seconds, ticks_per_second }
+import ./grid { Grid }
 import ./skin { Patch }
 
 // Lava rolls out over the crust around a hole, at up to `welling_speed` cells a second.
@@ -15,7 +16,19 @@ pub data Wound { cell: Int, cause: Cause, opened_at: Int }
 
 pub fn Wound.is_open(self, ticks: Int) -> Bool { ticks - @opened_at < @cause.open_ticks }
 
+spec fn Wound.covers(self, grid: Grid, cell: Int) -> Bool {
+  grid.is_near(cell, grid.point_of(@cell), @cause.radius)
+}
+
 pub fn bare(edit field: Field, hole: Wound) {
+  // It changes only the skin over molten rock, within the hole's radius.
+  claim identical(field, Field { ..old field, skin: field.skin })
+  claim field.skin.size == old field.skin.size
+  claim every cell in 0..field.skin.size {
+    identical(field.skin[cell], (old field.skin)[cell])
+      or (field.is_molten(cell) and hole.covers(field.terrain.grid, cell))
+  }
+
   grid = field.terrain.grid
   (center, radius) = (grid.point_of(hole.cell), hole.cause.radius)
   for cell in grid.cells_near(center, radius) {
