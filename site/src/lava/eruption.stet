@@ -31,6 +31,8 @@ pub type Eruption {
   pub readonly drift: List<Vec2>,
   current: Current,
 }
+  // A rule about each cell's skin leaves none of the rock out.
+  claim @field.skin.size == @field.rock.molten.size == @field.terrain.bed.size
   // Rock that has set stays where it is, and so does the ground that it lies on.
   claim every pub method {
     stays_set(old @field.rock, @field.rock) and identical(@field.terrain, old @field.terrain)
@@ -48,6 +50,7 @@ pub fn Eruption.new(take terrain: Terrain) -> Eruption {
 // Lets `supply` units out of the vent, and moves everything on by one tick.
 pub fn Eruption.tick(edit self, supply: Size) -> Report {
   spec unhealed = (old @wounds).filter(hole => hole.is_open(old @field.ticks + 1))
+  spec grid = old @field.terrain.grid
   claim @field.ticks == old @field.ticks + 1
   claim @field.rock.erupted == old @field.rock.erupted + supply
   claim before Rock.erupt(_, cell, _) { cell == old @field.terrain.vent }
@@ -75,6 +78,18 @@ pub fn Eruption.tick(edit self, supply: Size) -> Report {
 
   claim never uses Patch.bare except [bare]
 
+  // Nor can a cold crust open in any other way. It warms only beside warm skin or one of those.
+  claim every cell in 0..@field.skin.size {
+    if @field.is_molten(cell) and @field.skin[cell].is_warm() {
+      any source in 0..@field.skin.size {
+        grid.touches(cell, source)
+          and ((old @field.skin)[source].is_warm()
+            or (any hole in unhealed { hole.covers(grid, source) })
+            or (supply > 0 and mouth(@field).covers(grid, source)))
+      }
+    }
+  }
+
   @field.ticks += 1
   @field.rock.erupt(@field.terrain.vent, supply)
   ticks = @field.ticks
@@ -95,6 +110,10 @@ pub fn Eruption.tick(edit self, supply: Size) -> Report {
   }
 
   Report { breakout, quenches }
+}
+
+spec fn mouth(field: Field) -> Wound {
+  Wound { cell: field.terrain.vent, cause: :vent, opened_at: field.ticks }
 }
 
 // Pokes the stick in at a point, which breaks the skin if there's molten rock in reach.
@@ -124,6 +143,11 @@ fn dry_touch(field: Field, point: Vec2) -> Touch {
 }
 
 fn Eruption.move_lava(edit self, cells: [Int], holes: [Wound]) {
+  claim every cell in 0..@field.skin.size {
+    identical(@field.skin[cell], (old @field.skin)[cell])
+      or any hole in holes { hole.covers(@field.terrain.grid, cell) }
+  }
+
   for hole in holes { bare(edit @field, hole) }
   @current.flow(edit @field, cells)
 
@@ -134,10 +158,24 @@ fn Eruption.move_lava(edit self, cells: [Int], holes: [Wound]) {
 }
 
 fn Eruption.move_skin(edit self, cells: [Int]) {
+  claim identical(@field, Field { ..old @field, skin: @field.skin })
+  claim @field.skin.size == old @field.skin.size
+  claim every cell in 0..@field.skin.size {
+    if @field.is_molten(cell) and @field.skin[cell].is_warm() {
+      any source in 0..@field.skin.size {
+        @field.terrain.grid.touches(cell, source) and (old @field.skin)[source].is_warm()
+      }
+    }
+  }
+
   grid = @field.terrain.grid
   molten = cells.filter(cell => @field.is_molten(cell))
   var steps = List.filled(@drift.size, vec2(0, 0))
   for cell in molten {
+    invariant every other in 0..steps.size {
+      if skin.is_moving(steps[other]) { other < @field.skin.size and @field.skin[other].is_warm() }
+    }
+
     steps[cell] = @drift[cell] * (@field.skin[cell].drag() / max(@drift[cell].length(), 1))
   }
 
@@ -157,6 +195,10 @@ fn Eruption.move_skin(edit self, cells: [Int]) {
 
 fn Eruption.cool(edit self, cells: [Int]) -> List<Quench> {
   claim stays_set(old @field.rock, @field.rock)
+  claim every cell in 0..@field.skin.size {
+    (not @field.is_molten(cell) or (old @field).is_molten(cell))
+      and (not @field.skin[cell].is_warm() or (old @field.skin)[cell].is_warm())
+  }
 
   var quenches = List<Quench>()
   for cell in cells {

@@ -1,5 +1,5 @@
 import ./grid { Grid }
-import ./samples { plot, ramp }
+import ./samples { add_lava, at, plot, ramp }
 
 const map = Grid { columns: 64, rows: 48 }
 
@@ -106,4 +106,44 @@ test "whatever anyone does, the rock adds up and what has set stays" (moves: Mov
     for cell, units in before { expect rock.solid[cell] >= units }
     expect eruption.field.terrain == ramp(700, 100)
   }
+}
+
+// How many ticks go by before the hole at `cell` heals. All that time, the lava there is bare.
+fn ticks_open(edit eruption: Eruption, cell: Int) -> Int {
+  var ticks = 0
+  while eruption.wounds.any(hole => hole.cell == cell) {
+    _ = eruption.tick(0)
+    ticks += 1
+    expect eruption.field.skin[cell].warmth > 0.45
+  }
+
+  ticks
+}
+
+// A cell of lava with a cold crust, all by itself on level ground.
+fn puddle(depth: Int) -> Eruption {
+  var eruption = Eruption(ramp(50_000, 0))
+  add_lava(edit eruption.field, at(9, 5), depth, warmth: 0)
+  eruption
+}
+
+test "a breakout bares the lava for a second and two thirds, and a prod for three" {
+  var bursting = puddle(9000), quiet = puddle(1000)
+  for _ in 1..18 { expect bursting.tick(0).breakout is none }
+  expect bursting.tick(0).breakout == at(9, 5)
+  expect ticks_open(edit bursting, at(9, 5)) == 50
+
+  expect quiet.prod(vec2(9, 5)) == :crust
+  expect ticks_open(edit quiet, at(9, 5)) == 90
+}
+
+test "the crust is tested every 18 ticks, and its worst places give way first" {
+  var eruption = Eruption(ramp(50_000, 0)), breakouts = List<(Int, Int)>()
+  add_lava(edit eruption.field, at(2, 2), 9000, warmth: 0)
+  add_lava(edit eruption.field, at(17, 8), 15_000, warmth: 0)
+  for tick in 1..=60 {
+    if eruption.tick(0).breakout is some(cell) { breakouts.push((tick, cell)) }
+  }
+
+  expect breakouts == [(18, at(17, 8)), (36, at(2, 2))]
 }

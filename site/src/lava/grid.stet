@@ -23,6 +23,10 @@ pub fn Grid.neighbors(self, cell: Int) -> [Int; 4] {
   [cell - 1, cell + 1, cell - @columns, cell + @columns]
 }
 
+pub spec fn Grid.touches(self, cell: Int, other: Int) -> Bool {
+  other == cell or (other - cell).abs() == 1 or (other - cell).abs() == @columns
+}
+
 // The nearest cell that isn't on the border.
 pub fn Grid.cell_at(self, point: Vec2) -> Int {
   column = point.x.round().to_int_clamped(1, @columns - 2)

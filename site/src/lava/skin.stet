@@ -11,6 +11,9 @@ const cooling_seconds: F32 = 2.7
 const crust_warmth: F32 = 0.16
 const runny_warmth: F32 = 0.5
 
+// A crust that's this cold isn't dragged along at all.
+const rigid_warmth: F32 = crust_warmth * 0.6
+
 // Any less than this counts as none, since arithmetic on tiny floats is very slow.
 const least_warmth: F32 = 0.001
 
@@ -37,10 +40,16 @@ pub fn Patch.softness(self) -> F32 { smoothstep(crust_warmth, runny_warmth, @war
 pub fn Patch.stretch(self) -> F32 { smoothstep(crust_warmth * 1.9, runny_warmth * 1.28, @warmth) }
 
 // The share of the lava's speed that the skin takes on.
-pub fn Patch.drag(self) -> F32 { smoothstep(crust_warmth * 0.6, crust_warmth * 2, @warmth) }
+pub fn Patch.drag(self) -> F32 { smoothstep(rigid_warmth, crust_warmth * 2, @warmth) }
+
+pub spec fn Patch.is_warm(self) -> Bool { @warmth > rigid_warmth }
 
 pub fn Patch.cool(edit self, seconds: F32) {
-  @warmth = if @warmth < least_warmth { 0 } else { @warmth * exp(-seconds / cooling_seconds) }
+  claim if @is_warm() { (old self).is_warm() }
+
+  // The prover can't see into `exp`, so this spells out that the share is at most 1.
+  kept = min(exp(-seconds / cooling_seconds), 1)
+  @warmth = if @warmth < least_warmth { 0 } else { @warmth * kept }
 }
 
 // Replaces `share` of this skin with `other`. Warm skin rides over cold, so it counts for more.
@@ -56,13 +65,28 @@ pub fn Patch.blend(self, other: Patch, share: F32) -> Patch {
   }
 }
 
+// A step that's NaN counts as none, so that proofs needn't rule one out.
+pub spec fn is_moving(step: Vec2) -> Bool { step.x.abs() > 0 or step.y.abs() > 0 }
+
+pub spec fn is_approached(grid: Grid, cell: Int, drift: [Vec2]) -> Bool {
+  any other in grid.neighbors(cell) { 0 <= other < drift.size and is_moving(drift[other]) }
+}
+
 // Moves the skin over `cells` by `drift`, which has a step of at most one cell for every cell.
 pub fn carry(edit skin: [Patch], grid: Grid, cells: [Int], drift: [Vec2]) {
+  claim every cell in 0..skin.size {
+    if skin[cell].is_warm() {
+      (old skin)[cell].is_warm() or is_approached(grid, cell, drift)
+    }
+  }
+
   moved = cells.map(cell => arriving(skin, grid, cell, drift))
   for i, cell in cells { skin[cell] = moved[i] }
 }
 
 fn arriving(skin: [Patch], grid: Grid, cell: Int, drift: [Vec2]) -> Patch {
+  claim if result.is_warm() { skin[cell].is_warm() or is_approached(grid, cell, drift) }
+
   var patch = skin[cell], squeeze: F32 = 0
   for side, neighbor in grid.neighbors(cell) {
     approach = drift[neighbor].dot(inward[side])

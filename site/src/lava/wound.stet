@@ -16,7 +16,7 @@ pub data Wound { cell: Int, cause: Cause, opened_at: Int }
 
 pub fn Wound.is_open(self, ticks: Int) -> Bool { ticks - @opened_at < @cause.open_ticks }
 
-spec fn Wound.covers(self, grid: Grid, cell: Int) -> Bool {
+pub spec fn Wound.covers(self, grid: Grid, cell: Int) -> Bool {
   grid.is_near(cell, grid.point_of(@cell), @cause.radius)
 }
 

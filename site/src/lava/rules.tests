@@ -1,0 +1,51 @@
+// Watches whole eruptions, and after each tick checks what has changed on the map itself.
+import shading { vec2 }
+
+import ./eruption { Eruption }
+import ./field { Field }
+import ./grid { Grid }
+import ./terrain { Terrain }
+
+const map = Grid { columns: 64, rows: 48 }
+
+// The vent's mouth is the widest hole, and skin from a hole's rim can go two cells in a tick.
+const hole_reach: F32 = 4 + 2
+
+// Calls `check` with the field as it was before each tick, and the eruption as it is after.
+// The vent runs, shuts and surges, and now and then the stick is poked into the flow.
+fn watch(seed: u32, check: fn(Field, Eruption)) {
+  var eruption = Eruption(Terrain.generate(map, seed))
+  for (seconds, supply) in [(25, 5000), (25, 0), (10, 20_000)] {
+    for second in 0..seconds {
+      if second % 7 == 6 { _ = eruption.prod(vec2(F32(10 + second), 24)) }
+      for _ in 0..30 {
+        before = eruption.field
+        _ = eruption.tick(Size(supply))
+        check(before, eruption)
+      }
+    }
+  }
+}
+
+fn is_by_a_hole(eruption: Eruption, cell: Int, is_vent_open: Bool) -> Bool {
+  var holes = eruption.wounds.map(hole => hole.cell)
+  if is_vent_open { holes.push(eruption.field.terrain.vent) }
+  holes.any(hole => (map.point_of(hole) - map.point_of(cell)).length() <= hole_reach)
+}
+
+test "away from a hole, no skin gets warmer than the skin around it was" {
+  set_time_limit(3m)
+  var warmings = 0
+  watch(3, (before, eruption) => {
+    is_vent_open = eruption.field.rock.erupted > before.rock.erupted
+    for cell, patch in eruption.field.skin {
+      if patch.warmth <= before.skin[cell].warmth { continue }
+      if is_by_a_hole(eruption, cell, is_vent_open) { continue }
+      around = map.cells_near(map.point_of(cell), 2)
+      expect around.any(other => patch.warmth <= before.skin[other].warmth + 1e-6)
+      warmings += 1
+    }
+  })
+
+  expect warmings > 1000
+}
