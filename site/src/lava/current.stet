@@ -34,9 +34,17 @@ pub fn Current.flow(edit self, edit field: Field, cells: [Int]) {
   claim field.rock.solid == old field.rock.solid
   claim field.rock.erupted == old field.rock.erupted
 
+  // Only sides between two of `cells` are open, since any other cell's column is out of date.
   grid = field.terrain.grid
-  open_east = cells.filter(cell => not grid.is_border(cell + 1))
-  open_south = cells.filter(cell => not grid.is_border(cell + grid.columns))
+  var is_active = List.filled(@columns.size, false)
+  for cell in cells { is_active[cell] = true }
+  for cell in cells {
+    if not is_active[cell + 1] { @east[cell] = 0 }
+    if not is_active[cell + grid.columns] { @south[cell] = 0 }
+  }
+
+  open_east = cells.filter(cell => is_active[cell + 1])
+  open_south = cells.filter(cell => is_active[cell + grid.columns])
   for _ in 0..steps_per_tick {
     for cell in cells { @columns[cell] = column_at(field, cell) }
     for cell in open_east {

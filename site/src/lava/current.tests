@@ -51,3 +51,23 @@ test "a flood stays off the border" {
   run(edit field, 300)
   for cell in 0..plot.size() { expect field.is_molten(cell) != plot.is_border(cell) }
 }
+
+test "a puddle that has set is no way out for the next flow" {
+  var field = plain(), current = Current(plot.size())
+  add_lava(edit field, at(11, 5), 5, warmth: 0)
+  current.flow(edit field, field.active_cells())
+  field.rock.set(at(11, 5), 5)
+
+  // This spills onto the cell between, where it's under a crust.
+  add_lava(edit field, at(9, 5), 5000)
+  current.flow(edit field, field.active_cells())
+  expect field.is_molten(at(10, 5)) and not field.is_molten(at(11, 5))
+}
+
+test "a flood doesn't climb a cliff" {
+  var field = bare_slope(0), current = Current(plot.size())
+  field.terrain.bed[at(11, 5)] += 100_000
+  add_lava(edit field, at(9, 5), 30_000)
+  current.flow(edit field, field.active_cells())
+  expect field.is_molten(at(10, 5)) and not field.is_molten(at(11, 5))
+}

@@ -49,3 +49,24 @@ test "away from a hole, no skin gets warmer than the skin around it was" {
 
   expect warmings > 1000
 }
+
+test "lava takes new ground only beside lava that has no crust" {
+  set_time_limit(3m)
+  seed = each(1, 2, 3, 4, 5, 6)
+  var advances = 0
+  watch(u32(seed), (before, eruption) => {
+    rock = eruption.field.rock
+    for cell, units in rock.molten {
+      if before.is_molten(cell) or units + rock.solid[cell] == before.rock.solid[cell] { continue }
+      is_vent_open = rock.erupted > before.rock.erupted
+      if is_by_a_hole(eruption, cell, is_vent_open) { continue }
+      expect map.neighbors(cell).any(other => {
+        before.is_molten(other) and not before.skin[other].is_crust()
+      })
+
+      advances += 1
+    }
+  })
+
+  expect advances > 100
+}
