@@ -34,10 +34,18 @@ pub fn Current.flow(edit self, edit field: Field, cells: [Int]) {
   claim field.rock.solid == old field.rock.solid
   claim field.rock.erupted == old field.rock.erupted
 
+  // A crust holds lava back, so dry ground is covered only from beside skin that hasn't got one.
+  claim is_contained(old field, field)
+
   // Only sides between two of `cells` are open, since any other cell's column is out of date.
   grid = field.terrain.grid
   var is_active = List.filled(@columns.size, false)
-  for cell in cells { is_active[cell] = true }
+  for cell in cells {
+    invariant every other, flag in is_active { not flag or cells.has(other) }
+
+    is_active[cell] = true
+  }
+
   for cell in cells {
     if not is_active[cell + 1] { @east[cell] = 0 }
     if not is_active[cell + grid.columns] { @south[cell] = 0 }
@@ -45,17 +53,57 @@ pub fn Current.flow(edit self, edit field: Field, cells: [Int]) {
 
   open_east = cells.filter(cell => is_active[cell + 1])
   open_south = cells.filter(cell => is_active[cell + grid.columns])
+  prove every cell in open_east { cells.has(cell) and cells.has(cell + 1) }
+  prove every cell in open_south { cells.has(cell) and cells.has(cell + grid.columns) }
+
+  spec start = field
   for _ in 0..steps_per_tick {
-    for cell in cells { @columns[cell] = column_at(field, cell) }
+    invariant is_contained(start, field)
+
+    for done, cell in cells {
+      invariant every seen in cells[..done] { is_faithful(start, seen, @columns) }
+
+      @columns[cell] = column_at(field, cell)
+    }
+
     for cell in open_east {
+      invariant is_contained(start, field)
+
+      prove is_faithful(start, cell, @columns), is_faithful(start, cell + 1, @columns)
       @east[cell] = flux(@columns[cell], @columns[cell + 1], @east[cell])
       exchange(edit field, cell, cell + 1, @east[cell])
     }
 
     for cell in open_south {
+      invariant is_contained(start, field)
+
+      prove is_faithful(start, cell, @columns), is_faithful(start, cell + grid.columns, @columns)
       @south[cell] = flux(@columns[cell], @columns[cell + grid.columns], @south[cell])
       exchange(edit field, cell, cell + grid.columns, @south[cell])
     }
+  }
+}
+
+spec fn is_contained(start: Field, field: Field) -> Bool {
+  every cell in 0..field.rock.molten.size {
+    if field.rock.molten[cell] > 0 { may_be_molten(start, cell) }
+  }
+}
+
+spec fn may_be_molten(start: Field, cell: Int) -> Bool {
+  0 <= cell < start.rock.molten.size and (start.rock.molten[cell] > 0 or is_exposed(start, cell))
+}
+
+spec fn is_faithful(start: Field, cell: Int, columns: [Column]) -> Bool {
+  0 <= cell < columns.size
+    and cell < start.skin.size
+    and (columns[cell].depth <= 0 or may_be_molten(start, cell))
+    and (columns[cell].stretch == 0 or not start.skin[cell].is_crust())
+}
+
+pub spec fn is_exposed(field: Field, cell: Int) -> Bool {
+  any other in 0..field.skin.size {
+    field.terrain.grid.touches(cell, other) and not field.skin[other].is_crust()
   }
 }
 
@@ -73,6 +121,9 @@ fn column_at(field: Field, cell: Int) -> Column {
 
 // The units that should go from `a` to `b`, or the other way if it's negative.
 fn flux(a: Column, b: Column, last_flux: F32) -> F32 {
+  claim if result > 0 and b.depth <= 0 { a.stretch != 0 }
+  claim if result < 0 and a.depth <= 0 { b.stretch != 0 }
+
   depth = min(F32(a.depth + b.depth) * (0.5 / free_depth), 1)
   softness = max(a.softness, b.softness)
   push = F32(a.head - b.head) * mix(tube_fluidity, open_fluidity, softness) * depth
@@ -88,6 +139,14 @@ fn openness(from: Column, to: Column) -> F32 {
 }
 
 fn exchange(edit field: Field, a: Int, b: Int, amount: F32) {
+  claim identical(field, Field { ..old field, rock: field.rock })
+  claim field.rock.solid == old field.rock.solid and field.rock.erupted == old field.rock.erupted
+  claim every cell in 0..field.rock.molten.size {
+    field.rock.molten[cell] <= (old field.rock.molten)[cell]
+      or (cell == b and amount > 0)
+      or (cell == a and amount < 0)
+  }
+
   units = amount.abs().round().to_int_clamped(0)
   if amount > 0 { field.rock.pour(a, b, units) } else { field.rock.pour(b, a, units) }
 }

@@ -51,9 +51,10 @@ pub fn Eruption.new(take terrain: Terrain) -> Eruption {
 pub fn Eruption.tick(edit self, supply: Size) -> Report {
   spec unhealed = (old @wounds).filter(hole => hole.is_open(old @field.ticks + 1))
   spec grid = old @field.terrain.grid
+  spec vent = old @field.terrain.vent
   claim @field.ticks == old @field.ticks + 1
   claim @field.rock.erupted == old @field.rock.erupted + supply
-  claim before Rock.erupt(_, cell, _) { cell == old @field.terrain.vent }
+  claim before Rock.erupt(_, cell, _) { cell == vent }
 
   // The crust opens only at its weakest spot, and does open there whenever it's tested.
   claim if result.breakout is some(cell) {
@@ -72,20 +73,28 @@ pub fn Eruption.tick(edit self, supply: Size) -> Report {
   // Lava is bared at each of those holes and at an open vent, and nowhere else.
   claim every hole in unhealed { bare(hole: hole) called }
   claim before bare(_, hole) {
-    unhealed.has(hole)
-      or (supply > 0 and hole.cause == :vent and hole.cell == old @field.terrain.vent)
+    unhealed.has(hole) or (supply > 0 and hole.cause == :vent and hole.cell == vent)
   }
 
   claim never uses Patch.bare except [bare]
 
-  // Nor can a cold crust open in any other way. It warms only beside warm skin or one of those.
+  // Nor can a crust open in any other way. Cold skin warms only beside a hole or warm skin, and
+  // dry ground is covered only beside a hole or skin that had no crust.
   claim every cell in 0..@field.skin.size {
     if @field.is_molten(cell) and @field.skin[cell].is_warm() {
       any source in 0..@field.skin.size {
         grid.touches(cell, source)
-          and ((old @field.skin)[source].is_warm()
-            or (any hole in unhealed { hole.covers(grid, source) })
-            or (supply > 0 and mouth(@field).covers(grid, source)))
+          and ((old @field.skin)[source].is_warm() or is_bared(@field, unhealed, supply, source))
+      }
+    }
+  }
+
+  claim every cell in 0..@field.skin.size {
+    if @field.is_molten(cell) and not (old @field).is_molten(cell) and cell != vent {
+      any source in 0..@field.skin.size {
+        grid.touches(cell, source)
+          and (not (old @field.skin)[source].is_crust()
+            or is_bared(@field, unhealed, supply, source))
       }
     }
   }
@@ -112,8 +121,11 @@ pub fn Eruption.tick(edit self, supply: Size) -> Report {
   Report { breakout, quenches }
 }
 
-spec fn mouth(field: Field) -> Wound {
-  Wound { cell: field.terrain.vent, cause: :vent, opened_at: field.ticks }
+// Whether the cell is in one of the holes, or in the mouth of a vent that's open.
+spec fn is_bared(field: Field, holes: [Wound], supply: Int, cell: Int) -> Bool {
+  mouth = Wound { cell: field.terrain.vent, cause: :vent, opened_at: field.ticks }
+  (supply > 0 and mouth.covers(field.terrain.grid, cell))
+    or any hole in holes { hole.covers(field.terrain.grid, cell) }
 }
 
 // Pokes the stick in at a point, which breaks the skin if there's molten rock in reach.
@@ -146,6 +158,12 @@ fn Eruption.move_lava(edit self, cells: [Int], holes: [Wound]) {
   claim every cell in 0..@field.skin.size {
     identical(@field.skin[cell], (old @field.skin)[cell])
       or any hole in holes { hole.covers(@field.terrain.grid, cell) }
+  }
+
+  claim every cell in 0..@field.skin.size {
+    if @field.is_molten(cell) {
+      (old @field).is_molten(cell) or current.is_exposed(@field, cell)
+    }
   }
 
   for hole in holes { bare(edit @field, hole) }

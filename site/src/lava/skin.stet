@@ -37,7 +37,11 @@ pub fn Patch.is_crust(self) -> Bool { @warmth <= crust_warmth }
 pub fn Patch.softness(self) -> F32 { smoothstep(crust_warmth, runny_warmth, @warmth) }
 
 // How freely a front can advance. It stalls while the skin behind it is still coming on.
-pub fn Patch.stretch(self) -> F32 { smoothstep(crust_warmth * 1.9, runny_warmth * 1.28, @warmth) }
+pub fn Patch.stretch(self) -> F32 {
+  claim if @is_crust() { result == 0 }
+
+  smoothstep(crust_warmth * 1.9, runny_warmth * 1.28, @warmth)
+}
 
 // The share of the lava's speed that the skin takes on.
 pub fn Patch.drag(self) -> F32 { smoothstep(rigid_warmth, crust_warmth * 2, @warmth) }
