@@ -134,6 +134,20 @@ pub fn Eruption.prod(edit self, point: Vec2) -> Touch {
   claim identical(@field, old @field)
   claim every hole in @wounds { (old @wounds).has(hole) or @field.is_molten(hole.cell) }
 
+  // It gets through whenever there's lava in reach, and opens one hole there. The others stay open.
+  spec grid = old @field.terrain.grid
+  claim (result is :crust | :bare_lava)
+    == any cell in grid.cells_near(point, stick_reach) { @field.is_molten(cell) }
+  claim if result is :crust | :bare_lava {
+    @wounds.last() is some(opened)
+      and opened == Wound { cell: opened.cell, cause: :prod, opened_at: @field.ticks }
+      and grid.is_near(opened.cell, point, stick_reach)
+      and (result == :crust) == crust.has_crust(@field, opened.cell)
+      and @wounds == (old @wounds).filter(hole => hole.cell != opened.cell) + [opened]
+  } else {
+    @wounds == old @wounds
+  }
+
   cell = lava_in_reach(@field, @wounds, point) else return dry_touch(@field, point)
   @wounds.retain(hole => hole.cell != cell)
   @wounds.push(Wound { cell, cause: :prod, opened_at: @field.ticks })

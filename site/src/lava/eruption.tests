@@ -85,6 +85,32 @@ test "a stick that's wiggled in a hole keeps just that one open" {
   expect eruption.wounds.map(hole => plot.point_of(hole.cell)) == [vec2(4, 5)]
 }
 
+// Lava with a cold crust, all along the middle row of level ground.
+fn crusted_row() -> Eruption {
+  var eruption = Eruption(ramp(50_000, 0))
+  for column in 1..plot.columns - 1 { add_lava(edit eruption.field, at(column, 5), 1000, 0) }
+  eruption
+}
+
+test "each poke leaves its own hole, which heals in its own time" {
+  var eruption = crusted_row()
+  _ = eruption.prod(vec2(3, 5))
+  _ = run(edit eruption, 2, 0)
+  _ = eruption.prod(vec2(15, 5))
+  expect eruption.wounds.map(hole => hole.cell) == [at(3, 5), at(15, 5)]
+  _ = run(edit eruption, 1, 0)
+  expect [at(3, 5), at(15, 5)].all(cell => eruption.field.skin[cell].warmth > 0.9)
+  expect eruption.wounds.map(hole => hole.cell) == [at(15, 5)]
+}
+
+test "the stick finds the nearest lava within two and a half cells" {
+  var eruption = crusted_row()
+  expect eruption.prod(vec2(9, 7.6)) == :ground
+  expect eruption.prod(vec2(9, 7.5)) == :crust
+  expect eruption.prod(vec2(14.4, 4)) == :crust
+  expect eruption.wounds.map(hole => hole.cell) == [at(9, 5), at(14, 5)]
+}
+
 type Move = feed(u16) | poke(i8, i8)
 type Moves = List<Move> where it.size <= 8
 
