@@ -16,6 +16,7 @@ pub data Readings {
 pub fn Readings.of(field: Field) -> Readings {
   claim result.molten + result.solid == result.erupted
   claim result.erupted == field.rock.erupted
+  claim result.solid == field.rock.solid.sum()
 
   Readings {
     molten: field.rock.molten.sum(),

@@ -4,6 +4,7 @@ import shading { Vec2, random }
 import ./lava/eruption { Eruption, Quench, Report, Touch }
 import ./lava/field { Field, ticks_per_second }
 import ./lava/grid { Grid }
+import ./lava/rock { stays_set }
 import ./lava/terrain { Terrain, sea_level }
 import ./picture/painter { Painter }
 import ./picture/xray { xray_of }
@@ -40,8 +41,16 @@ pub data Frame {
 }
 
 pub unique type Scene { eruption: Eruption, painter: Painter }
+  claim every pub method {
+    stays_set(old @eruption.field.rock, @eruption.field.rock)
+      and identical(@eruption.field.terrain, old @eruption.field.terrain)
+  }
 
 export fn Scene.new(grid: Grid, seed: u32) -> Scene {
+  claim result.eruption.field.terrain.grid == grid
+  claim result.eruption.field.rock.erupted
+    == result.eruption.field.ticks * Vent.steady.rate * grid.columns
+
   terrain = Terrain.generate(grid, seed)
   var scene = Scene { painter: Painter(terrain, seed), eruption: Eruption(terrain) }
   for tick in 1..=head_start_seconds * ticks_per_second {
@@ -55,6 +64,33 @@ export fn Scene.new(grid: Grid, seed: u32) -> Scene {
 }
 
 export fn Scene.advance(edit self, orders: Orders) -> Frame {
+  spec map = old @eruption.field.terrain.grid
+
+  // The eruption goes on for just the ticks that were asked for, at the vent's setting.
+  claim @eruption.field.ticks == old @eruption.field.ticks + orders.ticks
+  claim @eruption.field.rock.erupted
+    == old @eruption.field.rock.erupted + orders.ticks * orders.vent.rate * map.columns
+
+  // Every prod is carried out, in order and before any tick, and the page is told what each hit.
+  claim Eruption.prod.calls.size == orders.prods.size
+  claim before Eruption.prod(_, point) {
+    done = Eruption.prod.calls.size
+    done < orders.prods.size and identical(point, orders.prods[done]) and not Eruption.tick called
+  }
+
+  claim identical(result.pokes.map(poke => poke.at), orders.prods)
+  claim result.pokes.map(poke => some(poke.touch)) == Eruption.prod.calls.map(call => call.result)
+
+  // The page is told of every breakout, where it happened, and of no others.
+  claim identical(
+    result.breakouts,
+    Eruption.tick.calls.filter_map(call => call.result?.breakout).map(cell => map.point_of(cell)),
+  )
+
+  // The figures are those of the rock as it now lies.
+  claim result.readings == Readings.of(@eruption.field)
+  claim identical(result.vent_at, map.point_of(@eruption.field.terrain.vent))
+
   grid = @eruption.field.terrain.grid
   pokes = orders.prods.map(at => Poke { at, touch: @eruption.prod(at) })
   var breakouts = List<Vec2>(), steam = List<Vec2>()

@@ -1,3 +1,5 @@
+import shading { vec2 }
+
 const map = Grid { columns: 100, rows: 44 }
 
 fn second_of(edit scene: Scene, vent: Vent) -> Frame {
@@ -15,4 +17,34 @@ test "steam rises only at the shore, and stops once the vent is shut and all has
   last = second_of(edit scene, :shut)
   expect last.steam.is_empty() and last.breakouts.is_empty()
   expect last.readings.solid == 70 * 30 * 4000 and last.readings.new_land_cells > 0
+}
+
+fn is_crust_at(scene: Scene, point: Vec2) -> Bool {
+  scene.eruption.field.skin[map.cell_at(point)].is_crust()
+}
+
+test "the page is told of a breakout just where the crust then opens" {
+  set_time_limit(3m)
+  var scene = Scene(map, 3), count = 0
+  for _ in 0..150 {
+    point = scene.advance(Orders { ticks: 1, vent: :steady }).breakouts.first() else continue
+    expect is_crust_at(scene, point)
+    _ = scene.advance(Orders { ticks: 1, vent: :steady })
+    expect not is_crust_at(scene, point)
+    count += 1
+  }
+
+  expect count >= 3
+}
+
+test "a drag that comes in one frame cuts a gash all along its way" {
+  set_time_limit(3m)
+  var scene = Scene(map, 3)
+  for _ in 0..5 { _ = second_of(edit scene, :shut) }
+  way = List.filled_by(9, step => vec2(F32(22 + 2 * step), 22))
+  expect way.all(point => is_crust_at(scene, point))
+
+  frame = scene.advance(Orders { ticks: 6, vent: :shut, prods: way + [vec2(20, 2)] })
+  expect way.all(point => not is_crust_at(scene, point))
+  expect frame.pokes.map(poke => poke.touch) == List.filled(9, Touch.crust) + [:ground]
 }
