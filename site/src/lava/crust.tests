@@ -1,10 +1,77 @@
 import ./field { ticks_per_second }
-import ./samples { add_lava, at, plain, ramp }
+import ./samples { add_lava, at, plain, plot, ramp }
 
 test "pressure counts the lava, the crust's load and the drop beyond" {
   var field = Field(ramp(50_000, 300))
   add_lava(edit field, at(5, 5), 1000, warmth: 0)
   expect pressure(field, at(5, 5)) == 1000 + 600 + 300
+}
+
+test "the drop is to the lowest of the four neighbors, whichever that is" {
+  lowest = each(at(4, 5), at(6, 5), at(5, 4), at(5, 6))
+  var field = plain()
+  add_lava(edit field, at(5, 5), 1000, warmth: 0)
+  for neighbor in [at(4, 5), at(6, 5), at(5, 4), at(5, 6)] { field.terrain.bed[neighbor] -= 100 }
+  field.terrain.bed[lowest] -= 600
+  expect pressure(field, at(5, 5)) == 1000 + 600 + 700
+}
+
+test "rock beside the lava holds it up, whether it's molten or set, and so does the map's edge" {
+  var field = plain()
+  add_lava(edit field, at(1, 1), 1000, warmth: 0)
+  add_lava(edit field, at(2, 1), 700, warmth: 0)
+  add_lava(edit field, at(1, 2), 800, warmth: 0)
+  field.rock.set(at(1, 2), 800)
+  expect pressure(field, at(1, 1)) == 300 + 600
+}
+
+test "the crust's load stops growing on a deep pond" {
+  var field = plain()
+  add_lava(edit field, at(5, 5), 20_000, warmth: 0)
+  expect pressure(field, at(5, 5)) == 20_000 + 3600
+}
+
+test "any lava at all has a crust, once its skin has cooled to 0.16" {
+  var field = plain()
+  add_lava(edit field, at(3, 5), 1, warmth: 0.16)
+  add_lava(edit field, at(6, 5), 90_000, warmth: 0)
+  add_lava(edit field, at(9, 5), 4000, warmth: 0.161)
+  expect [3, 6, 9, 12].map(column => has_crust(field, at(column, 5))) == [true, true, false, false]
+}
+
+fn strengths_after(seconds: Int) -> List<Int> {
+  var field = plain()
+  field.ticks = 500 * ticks_per_second
+  formed_at = field.now()
+  for edit patch in field.skin { patch.formed_at = formed_at }
+  field.ticks += seconds * ticks_per_second
+  List.filled_by(plot.size(), cell => strength(field, cell))
+}
+
+test "a crust has weak spots, which are up to a fifth weaker, and scattered across it" {
+  strengths = strengths_after(0)
+  expect strengths.all(it => 3680 <= it <= 4600)
+  for low in 3680..4600 by 230 { expect strengths.count(it => low <= it < low + 230) > 35 }
+  for row in strengths.chunks(plot.columns) {
+    expect row.any(it => it < 4000) and row.any(it => it > 4280)
+  }
+}
+
+test "a crust gets stronger with the root of its age, and its weak spots stay where they are" {
+  (seconds, flawless) = each((1, 5250), (4, 5900), (100, 11_100), (10_000, 69_600))
+  (young, aged) = (strengths_after(0), strengths_after(seconds))
+  for cell, it in aged {
+    expect (F64(it) / F64(young[cell])).is_near(F64(flawless) / 4600.0, 0.005)
+  }
+}
+
+test "along a front that's the same all over, it's the weakest spot that gives way" {
+  var field = plain()
+  front = List.filled_by(18, column => at(column + 1, 5))
+  for cell in front { add_lava(edit field, cell, 2500, warmth: 0) }
+  expect front.all(cell => pressure(field, cell) == 4000)
+  expect 2 <= front.count(cell => strength(field, cell) < 4000) <= 9
+  expect weakest_spot(field) == front.min_by(cell => strength(field, cell))
 }
 
 test "nothing gives way on bare ground, or under a crust that's strong enough" {
