@@ -68,6 +68,21 @@ test "a held finger keeps its hole open, until the touch is canceled" {
   expect not is_bare(tab, crust_x, middle(tab))
 }
 
+test "a quick drag cuts a gash from end to end" {
+  set_time_limit(3m)
+  tab = open_page()
+  way = [crust_x, crust_x + 20.0, crust_x + 40.0, crust_x + 60.0]
+  expect way.all(x => not is_bare(tab, x, middle(tab)))
+
+  // No time passes, so it's all over between two frames.
+  tab.point_at(canvas, way[0], middle(tab))
+  tab.pointer_down()
+  tab.point_at(canvas, way[3], middle(tab))
+  tab.pointer_up()
+  wait(600ms)
+  expect way.all(x => is_bare(tab, x, middle(tab)))
+}
+
 test "a poke that misses says what it hit" {
   set_time_limit(3m)
   tab = open_page()

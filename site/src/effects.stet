@@ -13,6 +13,17 @@ pub fn clear() { @sky = Air() }
 pub fn pass_time(seconds: F32) { @sky.pass_time(seconds) }
 
 pub fn follow(frame: Frame, vent: Vent, seconds: F32) {
+  // Sparks fly at each breakout and steam rises where it's reported, and neither anywhere else.
+  claim every point in frame.breakouts { Air.release(kind: :spark, at: point) called }
+  claim every point in frame.steam { Air.release(kind: :steam, at: point) called }
+  claim before Air.release(_, kind, at) {
+    if kind == :steam {
+      any point in frame.steam { identical(point, at) }
+    } else {
+      identical(at, frame.vent_at) or any point in frame.breakouts { identical(point, at) }
+    }
+  }
+
   @sky.release(:spark, frame.vent_at, F32(vent.rate) * seconds * 0.6)
   for point in frame.breakouts { @sky.release(:spark, point, 7) }
   for point in frame.steam { @sky.release(:steam, point, 1) }
