@@ -1,5 +1,8 @@
 import shading { vec2 }
 
+import ./lava/cooling { touches_sea }
+import ./lava/samples { add_lava, plot, ramp }
+
 const map = Grid { columns: 100, rows: 44 }
 
 fn second_of(edit scene: Scene, vent: Vent) -> Frame {
@@ -35,6 +38,28 @@ test "the page is told of a breakout just where the crust then opens" {
   }
 
   expect count >= 3
+}
+
+test "a puff of steam rises from lava that the sea is touching" {
+  set_time_limit(3m)
+  var scene = Scene(map, 3), puffs = 0
+  while puffs < 40 {
+    before = scene.eruption.field
+    for point in scene.advance(Orders { ticks: 1, vent: :surge }).steam {
+      (cell, after) = (map.cell_at(point), scene.eruption.field)
+      expect after.surface(cell) > after.terrain.bed[cell]
+      expect touches_sea(before, cell) or touches_sea(after, cell)
+      puffs += 1
+    }
+  }
+}
+
+test "steam from the shallows reaches the surface, and steam from the deep doesn't" {
+  (depth, is_seen) = each((2000, true), (3000, false))
+  var field = Field(ramp(-depth - 100, 0))
+  for cell in 0..plot.size() { add_lava(edit field, cell, 100) }
+  quenches = List.filled_by(plot.size(), cell => Quench { cell, force: 1 })
+  expect quenches.any(quench => raises_steam(field, quench)) == is_seen
 }
 
 test "a drag that comes in one frame cuts a gash all along its way" {

@@ -36,6 +36,16 @@ test "the sea sets lava in bursts, long before the air would" {
   expect first_wave.any(quench => quench > 0.9) and first_wave.any(quench => quench == 0)
 }
 
+test "lava doesn't begin to set until it has a crust, which comes sooner at the shore" {
+  var field = beach()
+  add_lava(edit field, at(3, 5), 4000)
+  add_lava(edit field, at(10, 5), 4000)
+  _ = leave(edit field, at(3, 5), 4)
+  _ = leave(edit field, at(10, 5), 4)
+  expect not field.skin[at(3, 5)].is_crust() and field.rock.solid[at(3, 5)] == 0
+  expect field.skin[at(10, 5)].is_crust()
+}
+
 test "only set rock that stands out of what was sea is new land" {
   var field = beach()
   for column in [5, 12, 14, 18] { add_lava(edit field, at(column, 5), 500) }

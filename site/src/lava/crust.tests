@@ -25,6 +25,12 @@ test "rock beside the lava holds it up, whether it's molten or set, and so does 
   expect pressure(field, at(1, 1)) == 300 + 600
 }
 
+test "bare lava has no crust bearing down on it" {
+  var field = plain()
+  add_lava(edit field, at(5, 5), 1000)
+  expect pressure(field, at(5, 5)) == 1000
+}
+
 test "the crust's load stops growing on a deep pond" {
   var field = plain()
   add_lava(edit field, at(5, 5), 20_000, warmth: 0)

@@ -1,3 +1,5 @@
+import shading { vec2 }
+
 import ./samples { add_lava, at, plain, plot, ramp }
 import ./skin { Patch }
 
@@ -18,6 +20,22 @@ test "bare lava spreads, and more of it goes downhill" {
   run(edit field, 200)
   expect field.is_molten(at(9, 4)) and field.is_molten(at(9, 6))
   expect field.rock.molten[at(11, 5)] > field.rock.molten[at(7, 5)]
+}
+
+test "the drift points the way that the lava goes" {
+  (step, way) = each(
+    (1, vec2(1, 0)),
+    (-1, vec2(-1, 0)),
+    (plot.columns, vec2(0, 1)),
+    (-plot.columns, vec2(0, -1)),
+  )
+  var field = plain(), current = Current(plot.size())
+  for along, depth in [9000, 6000, 3000] {
+    add_lava(edit field, at(9, 5) + (along - 1) * step, depth, warmth: 0)
+  }
+
+  current.flow(edit field, field.active_cells())
+  expect current.drift(field, at(9, 5)).normalize_or_zero().dot(way) > 0.999
 }
 
 test "a crust holds lava back, however deep it is" {

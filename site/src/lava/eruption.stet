@@ -55,6 +55,7 @@ pub fn Eruption.tick(edit self, supply: Size) -> Report {
   claim @field.ticks == old @field.ticks + 1
   claim @field.rock.erupted == old @field.rock.erupted + supply
   claim before Rock.erupt(_, cell, _) { cell == vent }
+  claim before Rock.pour(_, from, to, _) { grid.touches(from, to) }
 
   // The crust opens only at its weakest spot, and does open there whenever it's tested.
   claim if result.breakout is some(cell) {

@@ -51,6 +51,23 @@ test "a cold crust stays put while lava runs beneath it" {
   expect roof.all(cell => eruption.field.skin[cell].traveled == before[cell].traveled)
 }
 
+test "a flow carries its skin downhill, rolls it out ahead, and crumples it at the front" {
+  var eruption = Eruption(ramp(50_000, 600))
+  for row in 1..plot.rows - 1 {
+    for column in 1..5 { add_lava(edit eruption.field, at(column, row), 8000) }
+  }
+
+  expect run(edit eruption, 3, 0) == 0
+
+  // The front has come four cells, and has stalled there.
+  expect eruption.field.is_molten(at(8, 5)) and not eruption.field.is_molten(at(9, 5))
+  patches = eruption.field.skin
+  (behind, front, ahead) = (patches[at(3, 5)], patches[at(8, 5)], patches[at(9, 5)])
+  expect 2 < front.traveled.x < 4 and front.traveled.y.abs() < 0.5
+  expect behind.crumple == 0 and front.crumple > 0.5
+  expect ahead.traveled == front.traveled
+}
+
 test "left alone, a flow breaks out again and again, and builds land" {
   set_time_limit(120s)
   var eruption = Eruption(Terrain.generate(map, 3))
@@ -76,6 +93,12 @@ test "the stick tells the ground from the sea, and opens nothing in either" {
   expect eruption.prod(vec2(3, 3)) == :ground
   expect eruption.prod(vec2(17, 3)) == :sea
   expect eruption.wounds.is_empty()
+}
+
+test "the thinnest rock that has set is still rock to the stick" {
+  var eruption = puddle(1)
+  _ = eruption.tick(0)
+  expect eruption.prod(vec2(9, 5)) == :set_rock and eruption.wounds.is_empty()
 }
 
 test "a stick that's wiggled in a hole keeps just that one open" {

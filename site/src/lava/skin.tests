@@ -25,6 +25,17 @@ test "skin is carried downstream, and stays smooth at a steady speed" {
   expect skin.all(patch => patch.crumple == 0)
 }
 
+test "ropes are carried along with the skin" {
+  var skin = sheet(0.5)
+  skin[12].crumple = 0.5
+  for _ in 0..3 { carry(edit skin, channel, row, eastward(_ => 1)) }
+  expect row.filter(cell => skin[cell].crumple > 0) == [15]
+}
+
+test "warm skin takes on the lava's speed, and a cold crust none of it" {
+  expect Patch { warmth: 0.4 }.drag() == 1 and Patch { warmth: 0.09 }.drag() == 0
+}
+
 test "skin crumples just where the flow slows" {
   var skin = sheet(0.5)
   carry(edit skin, channel, row, eastward(cell => if cell < 15 { 0.5 } else { 0.1 }))
