@@ -87,7 +87,8 @@ export fn Scene.advance(edit self, orders: Orders) -> Frame {
     Eruption.tick.calls.filter_map(call => call.result?.breakout).map(cell => map.point_of(cell)),
   )
 
-  // The figures are those of the rock as it now lies.
+  // The painter keeps up with every tick, and the figures are those of the rock as it now lies.
+  claim Painter.follow.calls.size == orders.ticks
   claim result.readings == Readings.of(@eruption.field)
   claim identical(result.vent_at, map.point_of(@eruption.field.terrain.vent))
 

@@ -50,6 +50,19 @@ test "away from a hole, no skin gets warmer than the skin around it was" {
   expect warmings > 1000
 }
 
+// The proofs don't rule out a NaN, and a skin that had one would be neither warm nor a crust.
+test "the skin's numbers stay in their ranges, and no lava gets onto the border" {
+  set_time_limit(3m)
+  watch(4, (_, eruption) => {
+    field = eruption.field
+    for cell, patch in field.skin {
+      expect 0 <= patch.warmth <= 1 and 0 <= patch.crumple <= 1
+      expect 0 <= patch.formed_at <= field.now() + 0.001
+      expect not (field.is_molten(cell) and map.is_border(cell))
+    }
+  })
+}
+
 test "lava takes new ground only beside lava that has no crust" {
   set_time_limit(3m)
   seed = each(1, 2, 3, 4, 5, 6)
