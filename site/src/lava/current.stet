@@ -84,29 +84,6 @@ pub fn Current.flow(edit self, edit field: Field, cells: [Int]) {
   }
 }
 
-spec fn is_contained(start: Field, field: Field) -> Bool {
-  every cell in 0..field.rock.molten.size {
-    if field.rock.molten[cell] > 0 { may_be_molten(start, cell) }
-  }
-}
-
-spec fn may_be_molten(start: Field, cell: Int) -> Bool {
-  0 <= cell < start.rock.molten.size and (start.rock.molten[cell] > 0 or is_exposed(start, cell))
-}
-
-spec fn is_faithful(start: Field, cell: Int, columns: [Column]) -> Bool {
-  0 <= cell < columns.size
-    and cell < start.skin.size
-    and (columns[cell].depth <= 0 or may_be_molten(start, cell))
-    and (columns[cell].stretch == 0 or not start.skin[cell].is_crust())
-}
-
-pub spec fn is_exposed(field: Field, cell: Int) -> Bool {
-  any other in 0..field.skin.size {
-    field.terrain.grid.touches(cell, other) and not field.skin[other].is_crust()
-  }
-}
-
 // How far the lava in a cell moves in one tick.
 pub fn Current.drift(self, field: Field, cell: Int) -> Vec2 {
   north = cell - field.terrain.grid.columns
@@ -121,6 +98,7 @@ fn column_at(field: Field, cell: Int) -> Column {
 
 // The units that should go from `a` to `b`, or the other way if it's negative.
 fn flux(a: Column, b: Column, last_flux: F32) -> F32 {
+  // Nothing goes to a dry cell from under a skin that can't stretch.
   claim if result > 0 and b.depth <= 0 { a.stretch != 0 }
   claim if result < 0 and a.depth <= 0 { b.stretch != 0 }
 
@@ -149,4 +127,30 @@ fn exchange(edit field: Field, a: Int, b: Int, amount: F32) {
 
   units = amount.abs().round().to_int_clamped(0)
   if amount > 0 { field.rock.pour(a, b, units) } else { field.rock.pour(b, a, units) }
+}
+
+// All the lava in `field` is where there was lava at the start, or where no crust kept it out.
+spec fn is_contained(start: Field, field: Field) -> Bool {
+  every cell in 0..field.rock.molten.size {
+    if field.rock.molten[cell] > 0 { may_be_molten(start, cell) }
+  }
+}
+
+spec fn may_be_molten(start: Field, cell: Int) -> Bool {
+  0 <= cell < start.rock.molten.size and (start.rock.molten[cell] > 0 or is_exposed(start, cell))
+}
+
+// The cell's column is up to date, in that it makes up no lava and hides no crust.
+spec fn is_faithful(start: Field, cell: Int, columns: [Column]) -> Bool {
+  0 <= cell < columns.size
+    and cell < start.skin.size
+    and (columns[cell].depth <= 0 or may_be_molten(start, cell))
+    and (columns[cell].stretch == 0 or not start.skin[cell].is_crust())
+}
+
+// The skin on the cell, or on one that touches it, isn't a crust.
+pub spec fn is_exposed(field: Field, cell: Int) -> Bool {
+  any other in 0..field.skin.size {
+    field.terrain.grid.touches(cell, other) and not field.skin[other].is_crust()
+  }
 }

@@ -54,6 +54,8 @@ pub fn Eruption.tick(edit self, supply: Size) -> Report {
   spec vent = old @field.terrain.vent
   claim @field.ticks == old @field.ticks + 1
   claim @field.rock.erupted == old @field.rock.erupted + supply
+
+  // New rock comes from the vent, and lava can't jump from one place to another.
   claim before Rock.erupt(_, cell, _) { cell == vent }
   claim before Rock.pour(_, from, to, _) { grid.touches(from, to) }
 
@@ -73,6 +75,7 @@ pub fn Eruption.tick(edit self, supply: Size) -> Report {
 
   // Lava is bared at each of those holes and at an open vent, and nowhere else.
   claim every hole in unhealed { bare(hole: hole) called }
+  claim supply == 0 or any bare(_, hole) returned _ { hole.cause == :vent }
   claim before bare(_, hole) {
     unhealed.has(hole) or (supply > 0 and hole.cause == :vent and hole.cell == vent)
   }
@@ -170,6 +173,7 @@ fn dry_touch(field: Field, point: Vec2) -> Touch {
 }
 
 fn Eruption.move_lava(edit self, cells: [Int], holes: [Wound]) {
+  // Skin changes only in the holes, and lava spreads only where it's then exposed.
   claim every cell in 0..@field.skin.size {
     identical(@field.skin[cell], (old @field.skin)[cell])
       or any hole in holes { hole.covers(@field.terrain.grid, cell) }
@@ -191,6 +195,7 @@ fn Eruption.move_lava(edit self, cells: [Int], holes: [Wound]) {
 }
 
 fn Eruption.move_skin(edit self, cells: [Int]) {
+  // Only skin moves, and warmth gets no further than the next cell of lava.
   claim identical(@field, Field { ..old @field, skin: @field.skin })
   claim @field.skin.size == old @field.skin.size
   claim every cell in 0..@field.skin.size {
@@ -227,6 +232,7 @@ fn Eruption.move_skin(edit self, cells: [Int]) {
 }
 
 fn Eruption.cool(edit self, cells: [Int]) -> List<Quench> {
+  // Nothing melts, and no cold crust warms.
   claim stays_set(old @field.rock, @field.rock)
   claim every cell in 0..@field.skin.size {
     (not @field.is_molten(cell) or (old @field).is_molten(cell))

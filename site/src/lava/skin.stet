@@ -46,6 +46,7 @@ pub fn Patch.stretch(self) -> F32 {
 // The share of the lava's speed that the skin takes on.
 pub fn Patch.drag(self) -> F32 { smoothstep(rigid_warmth, crust_warmth * 2, @warmth) }
 
+// Skin that isn't warm is a cold crust, which has stopped moving.
 pub spec fn Patch.is_warm(self) -> Bool { @warmth > rigid_warmth }
 
 pub fn Patch.cool(edit self, seconds: F32) {
@@ -72,12 +73,14 @@ pub fn Patch.blend(self, other: Patch, share: F32) -> Patch {
 // A step that's NaN counts as none, so that proofs needn't rule one out.
 pub spec fn is_moving(step: Vec2) -> Bool { step.x.abs() > 0 or step.y.abs() > 0 }
 
+// The skin on one of the cell's neighbors is moving.
 pub spec fn is_approached(grid: Grid, cell: Int, drift: [Vec2]) -> Bool {
   any other in grid.neighbors(cell) { 0 <= other < drift.size and is_moving(drift[other]) }
 }
 
 // Moves the skin over `cells` by `drift`, which has a step of at most one cell for every cell.
 pub fn carry(edit skin: [Patch], grid: Grid, cells: [Int], drift: [Vec2]) {
+  // A cold crust is warmed only by skin that rides onto it.
   claim every cell in 0..skin.size {
     if skin[cell].is_warm() {
       (old skin)[cell].is_warm() or is_approached(grid, cell, drift)
