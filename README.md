@@ -25,19 +25,36 @@ These are proved for every poke and every tick, of which there are 30 in a secon
 nothing about a call that panics, and the code isn't proved never to panic.
 
 1. **Molten and solid rock together always equal the whole units that have left the vent.** No cell
-   ever holds less than nothing, a tick adds exactly the vent's supply, and a poke adds and removes
-   none. The three figures that are handed to the page add up in the same way.
+   ever holds less than nothing, a tick adds exactly the vent's supply, at the vent, and a poke adds
+   and removes none. Lava is poured only between cells that touch. The three figures that are handed
+   to the page are the totals of the rock as it then lies.
 2. **An unprompted breakout happens where pressure most exceeds the crust's strength.** The crust is
-   tested every 18 ticks. It then breaks at that spot, or nowhere if it holds everywhere. The
-   formulas for pressure, for strength and for what counts as crust are only tested, and so is the
-   crust's holding lava back in between. The vent keeps its own mouth open, which isn't a breakout.
-3. **Rock that has fully set never flows again.** No cell's solid rock ever decreases, and the stick
-   opens holes only where there's molten rock.
+   tested every 18 ticks. It then breaks at that spot, or nowhere if it holds everywhere. Holes come
+   only from breakouts, the stick and an open vent's mouth, and each stays until its time is up.
+   Away from them, a cold crust warms only beside warm skin, and dry ground is covered only beside
+   skin that isn't a crust.
+   - Only tested: the formulas for pressure, for strength and for what counts as crust, the crust's
+     weak spots, the figure of 18, a hole's size and time, and that a hole really does turn crust
+     into bare lava. So is the rule that no other skin, such as a crust that's still warm, gets
+     warmer than what was around it, and that the skin's numbers are never NaN.
+3. **Rock that has fully set never flows again.** No cell's solid rock ever decreases, the ground
+   under it never changes, and the stick opens holes only where there's molten rock.
+4. **A poke that finds lava opens one hole,** within the stick's reach, and closes no other. Poking
+   an open hole renews it.
+   - Only tested: that every cell in reach is looked at, which of them is chosen, and what a miss is
+     said to have hit.
+5. **A frame does what the page asked for, and reports it truly.** It carries out every poke that it
+   was given, in order, and then runs just the ticks that were asked for, at the vent's setting. It
+   reports what each poke hit, and each breakout at its own cell. Given a frame, the page lets off
+   sparks and steam at the places that it reports.
+   - Only tested: turning a cell into a point on the map or the screen, where steam is reported, and
+     the loop that passes pokes to the worker and shows the frames that come back.
 
-These are only tested: that lava runs downhill and along tubes, that skin is carried along and
-crumples where it slows, that a poke lets out a lobe, that the sea sets lava and raises steam, the
-count of new land, the pressure gauge, the picture, and the controls. The steam's drawing has only
-been looked at. The tests turn the sound on, but nobody has listened to it.
+These are only tested too: that lava runs downhill and along tubes and stays off the map's edge,
+that skin is carried along and crumples where it slows, that a poke lets out a lobe and a drag cuts
+a gash, that the sea sets lava and raises steam, the count of new land, the pressure gauge, the
+picture, and the controls. No test looks for sparks or steam on the screen, or at a toe's rounded
+shape. The tests turn the sound on, but nobody has listened to it.
 
 It's a toy, with numbers chosen by eye. The map's edges are walls, so a long eruption fills the bay
 and then piles up. Sparks and steam are for show, and carry no rock.
@@ -47,6 +64,7 @@ and then piles up. Sparks and steam are for show, and carry no rock.
 | In `site/src` | |
 |-|-|
 | `lava/` | The rules. Start with `rock.stet`, `crust.stet` and `eruption.stet` |
+| `lava/rules.tests` | Watches whole eruptions, and checks the map after every tick |
 | `picture/` | Paints the map, pixel by pixel |
 | `scene.stet` | Runs those two as Wasm in a worker, at up to 30 frames a second |
 | `session.stet` | The page's state and its main loop |
@@ -56,4 +74,4 @@ The page uses Stet's look, icons, dialog, tooltips and shortcuts. It leaves out 
 remark comes with every poke, and one line that's replaced hides less of the lava than a stack would.
 
 To check it, run `stet prove --thorough` and `stet test --thorough --scripts`. The page's tests need
-Chromium.
+Chromium. `proofs/found/` has the proofs that took a long search, so commit what's added there.
