@@ -196,3 +196,10 @@ test "the crust is tested every 18 ticks, and its worst places give way first" {
 
   expect breakouts == [(18, at(17, 8)), (36, at(2, 2))]
 }
+
+test "a film of lava that's left on the cone's wall sets, and doesn't burst" {
+  var eruption = Eruption(ramp(200_000, 7000))
+  add_lava(edit eruption.field, at(9, 5), 600, warmth: 0)
+  expect run(edit eruption, 10, 0) == 0
+  expect eruption.field.rock.solid[at(9, 5)] == 600
+}
