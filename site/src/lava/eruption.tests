@@ -203,3 +203,28 @@ test "a film of lava that's left on the cone's wall sets, and doesn't burst" {
   expect run(edit eruption, 10, 0) == 0
   expect eruption.field.rock.solid[at(9, 5)] == 600
 }
+
+type Depth = Int where 1 <= it <= 4000
+type Spill { column: u8, row: u8, depth: Depth }
+type Spills = List<Spill> where it.size <= 4
+
+test "on any slope, lava that's left alone sets, and never bursts in vain" (
+  drop: u16,
+  spills: Spills,
+) {
+  set_time_limit(120s)
+  var eruption = Eruption(ramp(2_000_000, drop))
+  for spill in spills {
+    cell = at(1 + spill.column % 18, 1 + spill.row % 9)
+    add_lava(edit eruption.field, cell, spill.depth, warmth: 0)
+  }
+
+  // If a place bursts again, some lava has come or gone since the last time.
+  var surfaces = Map<Int, Int>()
+  while eruption.field.rock.molten.sum() > 0 {
+    expect eruption.field.now() < 120
+    cell = eruption.tick(0).breakout else continue
+    expect surfaces.get(cell) != eruption.field.surface(cell)
+    surfaces[cell] = eruption.field.surface(cell)
+  }
+}
