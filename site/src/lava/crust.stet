@@ -1,6 +1,7 @@
 // The contest between the pressure in a flow and the crust that holds it in.
 import shading { random, sqrt }
 
+import ./current { spreading_depth }
 import ./field { Field }
 import ./terrain { sea_level }
 
@@ -15,13 +16,15 @@ pub fn has_crust(field: Field, cell: Int) -> Bool {
   field.is_molten(cell) and field.skin[cell].is_crust()
 }
 
-// How far the lava's head is above the lowest place that it could escape to. The sea pushes back,
-// so a drop under water counts for half.
+// How far the lava's head is above the lowest place that it could escape to. Lava that's too thin
+// to spread can't escape to dry ground. The sea pushes back, so a drop under water counts for half.
 pub fn pressure(field: Field, cell: Int) -> Int {
   grid = field.terrain.grid
+  can_spread = field.rock.molten[cell] >= spreading_depth
   var outlet = field.surface(cell)
   for neighbor in grid.neighbors(cell) {
-    if not grid.is_border(neighbor) { outlet = min(outlet, field.surface(neighbor)) }
+    is_way_out = not grid.is_border(neighbor) and (can_spread or field.is_molten(neighbor))
+    if is_way_out { outlet = min(outlet, field.surface(neighbor)) }
   }
 
   field.head(cell) - max(outlet, (outlet + sea_level) / 2)

@@ -3,32 +3,41 @@ import ./samples { add_lava, at, plain, plot, ramp }
 
 test "pressure counts the lava, the crust's load and the drop beyond" {
   var field = Field(ramp(50_000, 300))
-  add_lava(edit field, at(5, 5), 1000, warmth: 0)
-  expect pressure(field, at(5, 5)) == 1000 + 600 + 300
+  add_lava(edit field, at(5, 5), 2000, warmth: 0)
+  expect pressure(field, at(5, 5)) == 2000 + 1200 + 300
+}
+
+test "for lava that's too thin to spread, a drop counts only if there's lava below" {
+  var field = Field(ramp(90_000, 7000))
+  add_lava(edit field, at(5, 2), 1250)
+  add_lava(edit field, at(5, 5), 1249)
+  add_lava(edit field, at(5, 8), 1249)
+  add_lava(edit field, at(6, 8), 1249)
+  expect [2, 5, 8].map(row => pressure(field, at(5, row))) == [1250 + 7000, 0, 7000]
 }
 
 test "the drop is to the lowest of the four neighbors, whichever that is" {
   lowest = each(at(4, 5), at(6, 5), at(5, 4), at(5, 6))
   var field = plain()
-  add_lava(edit field, at(5, 5), 1000, warmth: 0)
+  add_lava(edit field, at(5, 5), 2000, warmth: 0)
   for neighbor in [at(4, 5), at(6, 5), at(5, 4), at(5, 6)] { field.terrain.bed[neighbor] -= 100 }
   field.terrain.bed[lowest] -= 600
-  expect pressure(field, at(5, 5)) == 1000 + 600 + 700
+  expect pressure(field, at(5, 5)) == 2000 + 1200 + 700
 }
 
 test "rock beside the lava holds it up, whether it's molten or set, and so does the map's edge" {
   var field = plain()
-  add_lava(edit field, at(1, 1), 1000, warmth: 0)
-  add_lava(edit field, at(2, 1), 700, warmth: 0)
-  add_lava(edit field, at(1, 2), 800, warmth: 0)
-  field.rock.set(at(1, 2), 800)
-  expect pressure(field, at(1, 1)) == 300 + 600
+  add_lava(edit field, at(1, 1), 2000, warmth: 0)
+  add_lava(edit field, at(2, 1), 1700, warmth: 0)
+  add_lava(edit field, at(1, 2), 1800, warmth: 0)
+  field.rock.set(at(1, 2), 1800)
+  expect pressure(field, at(1, 1)) == 300 + 1200
 }
 
 test "bare lava has no crust bearing down on it" {
   var field = plain()
-  add_lava(edit field, at(5, 5), 1000)
-  expect pressure(field, at(5, 5)) == 1000
+  add_lava(edit field, at(5, 5), 2000)
+  expect pressure(field, at(5, 5)) == 2000
 }
 
 test "the crust's load stops growing on a deep pond" {
@@ -83,7 +92,7 @@ test "along a front that's the same all over, it's the weakest spot that gives w
 test "nothing gives way on bare ground, or under a crust that's strong enough" {
   var field = plain()
   expect weakest_spot(field) is none
-  add_lava(edit field, at(5, 5), 1000, warmth: 0)
+  add_lava(edit field, at(5, 5), 2000, warmth: 0)
   expect weakest_spot(field) is none
 }
 
@@ -111,7 +120,7 @@ test "neither bare lava nor set rock has a crust to break" {
 }
 
 test "a drop under water counts for half" {
-  var field = Field(ramp(-1500, 0))
-  add_lava(edit field, at(5, 5), 1000, warmth: 0)
-  expect pressure(field, at(5, 5)) == 100 + 750
+  var field = Field(ramp(-2500, 0))
+  add_lava(edit field, at(5, 5), 2000, warmth: 0)
+  expect pressure(field, at(5, 5)) == 700 + 1250
 }

@@ -14,7 +14,7 @@ const tube_glide: F32 = 0.89
 
 // Lava is sluggish when it's shallower than the first depth, and can't spread below the second.
 const free_depth: F32 = 4000
-const spreading_depth = 1250
+pub const spreading_depth = 1250
 
 const steps_per_tick = 3
 
