@@ -126,6 +126,17 @@ test "each poke leaves its own hole, which heals in its own time" {
   expect eruption.wounds.map(hole => hole.cell) == [at(15, 5)]
 }
 
+test "poking an open hole renews it, even with an older one in reach" {
+  var eruption = crusted_row()
+  _ = eruption.prod(vec2(9, 5))
+  _ = eruption.prod(vec2(11.4, 6))
+  _ = run(edit eruption, 2, 0)
+  expect eruption.wounds.map(hole => hole.cell) == [at(9, 5), at(11, 5)]
+  _ = eruption.prod(vec2(11, 5))
+  _ = run(edit eruption, 2, 0)
+  expect eruption.wounds.map(hole => hole.cell) == [at(11, 5)]
+}
+
 test "the stick finds the nearest lava within two and a half cells" {
   var eruption = crusted_row()
   expect eruption.prod(vec2(9, 7.6)) == :ground
