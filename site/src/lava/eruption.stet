@@ -152,6 +152,17 @@ pub fn Eruption.prod(edit self, point: Vec2) -> Touch {
     @wounds == old @wounds
   }
 
+  // If there are open holes in reach, it renews the nearest.
+  spec in_reach = grid.cells_near(point, stick_reach).filter(cell => (old @field).is_molten(cell))
+  claim every hole in old @wounds {
+    if in_reach.has(hole.cell) {
+      @wounds.last() is some(opened)
+        and (old @wounds).any(earlier => earlier.cell == opened.cell)
+        and (grid.point_of(opened.cell) - point).length()
+          <= (grid.point_of(hole.cell) - point).length()
+    }
+  }
+
   cell = lava_in_reach(@field, @wounds, point) else return dry_touch(@field, point)
   @wounds.retain(hole => hole.cell != cell)
   @wounds.push(Wound { cell, cause: :prod, opened_at: @field.ticks })
