@@ -173,8 +173,9 @@ pub fn Eruption.prod(edit self, point: Vec2) -> Touch {
 fn lava_in_reach(field: Field, holes: [Wound], point: Vec2) -> Int? {
   grid = field.terrain.grid
   molten = grid.cells_near(point, stick_reach).filter(cell => field.is_molten(cell))
-  if holes.first_where(hole => molten.has(hole.cell)) is some(open) { return open.cell }
-  molten.min_by(cell => (grid.point_of(cell) - point).length())
+  open = molten.filter(cell => holes.any(hole => hole.cell == cell))
+  choices = if open.is_empty() { molten } else { open }
+  choices.min_by(cell => (grid.point_of(cell) - point).length())
 }
 
 fn dry_touch(field: Field, point: Vec2) -> Touch {
