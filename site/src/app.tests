@@ -198,6 +198,15 @@ test "the guide opens and closes, and the keys that it lists work" {
   expect tab.is_visible("A field guide")
 }
 
+test "it stays paused if P is held long enough to repeat" {
+  set_time_limit(3m)
+  tab = open_page()
+  tab.key_down("p")
+  tab.key_repeat("p")
+  tab.key_up("p")
+  expect tab.is_visible("Play")
+}
+
 test "it fits a phone, where the lava flows down the screen and a finger finds it" {
   set_time_limit(3m)
   tab = open_page(360, 740)
