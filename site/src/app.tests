@@ -1,5 +1,6 @@
 import test_tabs { BrowserTab, becomes_true, css, open_blank_tab, wait }
 
+import ./help
 import ./remarks
 
 with test_tabs
@@ -204,6 +205,43 @@ test "it stays paused if P is held long enough to repeat" {
   tab.key_down("p")
   tab.key_repeat("p")
   tab.key_up("p")
+  expect tab.is_visible("Play")
+}
+
+// Whatever a key can turn on or off.
+fn switches(tab: BrowserTab) -> List<Bool> {
+  pressed = ["Sound", "See under the crust"].map(it => tab.attribute(it, "aria-pressed") == "true")
+  pressed + [tab.is_visible("Play")]
+}
+
+test "a key that's held acts once, however often it repeats" {
+  set_time_limit(3m)
+  tab = open_page()
+  tab.focus(canvas)
+
+  // The guide takes the keys once it's open. Space comes last, so that it has a pause to end.
+  keys = help.commands.filter(command => command.id != :help).map(command => Text(command.keys))
+  for key in keys + ["space"] {
+    before = switches(tab)
+    tab.key_down(key)
+    after = switches(tab)
+    expect after != before
+    for _ in 0..3 {
+      tab.key_repeat(key)
+      expect switches(tab) == after
+    }
+
+    tab.key_up(key)
+  }
+}
+
+test "Space that's still held from before a pause doesn't end it" {
+  set_time_limit(3m)
+  tab = open_page()
+  tab.focus(canvas)
+  tab.key_down("space")
+  tab.press("p")
+  tab.key_repeat("space")
   expect tab.is_visible("Play")
 }
 
