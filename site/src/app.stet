@@ -4,7 +4,7 @@ import widgets/tooltips
 
 import ./audio
 import ./dashboard { Dashboard }
-import ./help { Guide, Shortcut }
+import ./help { Guide }
 import ./session
 import ./stage { Stage }
 
@@ -14,7 +14,9 @@ view Page() {
   var shows_guide = false
   var listener = shortcuts.Listener()
 
-  fn run(shortcut: Shortcut) {
+  fn hear(key: KeyEvent) {
+    shortcut = @listener.press(key, help.commands) else return
+    if key.repeat { return }
     match shortcut {
       :xray => session.toggle_xray()
       :pause => session.toggle_pause()
@@ -23,7 +25,7 @@ view Page() {
     }
   }
 
-  <main class="dark" on.keydown={if @listener.press(event, help.commands) is some(id) { run(id) }}>
+  <main class="dark" on.keydown={hear(event)}>
     <section class="scene">
       <Stage/>
       <header>

@@ -40,7 +40,7 @@ fn steer(event: KeyEvent) {
     "ArrowRight" => nudge(key_step, 0)
     "ArrowUp" => nudge(0, -key_step)
     "ArrowDown" => nudge(0, key_step)
-    " " => session.press_stick(:keyboard)
+    " " => if not event.repeat { session.press_stick(:keyboard) }
     else => return
   }
 
