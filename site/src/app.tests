@@ -258,6 +258,12 @@ test "it fits a phone, where the lava flows down the screen and a finger finds i
   expect is_bare(tab, 180, crust_y)
 }
 
+test "it fits a small phone too" {
+  set_time_limit(3m)
+  tab = open_page(320, 568)
+  expect not tab.overflows_horizontally(css("html"))
+}
+
 test "for someone who prefers less motion, it opens paused, with the flow in view" {
   set_time_limit(3m)
   tab = open_blank_tab()
