@@ -264,6 +264,21 @@ test "it fits a small phone too" {
   expect not tab.overflows_horizontally(css("html"))
 }
 
+test "at any width, each control and figure is on the screen and clear of the others" {
+  set_time_limit(3m)
+  tab = open_page()
+  tab.click("Pause")
+  for width in 300..=1300 by 20 {
+    tab.resize(width, 520)
+    boxes = tab.bounding_boxes(css(".dashboard button, .dashboard dl > div"))
+    expect boxes.size == 14
+    for i, box in boxes {
+      expect box.x >= 0 and box.x + box.width <= F64(width) and box.width >= 24
+      expect not boxes[..i].any(other => other.overlaps(box))
+    }
+  }
+}
+
 test "for someone who prefers less motion, it opens paused, with the flow in view" {
   set_time_limit(3m)
   tab = open_blank_tab()
