@@ -174,9 +174,11 @@ h1 {
   /* The vent is at the top here, so the remarks go over the sea. */
   .scene header { display: flex; flex-direction: column; inset: 0.7rem 0.75rem }
   .scene header p { margin-top: auto }
+  .dashboard { grid-template-columns: auto minmax(0, 1fr) }
   .ledger { grid-column: 1 / -1 }
   .ledger div { flex: 1 }
   .vent { grid-area: 3 / 1 / 4 / -1 }
   .vent .segmented, .vent button { flex: 1 }
-  .tools button { width: 2.2rem; min-width: 0 }
+  .tools { justify-content: end }
+  .tools button { flex: 0 1 2.2rem; min-width: 0 }
 }
