@@ -24,6 +24,11 @@ pub fn follow(frame: Frame, vent: Vent, seconds: F32) {
     }
   }
 
+  // Only the vent's own sparks are left to chance.
+  claim before Air.release(_, kind, at, count) {
+    count >= 1 or (kind == :spark and identical(at, frame.vent_at))
+  }
+
   @sky.release(:spark, frame.vent_at, F32(vent.rate) * seconds * 0.6)
   for point in frame.breakouts { @sky.release(:spark, point, 7) }
   for point in frame.steam { @sky.release(:steam, point, 1) }
