@@ -8,16 +8,26 @@ leaves land for later flows to cross.
 Run `stet run --watch`, and open the address that it prints. Stet's pages are experimental, and
 this one has been tried only in Chromium.
 
+## Questions for the owner
+
+- **Should a long eruption be able to drain?** The map's edges are walls, so lava fills the bay and
+  then piles up. On a phone's map, an hour of Surge left a pond that took 45 minutes to set. Letting
+  lava leave the map would need a third figure beside molten and solid.
+- **Should a resized window show the whole slope?** The map always fills the window, so changing its
+  shape can crop the vent out of view. Showing all of it would leave bars at the sides.
+- **Should the lava have a right-click menu?** If the browser's menu swallows the release of the
+  button, the stick stays down until the next click. Blocking the menu would lose "Save image".
+
 ## How to use it
 
 - **Click or tap** to poke. Poke an edge to let out a toe, hold to keep a hole open, or drag to cut
   a gash, which heals into ropes. With a keyboard, Tab to the lava and use the arrows and Space.
 - **Set the vent** to Shut, Trickle, Steady or Surge. Once it's shut, the flow sets in a couple of
-  minutes, and the next one has to find its way over or around it.
+  minutes, or longer if it has made a deep pond. The next has to find its way over or around it.
 - **See under the crust** (X) to find where lava is running and where it's about to burst.
 - P pauses, S turns the sound on or off, and ? opens the guide. A poke ends a pause.
-- **New slope** starts again, on a map that's shaped to the window. Resizing the window only scales
-  and crops the map. Nothing is saved.
+- **New slope** starts again, on a map that's shaped to the window. Resizing the window scales and
+  crops the map, and turns it so that the slope runs along the longer side. Nothing is saved.
 
 ## The rules, and what's proved
 
@@ -32,32 +42,34 @@ nothing about a call that panics, and the code isn't proved never to panic.
    tested every 18 ticks. It then breaks at that spot, or nowhere if it holds everywhere. Holes come
    only from breakouts, the stick and an open vent's mouth, and each stays until its time is up.
    Away from them, a cold crust warms only beside warm skin, and dry ground is covered only beside
-   skin that isn't a crust.
+   skin that isn't a crust. That skin needn't be on lava: where a flow has set quickly and been left
+   behind, its skin stops cooling, and can warm the next flow that arrives.
    - Only tested: the formulas for pressure, for strength and for what counts as crust, the crust's
      weak spots, the figure of 18, a hole's size and time, and that a hole really does turn crust
      into bare lava. So is the rule that no other skin, such as a crust that's still warm, gets
-     warmer than what was around it, and that the skin's numbers are never NaN.
+     warmer than what was around it, that the skin's numbers are never NaN, and that lava doesn't
+     burst again and again with nowhere to go.
 3. **Rock that has fully set never flows again.** No cell's solid rock ever decreases, the ground
    under it never changes, and the stick opens holes only where there's molten rock.
-4. **A poke that finds lava opens one hole,** within the stick's reach, and closes no other. Poking
-   an open hole renews it.
-   - Only tested: that every cell in reach is looked at, which of them is chosen, and what a miss is
-     said to have hit.
+4. **A poke that finds lava opens one hole,** within the stick's reach, and closes no other. If
+   there are open holes in reach, it renews the nearest.
+   - Only tested: that every cell in reach is looked at, where a new hole goes among them, and what
+     a miss is said to have hit.
 5. **A frame does what the page asked for, and reports it truly.** It carries out every poke that it
    was given, in order, and then runs just the ticks that were asked for, at the vent's setting. It
-   reports what each poke hit, and each breakout at its own cell. Given a frame, the page lets off
-   sparks and steam at the places that it reports.
-   - Only tested: turning a cell into a point on the map or the screen, where steam is reported, and
-     the loop that passes pokes to the worker and shows the frames that come back.
+   reports what each poke hit, and each breakout at its own cell. Given a frame, the page asks for
+   sparks and steam at each place that it reports.
+   - Only tested: turning a cell into a point on the map or the screen, where steam is reported,
+     that the sparks and steam are then made, and the loop that passes pokes to the worker and shows
+     the frames that come back.
 
 These are only tested too: that lava runs downhill and along tubes and stays off the map's edge,
 that skin is carried along and crumples where it slows, that a poke lets out a lobe and a drag cuts
-a gash, that the sea sets lava and raises steam, the count of new land, the pressure gauge, the
-picture, and the controls. No test looks for sparks or steam on the screen, or at a toe's rounded
-shape. The tests turn the sound on, but nobody has listened to it.
+a gash, that lava sets when it's left alone, that the sea sets it and raises steam, the count of new
+land, the pressure gauge, the picture, and the controls. No test looks for sparks or steam on the
+screen, or at a toe's rounded shape. The tests turn the sound on, but nobody has listened to it.
 
-It's a toy, with numbers chosen by eye. The map's edges are walls, so a long eruption fills the bay
-and then piles up. Sparks and steam are for show, and carry no rock.
+It's a toy, with numbers chosen by eye. Sparks and steam are for show, and carry no rock.
 
 ## The code
 
