@@ -1,4 +1,4 @@
-import test_tabs { BrowserTab, becomes_true, css, open_blank_tab, wait }
+import test_tabs { BrowserTab, TestColor, becomes_true, css, open_blank_tab, wait }
 
 import ./help
 import ./remarks
@@ -351,4 +351,58 @@ test "the stick follows the pointer, with a flame once it has been in the lava" 
   tab.point_at(canvas, 680, 160)
   wait(1s)
   expect is_over_sea(tab, 680, 125)
+}
+
+fn is_margin(tab: BrowserTab, x: F64, y: F64) -> Bool {
+  tab.color_at(canvas, x, y) == TestColor { a: 255 }
+}
+
+fn is_sea(tab: BrowserTab, x: F64, y: F64) -> Bool {
+  color = tab.color_at(canvas, x, y)
+  color.b > 2 * color.r
+}
+
+fn resize(tab: BrowserTab, width: Int, height: Int) {
+  tab.resize(width, height)
+  wait(400ms)
+}
+
+fn figures(tab: BrowserTab) -> List<Text> { tab.texts(css(".dashboard dd")) }
+
+test "a window that's narrowed shows the whole slope between margins, with the same figures" {
+  set_time_limit(3m)
+  tab = open_page(1280, 760)
+  tab.click("Pause")
+  wait(400ms)
+  before = figures(tab)
+
+  resize(tab, 800, 760)
+  expect is_bare(tab, 87, middle(tab)) and is_sea(tab, 799, middle(tab))
+  expect not is_margin(tab, 0, middle(tab))
+  for side in [-1.0, 1.0] {
+    expect not is_margin(tab, 100, middle(tab) + side * 217.0)
+    expect is_margin(tab, 100, middle(tab) + side * 222.0)
+  }
+
+  expect figures(tab) == before
+
+  resize(tab, 1280, 760)
+  for (x, y) in [(3.0, 3.0), (1276.0, 696.0)] { expect not is_margin(tab, x, y) }
+  expect figures(tab) == before
+}
+
+test "a phone that's turned upright shows the vent and the far sea, and a finger finds the crust" {
+  set_time_limit(3m)
+  tab = open_page(844, 300)
+  resize(tab, 390, 700)
+  height = tab.bounding_box(canvas).height
+  expect is_bare(tab, 195, height * 0.11) and is_sea(tab, 150, height - 1.0)
+  expect is_margin(tab, 90, 200) and is_margin(tab, 300, 200)
+
+  crust_y = height * 0.29
+  expect not is_bare(tab, 197, crust_y)
+  tab.finger_down(canvas, 195, crust_y)
+  tab.finger_up()
+  wait(600ms)
+  expect is_bare(tab, 197, crust_y)
 }
