@@ -15,3 +15,25 @@ test "a point is found where it's drawn" (width: u8, height: u8, x: u8, y: u8) {
   point = vec2(F32(x), F32(y))
   expect (camera.to_map(camera.to_stage(point)) - point).length() < 0.01
 }
+
+type Pixels = Int where 1 <= it <= 8000
+
+test "any map shows whole in any window, centered, unstretched and as large as fits" (
+  opened: (Pixels, Pixels),
+  resized: (Pixels, Pixels),
+) {
+  grid = grid_for(vec2(F32(opened.0), F32(opened.1)))
+  stage = vec2(F32(resized.0), F32(resized.1))
+  camera = Camera(grid, stage)
+  (length, breadth) = (F32(grid.columns - 1), F32(grid.rows - 1))
+  (first, last) = (camera.to_stage(vec2(0, 0)), camera.to_stage(vec2(length, breadth)))
+
+  // Neither margin is less than nothing, and one of them is nothing.
+  expect min(first.x, first.y).abs() < 0.01
+  expect (stage - last - first).length() < 0.01
+
+  // The slope runs along the longer side.
+  size = last - first
+  (along, across) = if stage.y > stage.x { (size.y, size.x) } else { (size.x, size.y) }
+  expect (along * breadth / length - across).abs() < 0.01
+}
