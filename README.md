@@ -13,8 +13,6 @@ this one has been tried only in Chromium.
 - **Should a long eruption be able to drain?** The map's edges are walls, so lava fills the bay and
   then piles up. On a phone's map, an hour of Surge left a pond that took 45 minutes to set. Letting
   lava leave the map would need a third figure beside molten and solid.
-- **Should a resized window show the whole slope?** The map always fills the window, so changing its
-  shape can crop the vent out of view. Showing all of it would leave bars at the sides.
 - **Should the lava have a right-click menu?** If the browser's menu swallows the release of the
   button, the stick stays down until the next click. Blocking the menu would lose "Save image".
 
@@ -26,8 +24,10 @@ this one has been tried only in Chromium.
   minutes, or longer if it has made a deep pond. The next has to find its way over or around it.
 - **See under the crust** (X) to find where lava is running and where it's about to burst.
 - P pauses, S turns the sound on or off, and ? opens the guide. A poke ends a pause.
-- **New slope** starts again, on a map that's shaped to the window. Resizing the window scales and
-  crops the map, and turns it so that the slope runs along the longer side. Nothing is saved.
+- **New slope** starts again, on a map that's shaped to the window. Nothing is saved.
+- **The whole map always shows,** as large as fits, centered, unstretched, and turned so that the
+  slope runs along the window's longer side. What's left over is a plain dark margin. Resizing
+  never changes the eruption or its figures.
 
 ## The rules, and what's proved
 

@@ -22,11 +22,11 @@ pub fn grid_for(stage: Vec2) -> Grid {
 // `origin` is where on the stage the map's first cell is, and `scale` is the size of a cell there.
 pub data Camera { origin: Vec2, scale: F32, is_upright: Bool }
 
-// The map fills the stage, and is cropped evenly if their shapes differ.
+// The whole map shows, as large as fits. If their shapes differ, it has equal margins on two sides.
 pub fn Camera.new(grid: Grid, stage: Vec2) -> Camera {
   is_upright = stage.y > stage.x
   extent = swapped_if(is_upright, vec2(F32(grid.columns - 1), F32(grid.rows - 1)))
-  scale = max(stage.x / extent.x, stage.y / extent.y)
+  scale = min(stage.x / extent.x, stage.y / extent.y)
   Camera { origin: (stage - extent * scale) * 0.5, scale, is_upright }
 }
 

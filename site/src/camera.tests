@@ -8,7 +8,7 @@ expect grid_for(vec2(3000, 3000)) == Grid { columns: 184, rows: 184 }
 
 expect Camera(map, vec2(800, 400)).to_stage(vec2(20, 50)) == vec2(80, 200)
 expect Camera(map, vec2(400, 800)).to_stage(vec2(20, 50)) == vec2(200, 80)
-expect Camera(map, vec2(800, 200)).to_stage(vec2(20, 50)) == vec2(80, 100)
+expect Camera(map, vec2(800, 200)).to_stage(vec2(20, 50)) == vec2(240, 100)
 
 test "a point is found where it's drawn" (width: u8, height: u8, x: u8, y: u8) {
   camera = Camera(map, vec2(F32(width) + 300, F32(height) + 300))

@@ -57,9 +57,8 @@ fn animate(canvas: HTMLCanvasElement) {
   var last_frame = await Window.next_frame()
   loop {
     fit(canvas, pen)
-    if film.is_blank {
-      pen.clear_rect(0, 0, session.stage.x, session.stage.y)
-    } else {
+    pen.clear_rect(0, 0, session.stage.x, session.stage.y)
+    if not film.is_blank {
       film.draw(pen, session.camera)
       draw_stick(pen, session.poker, session.camera, session.stage)
       draw_air(pen, effects.sky, session.camera, sprites)
