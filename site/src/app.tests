@@ -406,3 +406,26 @@ test "a phone that's turned upright shows the vent and the far sea, and a finger
   wait(600ms)
   expect is_bare(tab, 197, crust_y)
 }
+
+test "a press in the margin does nothing until it's dragged onto the map" {
+  set_time_limit(3m)
+  tab = open_page(1280, 760)
+  resize(tab, 800, 760)
+  poke(tab, crust_x, 105)
+  expect remark(tab) == remarks.welcome
+
+  tab.click("Pause")
+  tab.point_at(canvas, crust_x, 105)
+  tab.pointer_down()
+  tab.point_at(canvas, crust_x + 2.0, 60)
+  wait(600ms)
+  expect tab.is_visible("Play") and remark(tab) == remarks.welcome
+
+  way = [middle(tab) - 30.0, middle(tab), middle(tab) + 30.0]
+  expect way.all(y => not is_bare(tab, crust_x + 6.0, y))
+  tab.point_at(canvas, crust_x + 2.0, 600)
+  tab.pointer_up()
+  wait(600ms)
+  expect tab.is_visible("Pause") and remark(tab).starts_with("That's only the ground.")
+  expect way.all(y => is_bare(tab, crust_x + 6.0, y))
+}

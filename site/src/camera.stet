@@ -25,7 +25,7 @@ pub data Camera { origin: Vec2, scale: F32, is_upright: Bool }
 // The whole map shows, as large as fits. If their shapes differ, it has equal margins on two sides.
 pub fn Camera.new(grid: Grid, stage: Vec2) -> Camera {
   is_upright = stage.y > stage.x
-  extent = swapped_if(is_upright, vec2(F32(grid.columns - 1), F32(grid.rows - 1)))
+  extent = swapped_if(is_upright, grid.extent())
   scale = min(stage.x / extent.x, stage.y / extent.y)
   Camera { origin: (stage - extent * scale) * 0.5, scale, is_upright }
 }

@@ -20,7 +20,7 @@ const most_ticks_per_frame = 6
 pub var stage = vec2(0, 0)
 pub var layout = grid_for(vec2(0, 0))
 pub var figures = Readings {}
-pub var poker = Stick(vec2(0, 0))
+pub var poker = Stick(@layout, vec2(0, 0))
 pub var remark: Text = remarks.loading
 pub var vent = Vent.steady
 pub var is_paused = Window.matches_media("(prefers-reduced-motion: reduce)")
@@ -48,12 +48,21 @@ pub fn start_over() {
 }
 
 pub fn move_stick(hand: Hand, spot: Vec2) {
+  had_landed = @poker.has_landed
   @poker.move_to(hand, @camera.to_map(spot.max(vec2(0, 0)).min(@stage)))
+
+  // A press in the margin becomes a poke once it's dragged onto the map.
+  if @poker.has_landed and not had_landed {
+    @is_new_poke = true
+    @is_paused = false
+  }
 }
 
 pub fn press_stick(hand: Hand) {
-  if @poker.pressed_by is none { @is_new_poke = true }
+  had_landed = @poker.has_landed
   @poker.press(hand)
+  if not @poker.has_landed { return }
+  if not had_landed { @is_new_poke = true }
   @is_paused = false
 }
 
@@ -106,7 +115,7 @@ fn begin_on(map: Grid) {
   @layout = map
   film.clear()
   @figures = Readings {}
-  @poker = Stick(vec2(F32(map.columns), F32(map.rows)) * 0.56)
+  @poker = Stick(map, vec2(F32(map.columns), F32(map.rows)) * 0.56)
   @remark = remarks.loading
   effects.clear()
 }

@@ -3,6 +3,7 @@ import shading { Vec2, exp, mix, vec2 }
 
 import ./camera { Camera }
 import ./lava/eruption { Touch }
+import ./lava/grid { Grid }
 
 // A dragged tip prods this many cells apart, which leaves no gaps in the gash.
 const prod_spacing: F32 = 2
@@ -15,8 +16,12 @@ const hover = vec2(5, -13)
 pub type Hand = pointer(id: Int) | keyboard
 
 pub type Stick {
+  map: Grid,
+  // This may be off the map, in the margin.
   pub readonly tip: Vec2,
   pub readonly pressed_by: Hand? = none,
+  // Whether the press that's under way has reached the map yet.
+  pub readonly has_landed: Bool = false,
   // Each of these is from 0 to 1.
   pub readonly lift: F32 = 1,
   pub readonly heat: F32 = 0,
@@ -24,8 +29,9 @@ pub type Stick {
   // Where it has prodded since the lava was last told.
   prods: List<Vec2> = [],
 }
+  claim every point in @prods { @map.has(point) }
 
-pub fn Stick.new(tip: Vec2) -> Stick { Stick { tip } }
+pub fn Stick.new(map: Grid, tip: Vec2) -> Stick { Stick { map, tip } }
 
 pub fn Stick.tip_on_stage(self, camera: Camera) -> Vec2 { camera.to_stage(@tip) + hover * @lift }
 
@@ -36,7 +42,7 @@ pub fn Stick.move_to(edit self, hand: Hand, point: Vec2) {
   if not @obeys(hand) { return }
   if @pressed_by is not none {
     steps = ((point - @tip).length() / prod_spacing).ceil().to_int_clamped(0)
-    for step in 1..=steps { @prods.push(@tip.mix(point, F32(step) / F32(steps))) }
+    for step in 1..=steps { @prod(@tip.mix(point, F32(step) / F32(steps))) }
   }
 
   @tip = point
@@ -45,17 +51,29 @@ pub fn Stick.move_to(edit self, hand: Hand, point: Vec2) {
 pub fn Stick.press(edit self, hand: Hand) {
   if @pressed_by is not none { return }
   @pressed_by = hand
+  @prod(@tip)
+}
+
+fn Stick.prod(edit self, point: Vec2) {
+  if not @map.has(point) { return }
+  @has_landed = true
   @lift = 0
-  @prods.push(@tip)
+  @prods.push(point)
 }
 
 pub fn Stick.release(edit self, hand: Hand) {
-  if @obeys(hand) { @pressed_by = none }
+  if not @obeys(hand) { return }
+  @pressed_by = none
+  @has_landed = false
 }
 
 // A stick that's held down goes on prodding, which keeps its hole open.
 pub fn Stick.take_prods(edit self) -> List<Vec2> {
-  if @pressed_by is not none and @prods.is_empty() { return [@tip] }
+  // It never pokes the margin, and always pokes while it's held down on the map.
+  claim every point in result { @map.has(point) }
+  claim if @pressed_by is not none and @map.has(@tip) { not result.is_empty() }
+
+  if @pressed_by is not none and @prods.is_empty() { @prod(@tip) }
   replace(edit @prods, [])
 }
 
@@ -68,7 +86,7 @@ pub fn Stick.feel(edit self, touch: Touch) {
 }
 
 pub fn Stick.pass_time(edit self, seconds: F32) {
-  if @pressed_by is none { @lift = mix(1, @lift, exp(-seconds * 9)) }
+  if not @has_landed { @lift = mix(1, @lift, exp(-seconds * 9)) }
   @charring = min(@charring + @heat * seconds / 30, 1)
   @heat = max(@heat - seconds / burning_seconds, 0)
 }

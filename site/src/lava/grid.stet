@@ -13,6 +13,17 @@ pub fn Grid.size(self) -> Int { @columns * @rows }
 
 pub fn Grid.point_of(self, cell: Int) -> Vec2 { vec2(F32(cell % @columns), F32(cell / @columns)) }
 
+// The map reaches from the first cell's middle to the last one's.
+pub fn Grid.extent(self) -> Vec2 { vec2(F32(@columns - 1), F32(@rows - 1)) }
+
+// A point that's worked out from the map's very edge may be rounded to just outside it.
+const edge_slack: F32 = 0.01
+
+pub fn Grid.has(self, point: Vec2) -> Bool {
+  -edge_slack <= point.x <= @extent().x + edge_slack
+    and -edge_slack <= point.y <= @extent().y + edge_slack
+}
+
 // Lava stays off the outermost cells, so a cell that it's in always has four neighbors.
 pub fn Grid.is_border(self, cell: Int) -> Bool {
   (column, row) = (cell % @columns, cell / @columns)
