@@ -2,8 +2,9 @@
 import browser
 import shading { Vec2, direction, random, vec2 }
 
-import ./air { Air, Kind }
+import ./air { Air, Kind, Mote }
 import ./camera { Camera }
+import ./film { clip_to_map }
 
 const sprite_radius = 48
 
@@ -49,15 +50,29 @@ pub fn draw_air(
   camera: Camera,
   sprites: [OffscreenCanvas],
 ) {
+  // Steam and sparks stop at the map's edge, but smoke and flames go wherever the stick does.
+  pen.save()
+  clip_to_map(pen, camera)
   for mote in air.motes {
-    center = camera.to_stage(mote.at) + mote.loft() * camera.scale
-    size = mote.size() * camera.scale
-    pen.save()
-    pen.global_alpha = mote.opacity()
-    if is_fire(mote.kind) { pen.global_composite_operation = :lighter }
-    pen.translate(center.x, center.y)
-    pen.rotate(mote.angle + mote.age)
-    pen.draw_image(sprites[Int(mote.kind)], -size / 2, -size / 2, size, size)
-    pen.restore()
+    if not is_from_stick(mote.kind) { draw_mote(pen, mote, camera, sprites) }
   }
+
+  pen.restore()
+  for mote in air.motes {
+    if is_from_stick(mote.kind) { draw_mote(pen, mote, camera, sprites) }
+  }
+}
+
+fn is_from_stick(kind: Kind) -> Bool { kind is :flame | :smoke }
+
+fn draw_mote(pen: CanvasRenderingContext2D, mote: Mote, camera: Camera, sprites: [OffscreenCanvas]) {
+  center = camera.to_stage(mote.at) + mote.loft() * camera.scale
+  size = mote.size() * camera.scale
+  pen.save()
+  pen.global_alpha = mote.opacity()
+  if is_fire(mote.kind) { pen.global_composite_operation = :lighter }
+  pen.translate(center.x, center.y)
+  pen.rotate(mote.angle + mote.age)
+  pen.draw_image(sprites[Int(mote.kind)], -size / 2, -size / 2, size, size)
+  pen.restore()
 }

@@ -429,3 +429,26 @@ test "a press in the margin does nothing until it's dragged onto the map" {
   expect tab.is_visible("Pause") and remark(tab).starts_with("That's only the ground.")
   expect way.all(y => is_bare(tab, crust_x + 6.0, y))
 }
+
+fn is_plain_margin(tab: BrowserTab, y: F64) -> Bool {
+  List.filled_by(20, step => F64(640 + step * 4)).all(x => is_margin(tab, x, y))
+}
+
+test "steam stays out of the margin, but the stick takes its flame there and leaves no trail" {
+  set_time_limit(3m)
+  tab = open_page(750, 360)
+  resize(tab, 750, 700)
+  edge = middle(tab) - 135.0
+  expect is_plain_margin(tab, edge - 15.0) and not is_margin(tab, 660, edge + 3.0)
+
+  poke(tab, crust_x, middle(tab))
+  tab.point_at(canvas, 660, edge - 40.0)
+  wait(1s)
+  expect not is_plain_margin(tab, edge - 75.0)
+
+  // Putting it out at the very edge raises a cloud.
+  poke(tab, 660, edge + 3.0)
+  tab.point_at(canvas, 100, middle(tab))
+  wait(1600ms)
+  expect is_plain_margin(tab, edge - 15.0) and is_plain_margin(tab, edge - 75.0)
+}

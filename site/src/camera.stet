@@ -19,15 +19,16 @@ pub fn grid_for(stage: Vec2) -> Grid {
   Grid { columns: columns + 1, rows: rows + 1 }
 }
 
-// `origin` is where on the stage the map's first cell is, and `scale` is the size of a cell there.
-pub data Camera { origin: Vec2, scale: F32, is_upright: Bool }
+// The map's first cell is at `origin` on the stage, where the map takes up `size` and a cell `scale`.
+pub data Camera { origin: Vec2, size: Vec2, scale: F32, is_upright: Bool }
 
 // The whole map shows, as large as fits. If their shapes differ, it has equal margins on two sides.
 pub fn Camera.new(grid: Grid, stage: Vec2) -> Camera {
   is_upright = stage.y > stage.x
   extent = swapped_if(is_upright, grid.extent())
   scale = min(stage.x / extent.x, stage.y / extent.y)
-  Camera { origin: (stage - extent * scale) * 0.5, scale, is_upright }
+  size = extent * scale
+  Camera { origin: (stage - size) * 0.5, size, scale, is_upright }
 }
 
 pub fn Camera.to_stage(self, point: Vec2) -> Vec2 {

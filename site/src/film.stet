@@ -30,8 +30,16 @@ fn filled(last: OffscreenCanvas?, pixels: [u8], width: Int) -> OffscreenCanvas {
   canvas
 }
 
+// Keeps the pen out of the margins, until it's restored.
+pub fn clip_to_map(pen: CanvasRenderingContext2D, camera: Camera) {
+  pen.begin_path()
+  pen.rect(camera.origin.x, camera.origin.y, camera.size.x, camera.size.y)
+  pen.clip()
+}
+
 pub fn draw(pen: CanvasRenderingContext2D, camera: Camera) {
   pen.save()
+  clip_to_map(pen, camera)
   pen.transform(camera.scale, 0, 0, camera.scale, camera.origin.x, camera.origin.y)
   if camera.is_upright { pen.transform(0, 1, 1, 0, 0, 0) }
   if @photo is some(photo) {
