@@ -452,3 +452,20 @@ test "steam stays out of the margin, but the stick takes its flame there and lea
   wait(1600ms)
   expect is_plain_margin(tab, edge - 15.0) and is_plain_margin(tab, edge - 75.0)
 }
+
+test "if a menu swallows the mouse's release, its next move cuts no gash and the hole heals" {
+  set_time_limit(3m)
+  tab = open_page()
+  tab.point_at(canvas, crust_x, middle(tab))
+  tab.pointer_down()
+  wait(600ms)
+  expect is_bare(tab, crust_x, middle(tab))
+
+  // This move has no button held, and goes along the crust to the middle of the stage.
+  tab.fire_event(canvas, "contextmenu")
+  tab.fire_event(canvas, "pointermove")
+  wait(600ms)
+  expect [40.0, 60.0].all(step => not is_bare(tab, crust_x + step, middle(tab)))
+  wait(7s)
+  expect not is_bare(tab, crust_x, middle(tab))
+}
