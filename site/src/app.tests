@@ -469,3 +469,41 @@ test "if a menu swallows the mouse's release, its next move cuts no gash and the
   wait(7s)
   expect not is_bare(tab, crust_x, middle(tab))
 }
+
+type Presser = mouse | finger | space
+
+fn hold_crust(tab: BrowserTab, presser: Presser) {
+  tab.point_at(canvas, crust_x, middle(tab))
+  match presser {
+    :mouse => tab.pointer_down()
+    :finger => tab.finger_down(canvas, crust_x, middle(tab))
+    :space => {
+      tab.focus(canvas)
+      tab.key_down("space")
+    }
+  }
+
+  wait(600ms)
+}
+
+// A menu can swallow the release of a button or a key, but a long press signals one too. An event
+// that's fired is the mouse's, with no button held.
+table should_lift(presser: Presser, event: Str) -> Bool {
+  :mouse | _             => true
+  :space | "contextmenu" => true
+  _      | _             => false
+}
+
+test "the stick lifts at any sign that its release was lost, anywhere on the page, and no other" {
+  set_time_limit(5m)
+  presser = each(Presser.mouse, :finger, :space)
+  event = each("contextmenu", "pointermove", "pointerdown")
+  target = if presser == :mouse { each(canvas, css(".dashboard")) } else { canvas }
+  tab = open_page()
+  hold_crust(tab, presser)
+  expect is_bare(tab, crust_x, middle(tab))
+  tab.fire_event(target, event)
+  wait(7s)
+  expect is_bare(tab, crust_x, middle(tab)) == not should_lift(presser, event)
+  expect not is_bare(tab, crust_x + 60.0, middle(tab))
+}
