@@ -13,13 +13,13 @@ this one has been tried only in Chromium.
 - **Should a long eruption be able to drain?** The map's edges are walls, so lava fills the bay and
   then piles up. On a phone's map, an hour of Surge left a pond that took 45 minutes to set. Letting
   lava leave the map would need a third figure beside molten and solid.
-- **Should the lava have a right-click menu?** If the browser's menu swallows the release of the
-  button, the stick stays down until the next click. Blocking the menu would lose "Save image".
 
 ## How to use it
 
 - **Click or tap** to poke. Poke an edge to let out a toe, hold to keep a hole open, or drag to cut
   a gash, which heals into ropes. With a keyboard, Tab to the lava and use the arrows and Space.
+- **The stick lifts when the browser's menu opens,** or when the mouse next moves with its main
+  button up, and that move cuts no gash. A finger's long press goes on holding.
 - **Set the vent** to Shut, Trickle, Steady or Surge. Once it's shut, the flow sets in a couple of
   minutes, or longer if it has made a deep pond. The next has to find its way over or around it.
 - **See under the crust** (X) to find where lava is running and where it's about to burst.

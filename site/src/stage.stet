@@ -6,6 +6,7 @@ import ./air_drawing { draw_air, make_sprites }
 import ./effects
 import ./film
 import ./session
+import ./stick { Hand }
 import ./stick_drawing { draw_stick }
 
 // An arrow key moves the stick this many pixels.
@@ -16,22 +17,51 @@ pub view Stage() {
     role="application"
     aria-label="The lava flow. The arrow keys move the stick, and Space pokes."
     tabindex="0"
-    on.mount={await animate(element)}
+    on.mount={
+      watch_for_lost_releases()
+      await animate(element)
+    }
     on.pointerdown={
       follow(event)
-      if event.button == 0 { session.press_stick(:pointer(event.id)) }
+      if event.button == 0 { session.press_stick(hand_of(event)) }
     }
     on.pointermove={follow(event)}
-    on.pointerup={session.release_stick(:pointer(event.id))}
-    on.pointercancel={session.release_stick(:pointer(event.id))}
+    on.pointerup={session.release_stick(hand_of(event))}
+    on.pointercancel={session.release_stick(hand_of(event))}
     on.keydown={steer(event)}
     on.keyup={if event.key == " " { session.release_stick(:keyboard) }}
     on.blur={session.release_stick(:keyboard)}
   ></canvas>
 }
 
+fn hand_of(event: PointerEvent) -> Hand {
+  if event.touch or event.pen { :finger(event.id) } else { :mouse }
+}
+
+// The browser's menu can swallow the release of a button or a key. These hear the whole page, and
+// do so before the canvas does, so the move that shows a release was lost cuts no gash.
+fn watch_for_lost_releases() {
+  // A finger's long press signals a menu too, and has to go on holding.
+  window.on_contextmenu(_ => {
+    session.release_stick(:mouse)
+    session.release_stick(:keyboard)
+  })
+
+  window.on_pointermove(event => if event.buttons & 1 == 0 { release(event) }, capture: true)
+  window.on_pointerdown(event => release(event), capture: true)
+}
+
+// A finger that leaves the screen is always reported, by pointerup or pointercancel.
+fn release(event: browser.PointerEvent) {
+  match event.pointer_type {
+    "touch" => {}
+    "pen" => session.release_stick(:finger(event.pointer_id))
+    else => session.release_stick(:mouse)
+  }
+}
+
 fn follow(event: PointerEvent) {
-  session.move_stick(:pointer(event.id), vec2(F32(event.x), F32(event.y)))
+  session.move_stick(hand_of(event), vec2(F32(event.x), F32(event.y)))
 }
 
 fn steer(event: KeyEvent) {

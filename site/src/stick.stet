@@ -13,7 +13,8 @@ const burning_seconds: F32 = 9
 // How many pixels from its shadow the tip hovers, until it's pressed down.
 const hover = vec2(5, -13)
 
-pub type Hand = pointer(id: Int) | keyboard
+// A pen counts as a finger.
+pub type Hand = mouse | finger(id: Int) | keyboard
 
 pub type Stick {
   map: Grid,
