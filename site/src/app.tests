@@ -507,3 +507,17 @@ test "the stick lifts at any sign that its release was lost, anywhere on the pag
   expect is_bare(tab, crust_x, middle(tab)) == not should_lift(presser, event)
   expect not is_bare(tab, crust_x + 60.0, middle(tab))
 }
+
+test "for someone who prefers less motion, a new slope opens paused too" {
+  set_time_limit(3m)
+  tab = open_page()
+  tab.set_reduced_motion(true)
+  tab.reload()
+  wait(1s)
+  tab.click("Play")
+  wait(1s)
+  tab.click("New slope")
+  wait(2s)
+  expect tab.is_visible("Play") and figure(tab, "erupted") == 5_436_000
+  expect is_bare(tab, 92, middle(tab))
+}
