@@ -521,3 +521,16 @@ test "for someone who prefers less motion, a new slope opens paused too" {
   expect tab.is_visible("Play") and figure(tab, "erupted") == 5_436_000
   expect is_bare(tab, 92, middle(tab))
 }
+
+test "whether a new slope plays depends only on the preference for less motion as it then stands" {
+  set_time_limit(3m)
+  (prefers_less, was_paused) = (each(false, true), each(false, true))
+  tab = open_page()
+  if was_paused { tab.click("Pause") }
+  tab.set_reduced_motion(prefers_less)
+  tab.click("New slope")
+  wait(1s)
+  expect tab.is_visible(if prefers_less { "Play" } else { "Pause" })
+  expect (figure(tab, "erupted") == 5_436_000) == prefers_less
+  expect is_bare(tab, 92, middle(tab))
+}
