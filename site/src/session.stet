@@ -23,7 +23,7 @@ pub var figures = Readings {}
 pub var poker = Stick(@layout, vec2(0, 0))
 pub var remark: Text = remarks.loading
 pub var vent = Vent.steady
-pub var is_paused = Window.matches_media("(prefers-reduced-motion: reduce)")
+pub var is_paused = prefers_less_motion()
 pub var shows_xray = false
 
 var slopes_begun = 1
@@ -44,8 +44,10 @@ pub fn toggle_xray() { @shows_xray = not @shows_xray }
 pub fn start_over() {
   @slopes_begun += 1
   @vent = :steady
-  @is_paused = false
+  @is_paused = prefers_less_motion()
 }
+
+fn prefers_less_motion() -> Bool { Window.matches_media("(prefers-reduced-motion: reduce)") }
 
 pub fn move_stick(hand: Hand, spot: Vec2) {
   had_landed = @poker.has_landed
