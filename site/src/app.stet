@@ -2,13 +2,18 @@ import site
 import widgets/shortcuts
 import widgets/tooltips
 
-import ./audio
+import ./audio { Speaker }
 import ./dashboard { Dashboard }
 import ./help { Guide }
 import ./session
 import ./stage { Stage }
 
 const config = site.Config { base: "./", wasm: ["site/src/scene"] }
+
+with Speaker = audio.WebSpeaker {}
+
+// Every sound goes through the one function that knows when the page has to be silent.
+claim never uses Speaker.start except [audio.play]
 
 view Page() {
   var shows_guide = false

@@ -1,5 +1,6 @@
 import test_tabs { BrowserTab, TestColor, becomes_true, css, open_blank_tab, wait }
 
+import ./audio { Sound, Speaker }
 import ./help
 import ./remarks
 
@@ -533,4 +534,30 @@ test "whether a new slope plays depends only on the preference for less motion a
   expect tab.is_visible(if prefers_less { "Play" } else { "Pause" })
   expect (figure(tab, "erupted") == 5_436_000) == prefers_less
   expect is_bare(tab, 92, middle(tab))
+}
+
+type Listener {}
+
+Listener is Speaker {
+  fn start(self, _sound: Sound, _level: F64) {}
+}
+
+fn sounds() -> List<Sound> { Speaker.start.calls.map(call => call.args.sound) }
+
+test "no sound starts before the sound is on, or after it's off" with Speaker = Listener {} {
+  set_time_limit(3m)
+  tab = open_page()
+  poke(tab, crust_x, middle(tab))
+  expect sounds() == []
+
+  tab.click("Sound")
+  poke(tab, crust_x + 40.0, middle(tab))
+  expect sounds().has(:rumble) and sounds().has(:crunch)
+
+  tab.click("Sound")
+  heard = sounds()
+  poke(tab, crust_x + 80.0, middle(tab))
+  poke(tab, 730, 200)
+  wait(2s)
+  expect sounds() == heard
 }

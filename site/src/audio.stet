@@ -28,14 +28,30 @@ pub fn toggle() {
   @is_on = not @is_on and @mixer is not none
 }
 
-// A sound dies away unless it's played again, so a paused or hidden page falls silent by itself.
 pub fn play(sound: Sound, level: F64 = 1.0) {
-  desk = @mixer else return
+  // It starts the sound if the sound is on, and never otherwise.
+  claim Speaker.start.calls.size == if old @is_on { 1 } else { 0 }
+
   if not @is_on { return }
-  (gain, now) = (desk.volumes[Int(sound)].gain, desk.context.current_time)
-  gain.cancel_scheduled_values(now)
-  gain.set_target_at_time(sound.loudness * level, now, sound.fade_seconds / 10.0)
-  gain.set_target_at_time(0, now + sound.fade_seconds / 3.0, sound.fade_seconds)
+  Speaker.start(sound, level)
+}
+
+// This is a port so that a test can hear what's played.
+pub port Speaker {
+  start(sound: Sound, level: F64)
+}
+
+pub data WebSpeaker {}
+
+pub WebSpeaker is Speaker {
+  // A sound dies away unless it's played again, so a paused or hidden page falls silent by itself.
+  fn start(self, sound: Sound, level: F64) {
+    desk = audio.mixer else return
+    (gain, now) = (desk.volumes[Int(sound)].gain, desk.context.current_time)
+    gain.cancel_scheduled_values(now)
+    gain.set_target_at_time(sound.loudness * level, now, sound.fade_seconds / 10.0)
+    gain.set_target_at_time(0, now + sound.fade_seconds / 3.0, sound.fade_seconds)
+  }
 }
 
 fn make_mixer() -> Mixer {
