@@ -561,3 +561,20 @@ test "no sound starts before the sound is on, or after it's off" with Speaker = 
   wait(2s)
   expect sounds() == heard
 }
+
+test "pressing X during a pause starts no sound" with Speaker = Listener {} {
+  set_time_limit(3m)
+  tab = open_page()
+  tab.click("Sound")
+  wait(1s)
+  tab.click("Pause")
+  wait(400ms)
+  heard = sounds()
+  expect heard.has(:rumble)
+  for _ in 0..2 {
+    tab.press("x")
+    wait(600ms)
+  }
+
+  expect sounds() == heard
+}
