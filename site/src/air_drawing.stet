@@ -65,7 +65,12 @@ pub fn draw_air(
 
 fn is_from_stick(kind: Kind) -> Bool { kind is :flame | :smoke }
 
-fn draw_mote(pen: CanvasRenderingContext2D, mote: Mote, camera: Camera, sprites: [OffscreenCanvas]) {
+fn draw_mote(
+  pen: CanvasRenderingContext2D,
+  mote: Mote,
+  camera: Camera,
+  sprites: [OffscreenCanvas],
+) {
   center = camera.to_stage(mote.at) + mote.loft() * camera.scale
   size = mote.size() * camera.scale
   pen.save()

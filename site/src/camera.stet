@@ -19,7 +19,7 @@ pub fn grid_for(stage: Vec2) -> Grid {
   Grid { columns: columns + 1, rows: rows + 1 }
 }
 
-// The map's first cell is at `origin` on the stage, where the map takes up `size` and a cell `scale`.
+// On the stage, the map starts at `origin` and takes up `size`, and a cell is `scale` across.
 pub data Camera { origin: Vec2, size: Vec2, scale: F32, is_upright: Bool }
 
 // The whole map shows, as large as fits. If their shapes differ, it has equal margins on two sides.
