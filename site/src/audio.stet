@@ -2,6 +2,8 @@
 import browser
 import shading { random }
 
+import ./session
+
 const noise_samples = 1 << 17
 
 // `pitch` is the middle of the band that's let through, and `focus` is how narrow that is.
@@ -29,8 +31,8 @@ pub fn toggle() {
 }
 
 pub fn play(sound: Sound, level: F64 = 1.0) {
-  // It starts the sound if the sound is on, and never otherwise.
-  claim Speaker.start.calls.size == if old @is_on { 1 } else { 0 }
+  // It starts the sound if the sound is on and the page isn't paused, and never otherwise.
+  claim Speaker.start.calls.size == if old @is_on and not old session.is_paused { 1 } else { 0 }
 
   if not @is_on { return }
   Speaker.start(sound, level)
