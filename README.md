@@ -24,6 +24,7 @@ this one has been tried only in Chromium.
   minutes, or longer if it has made a deep pond. The next has to find its way over or around it.
 - **See under the crust** (X) to find where lava is running and where it's about to burst.
 - P pauses, S turns the sound on or off, and ? opens the guide. A poke ends a pause.
+- **While the page is paused,** the lava doesn't move and no sound starts.
 - **New slope** starts again, on a map that's shaped to the window. Nothing is saved. For someone
   who prefers less motion, every slope opens paused, with the flow in view.
 - **The whole map always shows,** as large as fits, centered, unstretched, and turned so that the

@@ -35,6 +35,7 @@ pub fn play(sound: Sound, level: F64 = 1.0) {
   claim Speaker.start.calls.size == if old @is_on and not old session.is_paused { 1 } else { 0 }
 
   if not @is_on { return }
+  if session.is_paused { return }
   Speaker.start(sound, level)
 }
 
