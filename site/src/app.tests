@@ -578,3 +578,12 @@ test "pressing X during a pause starts no sound" with Speaker = Listener {} {
 
   expect sounds() == heard
 }
+
+test "a frame that the worker was making as the page was paused doesn't move the lava" {
+  set_time_limit(3m)
+  tab = open_page()
+  tab.press("p")
+  before = figures(tab)
+  wait(1s)
+  expect figures(tab) == before
+}
