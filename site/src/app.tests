@@ -587,3 +587,38 @@ test "a frame that the worker was making as the page was paused doesn't move the
   wait(1s)
   expect figures(tab) == before
 }
+
+// The colors along the flow, just to one side of where the stick is held.
+fn flow_colors(tab: BrowserTab) -> List<TestColor> {
+  List.filled_by(12, step => tab.color_at(canvas, F64(130 + step * 15), middle(tab) - 40.0))
+}
+
+test "whenever a pause begins, nothing short of Play or a poke moves the lava or starts a sound"
+    with Speaker = Listener {} {
+  set_time_limit(5m)
+  tab = open_page()
+  tab.click("Sound")
+  hold_crust(tab, :mouse)
+
+  // The worker is busy at the first of these moments, and idle at the second.
+  wait(each(200ms, 300ms))
+  tab.press("p")
+  before = (figures(tab), flow_colors(tab), sounds())
+
+  // The stick is alight, and would hiss in the sea.
+  tab.point_at(canvas, 730, middle(tab))
+  for key in ["x", "s", "s", "x"] {
+    tab.press(key)
+    wait(400ms)
+  }
+
+  tab.pointer_up()
+  tab.click("Surge")
+  resize(tab, 390, 700)
+  resize(tab, 750, 520)
+  expect (figures(tab), flow_colors(tab), sounds()) == before
+
+  tab.click("Play")
+  wait(1s)
+  expect figures(tab) != before.0 and flow_colors(tab) != before.1 and sounds() != before.2
+}
