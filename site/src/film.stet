@@ -19,6 +19,10 @@ pub fn clear() {
 
 pub fn keep(frame: Frame, grid: Grid) {
   @photo = filled(@photo, frame.pixels, image.width_for(grid))
+  keep_xray(frame, grid)
+}
+
+pub fn keep_xray(frame: Frame, grid: Grid) {
   @xray = if frame.xray is some(pixels) { filled(@xray, pixels, grid.columns) } else { none }
 }
 

@@ -123,9 +123,15 @@ fn begin_on(map: Grid) {
 }
 
 fn show(frame: Frame) {
-  film.keep(frame, @layout)
-  if remarks.about_change(@figures, frame.readings) is some(news) { @remark = news }
-  @figures = frame.readings
+  if @is_paused and not film.is_blank {
+    // The worker may have begun this frame before the pause, so its lava has to wait for Play.
+    if film.has_xray != (frame.xray is not none) { film.keep_xray(frame, @layout) }
+  } else {
+    film.keep(frame, @layout)
+    if remarks.about_change(@figures, frame.readings) is some(news) { @remark = news }
+    @figures = frame.readings
+  }
+
   for poke in frame.pokes { answer(poke) }
 }
 
