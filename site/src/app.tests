@@ -622,3 +622,18 @@ test "whenever a pause begins, nothing short of Play or a poke moves the lava or
   wait(1s)
   expect figures(tab) != before.0 and flow_colors(tab) != before.1 and sounds() != before.2
 }
+
+test "a remark goes after eight seconds of play, and a pause doesn't count" {
+  set_time_limit(3m)
+  tab = open_page(1280, 760)
+  poke(tab, 700, 100)
+  wait(6400ms)
+  expect remark(tab).starts_with("That's only the ground.")
+  wait(2s)
+  expect remark(tab) == ""
+
+  poke(tab, 700, 100)
+  tab.click("Pause")
+  wait(1m)
+  expect remark(tab).starts_with("That's only the ground.")
+}
