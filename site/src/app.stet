@@ -35,7 +35,7 @@ view Page() {
       <Stage/>
       <header>
         <h1>"Poke the Lava"</h1>
-        <p role="status">{session.remark}</p>
+        <p role="status">{session.remark.shown()}</p>
         if session.shows_xray { <Legend/> }
       </header>
     </section>

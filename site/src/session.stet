@@ -8,7 +8,7 @@ import ./film
 import ./lava/field { tick_seconds, ticks_per_second }
 import ./lava/grid { Grid }
 import ./readings { Readings }
-import ./remarks
+import ./remarks { Remark }
 import ./scene { Frame, Orders, Poke, Scene, Vent }
 import ./stick { Hand, Stick }
 
@@ -21,7 +21,7 @@ pub var stage = vec2(0, 0)
 pub var layout = grid_for(vec2(0, 0))
 pub var figures = Readings {}
 pub var poker = Stick(@layout, vec2(0, 0))
-pub var remark: Text = remarks.loading
+pub var remark = Remark(remarks.loading)
 pub var vent = Vent.steady
 pub var is_paused = prefers_less_motion()
 pub var shows_xray = false
@@ -72,6 +72,7 @@ pub fn release_stick(hand: Hand) { @poker.release(hand) }
 
 pub fn pass_time(seconds: F32) {
   if @is_paused { return }
+  @remark.pass_time(seconds)
   @poker.pass_time(seconds)
   effects.pass_time(seconds)
   effects.burn(@camera.to_map(@poker.tip_on_stage(@camera)), @poker.heat, seconds)
@@ -92,13 +93,13 @@ task erupt {
   (map, seed) = (grid_for(@stage), u32(Random.below(1_000_000)))
   begin_on(map)
   var kept = await worker.keep(() => Scene(map, seed)) else {
-    @remark = remarks.not_loaded
+    @remark = Remark(remarks.not_loaded)
     return
   }
 
   // Pokes that were made in the dark are dropped.
   _ = @poker.take_prods()
-  @remark = remarks.welcome
+  @remark = Remark(remarks.welcome)
   var played_until = await Window.next_frame()
   loop {
     due = ((await Window.next_frame() - played_until) / tick_milliseconds).round()
@@ -118,7 +119,7 @@ fn begin_on(map: Grid) {
   film.clear()
   @figures = Readings {}
   @poker = Stick(map, vec2(F32(map.columns), F32(map.rows)) * 0.56)
-  @remark = remarks.loading
+  @remark = Remark(remarks.loading)
   effects.clear()
 }
 
@@ -128,7 +129,7 @@ fn show(frame: Frame) {
     if film.has_xray != (frame.xray is not none) { film.keep_xray(frame, @layout) }
   } else {
     film.keep(frame, @layout)
-    if remarks.about_change(@figures, frame.readings) is some(news) { @remark = news }
+    if remarks.about_change(@figures, frame.readings) is some(news) { @remark = Remark(news) }
     @figures = frame.readings
   }
 
@@ -139,6 +140,6 @@ fn answer(poke: Poke) {
   effects.strike(poke, @is_new_poke)
   if poke.touch == :sea { effects.douse(poke.at, @poker.heat) }
   @poker.feel(poke.touch)
-  if @is_new_poke { @remark = remarks.about(poke.touch) }
+  if @is_new_poke { @remark = Remark(remarks.about(poke.touch)) }
   @is_new_poke = false
 }
