@@ -25,6 +25,9 @@ this one has been tried only in Chromium.
 - **See under the crust** (X) to find where lava is running and where it's about to burst.
 - P pauses, S turns the sound on or off, and ? opens the guide. A poke ends a pause.
 - **While the page is paused,** the lava doesn't move and no sound starts.
+- **A remark goes after eight seconds of play,** and saying it again restarts that time. Four stay
+  until another replaces them: the welcome, the loading message, the failure to load, and "It has
+  all set."
 - **New slope** starts again, on a map that's shaped to the window. Nothing is saved. For someone
   who prefers less motion, every slope opens paused, with the flow in view.
 - **The whole map always shows,** as large as fits, centered, unstretched, and turned so that the

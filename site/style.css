@@ -47,7 +47,9 @@ h1 {
   line-height: 1.1;
 }
 
+/* It keeps its line when there's no remark, so that the legend doesn't jump. */
 .scene header p {
+  min-height: 1lh;
   margin: 0.3rem 0 0;
   font-size: clamp(0.85rem, 1.4vw, 1.05rem);
 }

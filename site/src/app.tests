@@ -311,6 +311,8 @@ test "a whole eruption builds land, sets for good, and is crossed by the next" {
   tab.click("Play")
   tab.click("Shut")
   expect becomes_true(150s, () => remark(tab) == remarks.all_set)
+  wait(9s)
+  expect remark(tab) == remarks.all_set
   poke(tab, crust_x, middle(tab))
   expect remark(tab).starts_with("That has set for good.")
     and not is_bare(tab, crust_x, middle(tab))
@@ -318,7 +320,10 @@ test "a whole eruption builds land, sets for good, and is crossed by the next" {
   expect pressure(tab) == 0
 
   tab.click("Surge")
-  wait(15s)
+  wait(1s)
+  expect remark(tab) == remarks.revived
+  wait(14s)
+  expect remark(tab) == ""
   poke(tab, crust_x, middle(tab))
   expect remark(tab).starts_with("You're through!")
 }
@@ -636,4 +641,16 @@ test "a remark goes after eight seconds of play, and a pause doesn't count" {
   tab.click("Pause")
   wait(1m)
   expect remark(tab).starts_with("That's only the ground.")
+}
+
+test "the welcome stays, and a remark that's said again gets its whole time again" {
+  set_time_limit(3m)
+  tab = open_page()
+  wait(9s)
+  expect remark(tab) == remarks.welcome
+  for _ in 0..2 {
+    poke(tab, 400, 30)
+    wait(6400ms)
+    expect remark(tab).starts_with("That's only the ground.")
+  }
 }

@@ -9,6 +9,10 @@ pub const first_land = "It has reached the sea, and is building new land."
 pub const all_set = "It has all set. Open the vent to send a new flow across it."
 pub const revived = "Here it comes again."
 
+// These stay until another replaces them, and any other remark goes when its time is up.
+const lasting: List<Text> = [loading, not_loaded, welcome, all_set]
+const news_seconds: F32 = 8
+
 // `age` is the seconds of play since it was said.
 pub type Remark { words: Text, age: F32 = 0 }
 
@@ -16,7 +20,9 @@ pub fn Remark.new(words: Str) -> Remark { Remark { words } }
 
 pub fn Remark.pass_time(edit self, seconds: F32) { @age += seconds }
 
-pub fn Remark.shown(self) -> Text { @words }
+pub fn Remark.shown(self) -> Text {
+  if @age < news_seconds or lasting.has(@words) { @words } else { "" }
+}
 
 pub table about(touch: Touch) -> Str {
   :crust or :bare_lava => "You're through! Hold to keep it open, or drag to cut a gash."
