@@ -50,10 +50,17 @@ pub fn draw_air(
   camera: Camera,
   sprites: [OffscreenCanvas],
 ) {
+  // Nothing that's in the air is left out of the picture.
+  claim every mote in air.motes { draw_mote(mote: mote) called }
+
   // Steam and sparks stop at the map's edge, but smoke and flames go wherever the stick does.
   pen.save()
   clip_to_map(pen, camera)
-  for mote in air.motes {
+  for done, mote in air.motes {
+    invariant every earlier in air.motes[..done] {
+      is_from_stick(earlier.kind) or draw_mote(mote: earlier) called
+    }
+
     if not is_from_stick(mote.kind) { draw_mote(pen, mote, camera, sprites) }
   }
 

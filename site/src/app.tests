@@ -654,3 +654,61 @@ test "the welcome stays, and a remark that's said again gets its whole time agai
     expect remark(tab).starts_with("That's only the ground.")
   }
 }
+
+// The points of a square, which has `count` of them along each side, `gap` pixels apart.
+fn square(middle_at: (F64, F64), count: Int, gap: F64) -> List<(F64, F64)> {
+  offsets = List.filled_by(count, i => (F64(i) - F64(count - 1) / 2.0) * gap)
+  offsets.flat_map(down => offsets.map(right => (middle_at.0 + right, middle_at.1 + down)))
+}
+
+fn is_pale(tab: BrowserTab, point: (F64, F64)) -> Bool {
+  color = tab.color_at(canvas, point.0, point.1)
+  min(color.r, min(color.g, color.b)) > 130
+}
+
+test "pale steam shows over the shore once the flow gets there, and not inland" {
+  set_time_limit(5m)
+  tab = open_page(750, 360)
+  (shore, inland) = (square((570.0, 130.0), 8, 20), square((270.0, 130.0), 8, 20))
+
+  // The surf is pale too, but it's only a thin line.
+  expect shore.count(point => is_pale(tab, point)) < 3
+  expect becomes_true(60s, () => remark(tab) == remarks.first_land)
+  wait(4s)
+  expect shore.count(point => is_pale(tab, point)) > 8
+  expect not inland.any(point => is_pale(tab, point))
+}
+
+// Sparks and bare lava both have far more green in them than the crust or its glow.
+fn greens(tab: BrowserTab, points: [(F64, F64)]) -> List<Int> {
+  points.map(point => tab.color_at(canvas, point.0, point.1).g)
+}
+
+test "sparks show around an unprompted breakout" with Speaker = Listener {} {
+  set_time_limit(5m)
+  tab = open_page(750, 360)
+  front = square((420.0, 134.0), 30, 3.5)
+
+  // The stick would be in the way.
+  tab.point_at(canvas, 700, 200)
+
+  // A pop tells of a breakout, just before anything shows.
+  tab.click("Sound")
+  expect becomes_true(10s, () => sounds().has(:pop))
+  before = greens(tab, front)
+  wait(200ms)
+  during = greens(tab, front)
+  wait(1s)
+  after = greens(tab, front)
+
+  // By now the crust has opened, and the sparks have gone out.
+  var opened = List<(F64, F64)>(), flashes = List<(F64, F64)>()
+  for i, point in front {
+    if after[i] > before[i] + 100 { opened.push(point) }
+    if during[i] > max(before[i], after[i]) + 50 { flashes.push(point) }
+  }
+
+  // A glowing crack may drift past a point too, so one flash isn't enough.
+  expect flashes.size >= 3
+  expect flashes.all(flash => opened.any(hole => (flash.0 - hole.0).hypot(flash.1 - hole.1) < 60))
+}
