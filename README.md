@@ -8,12 +8,6 @@ leaves land for later flows to cross.
 Run `stet run --watch`, and open the address that it prints. Stet's pages are experimental, and
 this one has been tried only in Chromium.
 
-## Questions for the owner
-
-- **Should a long eruption be able to drain?** The map's edges are walls, so lava fills the bay and
-  then piles up. On a phone's map, an hour of Surge left a pond that took 45 minutes to set. Letting
-  lava leave the map would need a third figure beside molten and solid.
-
 ## How to use it
 
 - **Click or tap** to poke. Poke an edge to let out a toe, hold to keep a hole open, or drag to cut
@@ -36,6 +30,13 @@ this one has been tried only in Chromium.
 - **The stick can go in the margin,** but pokes only while its tip is on the map. A press there does
   nothing, and doesn't end a pause, until it's dragged onto the map.
 
+## Limits
+
+- **The map's edges are walls,** so lava fills the bay and then piles up. On a phone's map, ten
+  minutes of Surge set in 150 seconds, but an hour of it left a pond that took 45 minutes.
+- **Warm skin can stay on rock that has set.** Where a flow has set quickly and been left behind,
+  its skin stops cooling, and can warm the next flow that arrives.
+
 ## The rules, and what's proved
 
 These are proved for every poke and every tick, of which there are 30 in a second. A proof says
@@ -49,8 +50,7 @@ nothing about a call that panics, and the code isn't proved never to panic.
    tested every 18 ticks. It then breaks at that spot, or nowhere if it holds everywhere. Holes come
    only from breakouts, the stick and an open vent's mouth, and each stays until its time is up.
    Away from them, a cold crust warms only beside warm skin, and dry ground is covered only beside
-   skin that isn't a crust. That skin needn't be on lava: where a flow has set quickly and been left
-   behind, its skin stops cooling, and can warm the next flow that arrives.
+   skin that isn't a crust. That skin needn't be on lava (see Limits).
    - Only tested: the formulas for pressure, for strength and for what counts as crust, the crust's
      weak spots, the figure of 18, a hole's size and time, and that a hole really does turn crust
      into bare lava. So is the rule that no other skin, such as a crust that's still warm, gets
@@ -65,16 +65,24 @@ nothing about a call that panics, and the code isn't proved never to panic.
 5. **A frame does what the page asked for, and reports it truly.** It carries out every poke that it
    was given, in order, and then runs just the ticks that were asked for, at the vent's setting. It
    reports what each poke hit, and each breakout at its own cell. Given a frame, the page asks for
-   sparks and steam at each place that it reports.
+   sparks and steam at each place that it reports, and it draws all that's in the air.
    - Only tested: turning a cell into a point on the map or the screen, where steam is reported,
-     that the sparks and steam are then made, and the loop that passes pokes to the worker and shows
-     the frames that come back.
+     that the sparks and steam are then made, where and how each is drawn, and the loop that passes
+     pokes to the worker and shows the frames that come back.
+6. **The stick never pokes the margin,** and has a poke for each frame while it's held on the map.
+   - Only tested: where the map ends, that the whole of it shows, that a poke lands under the tip,
+     and when the stick lifts.
+7. **No sound starts while the sound is off or the page is paused.** Any other that's asked for is
+   sent to the speaker. One that had already begun is left to die away.
+   - Only tested: which sounds are asked for, and that the buttons turn the sound off and pause.
+     No check covers the Web Audio code behind the speaker, beyond that it runs.
 
 These are only tested too: that lava runs downhill and along tubes and stays off the map's edge,
 that skin is carried along and crumples where it slows, that a poke lets out a lobe and a drag cuts
 a gash, that lava sets when it's left alone, that the sea sets it and raises steam, the count of new
-land, the pressure gauge, the picture, and the controls. No test looks for sparks or steam on the
-screen, or at a toe's rounded shape. The tests turn the sound on, but nobody has listened to it.
+land, the pressure gauge, the picture, the controls, how long a remark stays, and that a pause or a
+resize leaves the lava alone. No test looks at a toe's rounded shape, and the tests only signal a
+menu, without opening a real one. They check which sounds start, but nobody has listened to them.
 
 It's a toy, with numbers chosen by eye. Sparks and steam are for show, and carry no rock.
 
