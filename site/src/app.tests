@@ -712,3 +712,23 @@ test "sparks show around an unprompted breakout" with Speaker = Listener {} {
   expect flashes.size >= 3
   expect flashes.all(flash => opened.any(hole => (flash.0 - hole.0).hypot(flash.1 - hole.1) < 60))
 }
+
+test "a resize under a held stick cuts no gash, and it goes on poking under the pointer" {
+  set_time_limit(3m)
+  presser = each(Presser.mouse, :finger)
+  tab = open_page()
+  hold_crust(tab, presser)
+
+  // The map is now three quarters of the size, so the same spot is 73 pixels further down the flow.
+  resize(tab, 562, 520)
+  if presser == :mouse {
+    tab.point_at(canvas, crust_x + 1.0, middle(tab))
+  } else {
+    tab.finger_move(canvas, crust_x + 1.0, middle(tab))
+  }
+
+  wait(600ms)
+  resize(tab, 750, 520)
+  expect is_bare(tab, crust_x + 74.0, middle(tab))
+  expect not is_bare(tab, crust_x + 44.0, middle(tab))
+}
