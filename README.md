@@ -26,7 +26,7 @@ this one has been tried only in Chromium.
   who prefers less motion, every slope opens paused, with the flow in view.
 - **The whole map always shows,** as large as fits, centered, unstretched, and turned so that the
   slope runs along the window's longer side. What's left over is a plain dark margin. Resizing
-  never changes the eruption or its figures.
+  never changes the eruption or its figures, and cuts no gash under a stick that's held down.
 - **The stick can go in the margin,** but pokes only while its tip is on the map. A press there does
   nothing, and doesn't end a pause, until it's dragged onto the map.
 

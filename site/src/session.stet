@@ -33,7 +33,10 @@ var is_new_poke = false
 
 pub live camera = Camera(@layout, @stage)
 
-pub fn resize(size: Vec2) { @stage = size }
+pub fn resize(size: Vec2) {
+  if size != @stage { @poker.displace() }
+  @stage = size
+}
 
 pub fn set_vent(setting: Vent) { @vent = setting }
 

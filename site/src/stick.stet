@@ -27,6 +27,8 @@ pub type Stick {
   pub readonly lift: F32 = 1,
   pub readonly heat: F32 = 0,
   pub readonly charring: F32 = 0,
+  // Whether the map has moved under the hand since the hand last moved.
+  is_displaced: Bool = false,
   // Where it has prodded since the lava was last told.
   prods: List<Vec2> = [],
 }
@@ -41,13 +43,19 @@ fn Stick.obeys(self, hand: Hand) -> Bool { @pressed_by is none or @pressed_by ==
 
 pub fn Stick.move_to(edit self, hand: Hand, point: Vec2) {
   if not @obeys(hand) { return }
-  if @pressed_by is not none {
+  if @is_displaced {
+    // The hand never crossed what's in between.
+    if @pressed_by is not none { @prod(point) }
+  } else if @pressed_by is not none {
     steps = ((point - @tip).length() / prod_spacing).ceil().to_int_clamped(0)
     for step in 1..=steps { @prod(@tip.mix(point, F32(step) / F32(steps))) }
   }
 
   @tip = point
+  @is_displaced = false
 }
+
+pub fn Stick.displace(edit self) { @is_displaced = true }
 
 pub fn Stick.press(edit self, hand: Hand) {
   if @pressed_by is not none { return }

@@ -69,3 +69,12 @@ test "in any window, a press at the map's very corner prods there, and one a pix
     }
   }
 }
+
+test "once the map has moved under the hand, one move is a jump, and the next is a drag again" {
+  var stick = Stick(map, vec2(0, 0))
+  stick.press(:mouse)
+  stick.displace()
+  stick.move_to(:mouse, vec2(30, 0))
+  stick.move_to(:mouse, vec2(34, 0))
+  expect stick.take_prods().map(prod => prod.x) == [0, 30, 32, 34]
+}
