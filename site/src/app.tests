@@ -732,3 +732,15 @@ test "a resize under a held stick cuts no gash, and it goes on poking under the 
   expect is_bare(tab, crust_x + 74.0, middle(tab))
   expect not is_bare(tab, crust_x + 44.0, middle(tab))
 }
+
+test "however short the window is, the map has some room" {
+  set_time_limit(3m)
+  tab = open_page()
+  for width in [300, 750, 1280] {
+    for height in [40, 120] {
+      resize(tab, width, height)
+      expect tab.bounding_box(css(".scene")).height >= 48
+      expect not is_margin(tab, F64(width) / 2.0, middle(tab))
+    }
+  }
+}
