@@ -13,7 +13,7 @@
 
 main {
   display: grid;
-  grid-template: minmax(0, 1fr) auto / minmax(0, 1fr);
+  grid-template: minmax(3rem, 1fr) auto / minmax(0, 1fr);
   height: 100dvh;
   background: var(--basalt);
   color: var(--pumice);
