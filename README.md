@@ -28,7 +28,8 @@ this one has been tried only in Chromium.
   slope runs along the window's longer side. What's left over is a plain dark margin. Resizing
   never changes the eruption or its figures, and cuts no gash under a stick that's held down.
 - **The stick can go in the margin,** but pokes only while its tip is on the map. A press there does
-  nothing, and doesn't end a pause, until it's dragged onto the map.
+  nothing, and doesn't end a pause, until it's dragged onto the map. The arrows stay out of a
+  margin that's narrower than one of their steps.
 
 ## Limits
 

@@ -744,3 +744,18 @@ test "however short the window is, the map has some room" {
     }
   }
 }
+
+test "the arrows take the stick into a wide margin, where Space does nothing, and back" {
+  set_time_limit(3m)
+  tab = open_page(750, 360)
+  resize(tab, 750, 700)
+  tab.focus(canvas)
+  for _ in 0..12 { tab.press("up") }
+  tab.press("space")
+  wait(600ms)
+  expect remark(tab) == remarks.welcome
+  for _ in 0..2 { tab.press("down") }
+  tab.press("space")
+  wait(600ms)
+  expect remark(tab).starts_with("That's only the ground.")
+}

@@ -78,7 +78,11 @@ fn steer(event: KeyEvent) {
 }
 
 fn nudge(right: F32, down: F32) {
-  session.move_stick(:keyboard, session.camera.to_stage(session.poker.tip) + vec2(right, down))
+  spot = session.camera.to_stage(session.poker.tip) + vec2(right, down)
+
+  // Even a new map leaves a sliver of margin, where a held arrow would put the stick out of action.
+  sliver = session.camera.origin.map(margin => if margin < key_step { margin } else { 0 })
+  session.move_stick(:keyboard, spot.max(sliver).min(session.stage - sliver))
 }
 
 fn animate(canvas: HTMLCanvasElement) {
