@@ -14,6 +14,7 @@ this one has been tried only in Chromium.
   a gash, which heals into ropes. With a keyboard, Tab to the lava and use the arrows and Space.
 - **The stick lifts when the browser's menu opens,** or when the mouse next moves with its main
   button up, and that move cuts no gash. A finger's long press goes on holding.
+- **A drag gets a remark** for the first thing that it hits, and another when it first finds lava.
 - **Set the vent** to Shut, Trickle, Steady or Surge. Once it's shut, the flow sets in a couple of
   minutes, or longer if it has made a deep pond. The next has to find its way over or around it.
 - **See under the crust** (X) to find where lava is running and where it's about to burst.
@@ -30,6 +31,26 @@ this one has been tried only in Chromium.
 - **The stick can go in the margin,** but pokes only while its tip is on the map. A press there does
   nothing, and doesn't end a pause, until it's dragged onto the map. The arrows stay out of a
   margin that's narrower than one of their steps.
+
+## Gobs
+
+- **Scoop** (G) is off at first, and New slope leaves it alone. It counts as it was when a press
+  began. With it on and the stick empty, a press pokes as usual, and lifts 60,000 molten units when
+  it first finds lava. Each later tick in lava adds 4,000, up to 180,000. They come from within 3.4
+  cells of the tip, each of which gives the same share of its lava. If there's less, it takes that.
+- **A gob sets once the stick lifts,** evenly over 150 ticks, which is five seconds of play. Until
+  then it stays molten, even if it's dragged over the ground, the sea or the margin. Its two parts
+  count under Molten and Solid, and the page shows its units and the share that has set. New slope
+  empties the stick.
+- **The next press on the map drops it,** with Scoop on or off, and does nothing more but end a
+  pause. A press in the margin drops it only if it's dragged onto the map, where it comes on.
+- **It lands as a rounded heap** within 3.4 cells of the tip, and inside the map's walls. The set
+  part goes under any lava there, and is ground from then on. The molten part lands bare, and is
+  lava like any other. If the tip is over the sea, it all sets as it lands.
+- **A heap that stands clear of the sea is New land,** but "It has reached the sea" waits until
+  flowing lava makes some. That may be a molten gob that has run down the beach.
+- **A fern flares and smokes** for two seconds when lava first reaches its fronds. A gob that has
+  set buries what it lands on, with no fire.
 
 ## Limits
 
