@@ -83,3 +83,18 @@ test "lava takes new ground only beside lava that has no crust" {
 
   expect advances > 100
 }
+
+// The digest was recorded before there were gobs.
+test "with nothing scooped, an eruption leaves each unit where it always has" {
+  set_time_limit(3m)
+  var digest = 0
+  watch(3, (_, eruption) => {
+    if eruption.field.ticks % 30 != 0 { return }
+    rock = eruption.field.rock
+    for cell, units in rock.molten {
+      digest = (digest * 31 + units * 7 + rock.solid[cell]) % 1_000_000_007
+    }
+  })
+
+  expect digest == 532_757_752
+}
