@@ -2,12 +2,15 @@
 import ./lava/cooling
 import ./lava/crust
 import ./lava/field { Field }
+import ./lava/gob { Gob }
 import ./lava/grid { cells_per_square_meter }
 
 pub data Readings {
   molten: Int = 0,
   solid: Int = 0,
   erupted: Int = 0,
+  // Its two parts are counted in `molten` and `solid`.
+  gob: Gob = Gob {},
   new_land_cells: Int = 0,
   // The highest pressure under any crust, as a percentage of that crust's strength.
   strain: Int = 0,
@@ -16,12 +19,14 @@ pub data Readings {
 pub fn Readings.of(field: Field) -> Readings {
   claim result.molten + result.solid == result.erupted
   claim result.erupted == field.rock.erupted
-  claim result.solid == field.rock.solid.sum()
+  claim result.solid == field.rock.solid.sum() + field.rock.gob.solid()
+  claim result.gob == field.rock.gob
 
   Readings {
-    molten: field.rock.molten.sum(),
-    solid: field.rock.solid.sum(),
+    molten: field.rock.all_molten(),
+    solid: field.rock.all_solid(),
     erupted: field.rock.erupted,
+    gob: field.rock.gob,
     new_land_cells: cooling.new_land(field),
     strain: highest_strain(field),
   }

@@ -11,6 +11,15 @@ test "the readings count every cell" {
   expect readings.new_land() == "0.02 m²"
 }
 
+test "a gob's molten part counts as molten, and its set part as solid" {
+  var field = plain()
+  add_lava(edit field, at(3, 5), 1000)
+  field.rock.scoop([at(3, 5)], 600)
+  field.rock.age_gob(50)
+  expect Readings.of(field)
+    == Readings { molten: 800, solid: 200, erupted: 1000, gob: Gob { units: 600, age: 50 } }
+}
+
 test "the strain is that of the crust that's nearest to bursting" {
   var field = plain()
   add_lava(edit field, at(3, 5), 500, warmth: 0)

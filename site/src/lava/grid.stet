@@ -49,15 +49,27 @@ pub spec fn Grid.is_near(self, cell: Int, center: Vec2, radius: F32) -> Bool {
   (@point_of(cell) - center).length() <= radius
 }
 
+// In particular, no cell is there twice.
+pub spec fn is_ascending(cells: [Int]) -> Bool {
+  every later in 0..cells.size {
+    every earlier in 0..later { cells[earlier] < cells[later] }
+  }
+}
+
 // The cells of a disc, apart from any on the border.
 pub fn Grid.cells_near(self, center: Vec2, radius: F32) -> List<Int> {
   claim every cell in result { @is_near(cell, center, radius) }
+  claim is_ascending(result)
 
   first = @cell_at(center - vec2(radius, radius))
   last = @cell_at(center + vec2(radius, radius))
   var cells = List<Int>()
   for row in first / @columns..=last / @columns {
+    invariant is_ascending(cells) and every cell in cells { cell < row * @columns }
+
     for column in first % @columns..=last % @columns {
+      invariant is_ascending(cells) and every cell in cells { cell < row * @columns + column }
+
       cell = row * @columns + column
       if (@point_of(cell) - center).length() <= radius { cells.push(cell) }
     }
