@@ -1,12 +1,14 @@
-// A whole eruption. The rest of the page can change it only by `tick` and `prod`, so their claims
-// cover all that ever happens to the lava.
+// A whole eruption. The rest of the page can change it only by `tick`, `prod`, `scoop`, `age_gob`
+// and `drop`, so their claims cover all that ever happens to the lava.
 import shading { Vec2, vec2 }
 
 import ./cooling
 import ./crust { holds_everywhere, is_weakest }
 import ./current { Current }
 import ./field { Field, ticks_per_second }
-import ./rock { Rock, stays_set }
+import ./gob { Gob, first_scoop, full_gob, gob_reach, scoop_per_tick }
+import ./heap { Heap }
+import ./rock { Rock, is_heaped, stays_set }
 import ./skin { Patch }
 import ./terrain { Terrain }
 import ./wound { Wound, bare, well_up }
@@ -37,6 +39,9 @@ pub type Eruption {
   claim every pub method {
     stays_set(old @field.rock, @field.rock) and identical(@field.terrain, old @field.terrain)
   }
+  // Nor does any of it melt on the stick, or on its way on or off it.
+  claim every pub method { @field.rock.all_solid() >= old @field.rock.all_solid() }
+  claim @field.rock.gob.units <= 180_000
 
 pub fn Eruption.new(take terrain: Terrain) -> Eruption {
   claim result.field.rock.erupted == 0 and result.wounds.is_empty()
@@ -54,6 +59,7 @@ pub fn Eruption.tick(edit self, supply: Size) -> Report {
   spec vent = old @field.terrain.vent
   claim @field.ticks == old @field.ticks + 1
   claim @field.rock.erupted == old @field.rock.erupted + supply
+  claim @field.rock.gob == old @field.rock.gob
 
   // New rock comes from the vent, and lava can't jump from one place to another.
   claim before Rock.erupt(_, cell, _) { cell == vent }
@@ -182,6 +188,71 @@ fn dry_touch(field: Field, point: Vec2) -> Touch {
   cell = field.terrain.grid.cell_at(point)
   if field.is_under_water(cell) { return :sea }
   if field.rock.solid[cell] > 0 { :set_rock } else { :ground }
+}
+
+// Gathers onto the stick, if there's lava in its reach. This is for one tick, or the first touch.
+pub fn Eruption.scoop(edit self, point: Vec2) {
+  spec before = old @field
+  spec grid = before.terrain.grid
+  spec in_reach = grid.cells_near(point, gob_reach)
+  spec carried = before.rock.gob.units
+  spec wanted = if carried == 0 { 60_000 } else { min(4000, 180_000 - carried) }
+  spec is_in_lava = any cell in grid.cells_near(point, stick_reach) { before.is_molten(cell) }
+  claim @field.rock.gob.units
+    == carried
+      + if is_in_lava { min(wanted, in_reach.sum(cell => before.rock.molten[cell])) } else { 0 }
+
+  // Only molten rock is lifted, from near the tip, and the figures stay as they were.
+  claim identical(@field, Field { ..before, rock: @field.rock }) and @wounds == old @wounds
+  claim @field.rock.solid == before.rock.solid and @field.rock.erupted == before.rock.erupted
+  claim @field.rock.all_solid() == before.rock.all_solid()
+  claim every cell in 0..@field.skin.size {
+    @field.rock.molten[cell] == before.rock.molten[cell]
+      or (@field.rock.molten[cell] < before.rock.molten[cell] and grid.is_near(cell, point, 3.4))
+  }
+
+  if lava_in_reach(@field, [], point) is none { return }
+  gob = @field.rock.gob
+  units = if gob.is_empty() { first_scoop } else { min(scoop_per_tick, full_gob - gob.units) }
+  @field.rock.scoop(@field.terrain.grid.cells_near(point, gob_reach), units)
+}
+
+// Lets any gob on the stick set for one tick.
+pub fn Eruption.age_gob(edit self) {
+  spec before = old @field.rock
+  claim identical(@field, Field { ..old @field, rock: @field.rock }) and @wounds == old @wounds
+  claim @field.rock.molten == before.molten and @field.rock.solid == before.solid
+  claim @field.rock.erupted == before.erupted and @field.rock.gob.units == before.gob.units
+  claim before.gob.is_empty() or @field.rock.gob.age == min(before.gob.age + 1, 150)
+
+  @field.rock.age_gob(1)
+}
+
+// Drops the whole gob at a point, which has to be on the map.
+pub fn Eruption.drop(edit self, point: Vec2) -> Heap {
+  spec before = old @field
+  spec grid = before.terrain.grid
+  spec in_reach = grid.cells_near(point, gob_reach)
+  spec is_in_sea = before.is_under_water(grid.cell_at(point))
+  spec molten = if is_in_sea { 0 } else { before.rock.gob.molten() }
+  claim identical(result, Heap { at: point, gob: before.rock.gob, is_in_sea })
+
+  // Every unit lands near the tip, as it was on the stick unless the sea sets it.
+  claim @field.rock.gob == Gob {} and @field.rock.erupted == before.rock.erupted
+  claim is_heaped(before.rock.molten, @field.rock.molten, in_reach, molten)
+  claim is_heaped(before.rock.solid, @field.rock.solid, in_reach, before.rock.gob.units - molten)
+
+  // Lava is bared just where some lands, so a gob that has wholly set breaks no crust.
+  claim @wounds == old @wounds and @field.ticks == before.ticks
+  claim every cell in 0..@field.skin.size {
+    if @field.rock.molten[cell] > before.rock.molten[cell] {
+      @field.skin[cell].warmth == 1
+    } else {
+      identical(@field.skin[cell], before.skin[cell])
+    }
+  }
+
+  heap.land(edit @field, point)
 }
 
 fn Eruption.move_lava(edit self, cells: [Int], holes: [Wound]) {

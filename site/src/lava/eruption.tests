@@ -145,7 +145,7 @@ test "the stick finds the nearest lava within two and a half cells" {
   expect eruption.wounds.map(hole => hole.cell) == [at(9, 5), at(14, 5)]
 }
 
-type Move = feed(u16) | poke(i8, i8)
+type Move = feed(u16) | poke(i8, i8) | scoop(i8, i8) | carry(u8) | drop(u8, u8)
 type Moves = List<Move> where it.size <= 8
 
 test "whatever anyone does, the rock adds up and what has set stays" (moves: Moves) {
@@ -155,6 +155,9 @@ test "whatever anyone does, the rock adds up and what has set stays" (moves: Mov
     before = eruption.field.rock.solid
     match move {
       :poke(x, y) => _ = eruption.prod(vec2(F32(x), F32(y)))
+      :scoop(x, y) => if eruption.field.rock.gob.age == 0 { eruption.scoop(vec2(F32(x), F32(y))) }
+      :carry(ticks) => for _ in 0..ticks { eruption.age_gob() }
+      :drop(x, y) => _ = eruption.drop(vec2(F32(x), F32(y)).min(plot.extent()))
       :feed(supply) => {
         for _ in 0..20 { _ = eruption.tick(supply) }
         supplied += 20 * Int(supply)
@@ -162,7 +165,7 @@ test "whatever anyone does, the rock adds up and what has set stays" (moves: Mov
     }
 
     rock = eruption.field.rock
-    expect rock.molten.sum() + rock.solid.sum() == supplied
+    expect rock.molten.sum() + rock.solid.sum() + rock.gob.units == supplied
     for cell, units in before { expect rock.solid[cell] >= units }
     expect eruption.field.terrain == ramp(700, 100)
   }
@@ -238,4 +241,104 @@ test "on any slope, lava that's left alone sets, and never bursts in vain" (
     expect surfaces.get(cell) != eruption.field.surface(cell)
     surfaces[cell] = eruption.field.surface(cell)
   }
+}
+
+// Lava of an even depth with a cold crust, all over level ground.
+fn sheet(depth: Int) -> Eruption {
+  var eruption = Eruption(ramp(50_000, 0))
+  for cell in plot.cells_near(vec2(9, 5), 20) { add_lava(edit eruption.field, cell, depth, 0) }
+  eruption
+}
+
+test "a gob starts at 60,000 units and grows by 4,000 to 180,000, from within 3.4 cells" {
+  var eruption = sheet(9000)
+  for later in 0..=40 {
+    eruption.scoop(vec2(9, 5))
+    expect eruption.field.rock.gob == Gob { units: min(60_000 + 4000 * later, 180_000) }
+  }
+
+  expect eruption.field.rock.molten.count(units => 0 < units < 9000) == 37
+  expect eruption.field.rock.molten[at(12, 6)] < 4200
+    and eruption.field.rock.molten[at(12, 7)] == 9000
+}
+
+test "a scoop takes what there is, and nothing unless the stick is in lava" {
+  var eruption = crusted_row()
+  eruption.scoop(vec2(9, 7.6))
+  expect eruption.field.rock.gob.is_empty()
+  eruption.scoop(vec2(9, 5))
+  expect eruption.field.rock.gob.units == 7000
+  eruption.scoop(vec2(9, 5))
+  expect eruption.field.rock.gob.units == 7000
+  eruption.scoop(vec2(11, 5))
+  expect eruption.field.rock.gob.units == 9000
+}
+
+// Puts a full gob on the stick, without taking any from the map, and lets it set for a while.
+fn load(edit eruption: Eruption, ticks: Int) {
+  eruption.field.rock.erupt(0, 180_000)
+  eruption.field.rock.scoop([0], 180_000)
+  for _ in 0..ticks { eruption.age_gob() }
+}
+
+test "a heap is round, and highest in the middle" {
+  var eruption = Eruption(ramp(50_000, 0))
+  load(edit eruption, 150)
+  _ = eruption.drop(vec2(9, 5))
+  solid = eruption.field.rock.solid
+  for step in [1, -1, plot.columns, -plot.columns] {
+    heights = List.filled_by(5, away => (solid[at(9, 5) + away * step] + 50) / 100)
+    expect heights == [149, 124, 64, 7, 0]
+  }
+}
+
+test "a gob that has set goes under the lava and leaves its crust, and a molten one lands bare" {
+  (ticks, solid) = each((150, 180_000), (60, 72_000), (0, 0))
+  var eruption = sheet(1000)
+  load(edit eruption, ticks)
+  before = eruption.field
+  _ = eruption.drop(vec2(9, 5))
+  after = eruption.field
+  expect after.rock.solid.sum() == solid
+  expect after.rock.molten.sum() == before.rock.molten.sum() + 180_000 - solid
+  expect after.skin.count(patch => not patch.is_crust()) == if ticks == 150 { 0 } else { 37 }
+  if ticks == 150 { expect after.rock.molten == before.rock.molten }
+}
+
+test "anywhere on the map, even at its very corners, a gob all lands inside the walls" {
+  set_time_limit(120s)
+  for x in [-0.01, 0, 0.5, 9.3, 18.5, 19, F32(19.01)] {
+    for y in [-0.01, 0, 0.5, 5.5, 10, F32(10.01)] {
+      var eruption = Eruption(ramp(50_000, 0))
+      load(edit eruption, 75)
+      _ = eruption.drop(vec2(x, y))
+      rock = eruption.field.rock
+      expect rock.solid.sum() == 90_000 and rock.molten.sum() == 90_000
+      for cell in 0..plot.size() {
+        if rock.solid[cell] + rock.molten[cell] == 0 { continue }
+        expect not plot.is_border(cell) and (plot.point_of(cell) - vec2(x, y)).length() <= 3.4
+      }
+    }
+  }
+}
+
+test "a gob sets as it lands just if the tip is over the sea, and the land that it makes is noted" {
+  // The sea begins at column 11.
+  (x, solid) = each((10, 72_000), (11, 180_000))
+  var eruption = Eruption(ramp(1000, 100))
+  load(edit eruption, 60)
+  expect eruption.drop(vec2(F32(x), 5)).molten() == 180_000 - solid
+  expect eruption.field.rock.solid.sum() == solid
+  expect eruption.field.heaped_land == cooling.new_land(eruption.field) > 10
+}
+
+test "a molten gob spreads wider than its heap, and within a minute has all set" {
+  set_time_limit(120s)
+  var eruption = Eruption(Terrain { grid: map, bed: List.filled(map.size(), 9000), vent: 100 })
+  load(edit eruption, 30)
+  _ = eruption.drop(vec2(30, 24))
+  _ = run(edit eruption, 2, 0)
+  expect eruption.field.rock.molten.count(units => units > 0) > 2 * 37
+  _ = run(edit eruption, 58, 0)
+  expect eruption.field.rock.solid.sum() == 180_000
 }

@@ -13,7 +13,14 @@ const loaded_depth = 6000
 pub const ticks_per_second = 30
 pub const tick_seconds: F32 = 1 / F32(ticks_per_second)
 
-pub data Field { terrain: Terrain, rock: Rock, skin: List<Patch>, ticks: Int = 0 }
+pub data Field {
+  terrain: Terrain,
+  rock: Rock,
+  skin: List<Patch>,
+  ticks: Int = 0,
+  // The cells of sea that a gob has turned into land just by landing there.
+  heaped_land: Int = 0,
+}
 
 pub fn Field.new(take terrain: Terrain) -> Field {
   cells = terrain.bed.size
