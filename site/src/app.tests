@@ -432,7 +432,7 @@ test "a press in the margin does nothing until it's dragged onto the map" {
   tab.point_at(canvas, crust_x + 2.0, 600)
   tab.pointer_up()
   wait(600ms)
-  expect tab.is_visible("Pause") and remark(tab).starts_with("That's only the ground.")
+  expect tab.is_visible("Pause") and remark(tab).starts_with("You're through!")
   expect way.all(y => is_bare(tab, crust_x + 6.0, y))
 }
 
@@ -758,4 +758,18 @@ test "the arrows take the stick into a wide margin, where Space does nothing, an
   tab.press("space")
   wait(600ms)
   expect remark(tab).starts_with("That's only the ground.")
+}
+
+test "a drag from the ground says that it's through once it cuts the crust, and then says no more" {
+  set_time_limit(3m)
+  tab = open_page(300, 600)
+  tab.finger_down(canvas, 30, 135)
+  wait(600ms)
+  expect remark(tab).starts_with("That's only the ground.")
+  tab.finger_move(canvas, 150, 135)
+  wait(600ms)
+  expect remark(tab).starts_with("You're through!")
+  tab.finger_move(canvas, 150, 440)
+  wait(600ms)
+  expect remark(tab).starts_with("You're through!")
 }

@@ -3,8 +3,9 @@ import shading { Vec2 }
 
 import ./air { Air }
 import ./audio { Sound }
+import ./grip { Poke }
 import ./lava/eruption { Touch }
-import ./scene { Frame, Poke, Vent }
+import ./scene { Frame, Vent }
 
 pub var sky = Air()
 
@@ -39,9 +40,9 @@ pub fn follow(frame: Frame, vent: Vent, seconds: F32) {
 }
 
 // The stick's first blow throws up more than holding it there does.
-pub fn strike(poke: Poke, is_first: Bool) {
-  if is_first { audio.play(sound_of(poke.touch)) }
-  force: F32 = if is_first { 1 } else { 0.03 }
+pub fn strike(poke: Poke) {
+  if poke.is_first { audio.play(sound_of(poke.touch)) }
+  force: F32 = if poke.is_first { 1 } else { 0.03 }
   match poke.touch {
     :crust | :bare_lava => @sky.release(:spark, poke.at, 26 * force)
     :set_rock | :ground => @sky.release(:smoke, poke.at, 3 * force)

@@ -1,4 +1,5 @@
 // What the page says about what has just happened.
+import ./grip { Poke }
 import ./lava/eruption { Touch }
 import ./readings { Readings }
 
@@ -29,6 +30,11 @@ pub table about(touch: Touch) -> Str {
   :set_rock            => "That has set for good. Try where the cracks still glow."
   :ground              => "That's only the ground. Go on, poke the lava."
   :sea                 => "That's the sea. It's good for putting a stick out."
+}
+
+// Only the first thing that a press hits, and its first lava, get one, so a drag doesn't chatter.
+pub fn about_poke(poke: Poke) -> Text? {
+  if poke.is_first or poke.is_first_lava { about(poke.touch) } else { none }
 }
 
 pub fn about_change(before: Readings, after: Readings) -> Text? {

@@ -1,7 +1,8 @@
 // An eruption and its painter. This runs as Wasm in a worker, and hands the page a frame at a time.
 import shading { Vec2, random }
 
-import ./lava/eruption { Eruption, Quench, Report, Touch }
+import ./grip { Grip, Poke, Prod }
+import ./lava/eruption { Eruption, Quench, Report }
 import ./lava/field { Field, ticks_per_second }
 import ./lava/grid { Grid }
 import ./lava/rock { stays_set }
@@ -25,9 +26,7 @@ pub table Vent | label: Str | rate: Int {
 }
 
 // What the page asks for.
-pub data Orders { ticks: Size, vent: Vent, prods: List<Vec2> = [], wants_xray: Bool = false }
-
-pub data Poke { at: Vec2, touch: Touch }
+pub data Orders { ticks: Size, vent: Vent, prods: List<Prod> = [], wants_xray: Bool = false }
 
 // How things stand, and what has happened since the last frame.
 pub data Frame {
@@ -40,7 +39,7 @@ pub data Frame {
   steam: List<Vec2>,
 }
 
-pub unique type Scene { eruption: Eruption, painter: Painter }
+pub unique type Scene { eruption: Eruption, painter: Painter, grip: Grip = Grip() }
   claim every pub method {
     stays_set(old @eruption.field.rock, @eruption.field.rock)
       and identical(@eruption.field.terrain, old @eruption.field.terrain)
@@ -75,10 +74,12 @@ export fn Scene.advance(edit self, orders: Orders) -> Frame {
   claim Eruption.prod.calls.size == orders.prods.size
   claim before Eruption.prod(_, point) {
     done = Eruption.prod.calls.size
-    done < orders.prods.size and identical(point, orders.prods[done]) and not Eruption.tick called
+    done < orders.prods.size
+      and identical(point, orders.prods[done].at)
+      and not Eruption.tick called
   }
 
-  claim identical(result.pokes.map(poke => poke.at), orders.prods)
+  claim identical(result.pokes.map(poke => poke.at), orders.prods.map(prod => prod.at))
   claim result.pokes.map(poke => some(poke.touch)) == Eruption.prod.calls.map(call => call.result)
 
   // The page is told of every breakout, where it happened, and of no others.
@@ -93,7 +94,7 @@ export fn Scene.advance(edit self, orders: Orders) -> Frame {
   claim identical(result.vent_at, map.point_of(@eruption.field.terrain.vent))
 
   grid = @eruption.field.terrain.grid
-  pokes = orders.prods.map(at => Poke { at, touch: @eruption.prod(at) })
+  pokes = orders.prods.map(prod => @grip.prod(edit @eruption, prod))
   var breakouts = List<Vec2>(), steam = List<Vec2>()
   for _ in 0..orders.ticks {
     report = @tick(orders.vent)

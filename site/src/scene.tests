@@ -1,6 +1,7 @@
 import shading { vec2 }
 
 import ./lava/cooling { touches_sea }
+import ./lava/eruption { Touch }
 import ./lava/samples { add_lava, plot, ramp }
 
 const map = Grid { columns: 100, rows: 44 }
@@ -69,7 +70,8 @@ test "a drag that comes in one frame cuts a gash all along its way" {
   way = List.filled_by(9, step => vec2(F32(22 + 2 * step), 22))
   expect way.all(point => is_crust_at(scene, point))
 
-  frame = scene.advance(Orders { ticks: 6, vent: :shut, prods: way + [vec2(20, 2)] })
+  prods = (way + [vec2(20, 2)]).map(at => Prod { at })
+  frame = scene.advance(Orders { ticks: 6, vent: :shut, prods })
   expect way.all(point => not is_crust_at(scene, point))
   expect frame.pokes.map(poke => poke.touch) == List.filled(9, Touch.crust) + [:ground]
 }

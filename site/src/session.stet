@@ -5,11 +5,12 @@ import worker
 import ./camera { Camera, grid_for }
 import ./effects
 import ./film
+import ./grip { Poke }
 import ./lava/field { tick_seconds, ticks_per_second }
 import ./lava/grid { Grid }
 import ./readings { Readings }
 import ./remarks { Remark }
-import ./scene { Frame, Orders, Poke, Scene, Vent }
+import ./scene { Frame, Orders, Scene, Vent }
 import ./stick { Hand, Stick }
 
 const tick_milliseconds = 1000.0 / F64(ticks_per_second)
@@ -27,9 +28,6 @@ pub var is_paused = prefers_less_motion()
 pub var shows_xray = false
 
 var slopes_begun = 1
-
-// Only the first thing that a poke hits gets a remark, so that a drag doesn't chatter.
-var is_new_poke = false
 
 pub live camera = Camera(@layout, @stage)
 
@@ -57,18 +55,12 @@ pub fn move_stick(hand: Hand, spot: Vec2) {
   @poker.move_to(hand, @camera.to_map(spot.max(vec2(0, 0)).min(@stage)))
 
   // A press in the margin becomes a poke once it's dragged onto the map.
-  if @poker.has_landed and not had_landed {
-    @is_new_poke = true
-    @is_paused = false
-  }
+  if @poker.has_landed and not had_landed { @is_paused = false }
 }
 
 pub fn press_stick(hand: Hand) {
-  had_landed = @poker.has_landed
   @poker.press(hand)
-  if not @poker.has_landed { return }
-  if not had_landed { @is_new_poke = true }
-  @is_paused = false
+  if @poker.has_landed { @is_paused = false }
 }
 
 pub fn release_stick(hand: Hand) { @poker.release(hand) }
@@ -140,9 +132,8 @@ fn show(frame: Frame) {
 }
 
 fn answer(poke: Poke) {
-  effects.strike(poke, @is_new_poke)
+  effects.strike(poke)
   if poke.touch == :sea { effects.douse(poke.at, @poker.heat) }
   @poker.feel(poke.touch)
-  if @is_new_poke { @remark = Remark(remarks.about(poke.touch)) }
-  @is_new_poke = false
+  if remarks.about_poke(poke) is some(words) { @remark = Remark(words) }
 }

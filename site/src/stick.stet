@@ -2,6 +2,7 @@
 import shading { Vec2, exp, mix, vec2 }
 
 import ./camera { Camera }
+import ./grip { Press, Prod }
 import ./lava/eruption { Touch }
 import ./lava/grid { Grid }
 
@@ -21,6 +22,7 @@ pub type Stick {
   // This may be off the map, in the margin.
   pub readonly tip: Vec2,
   pub readonly pressed_by: Hand? = none,
+  last_press: Press = Press {},
   // Whether the press that's under way has reached the map yet.
   pub readonly has_landed: Bool = false,
   // Each of these is from 0 to 1.
@@ -30,9 +32,9 @@ pub type Stick {
   // Whether the map has moved under the hand since the hand last moved.
   is_displaced: Bool = false,
   // Where it has prodded since the lava was last told.
-  prods: List<Vec2> = [],
+  prods: List<Prod> = [],
 }
-  claim every point in @prods { @map.has(point) }
+  claim every prod in @prods { @map.has(prod.at) }
 
 pub fn Stick.new(map: Grid, tip: Vec2) -> Stick { Stick { map, tip } }
 
@@ -60,6 +62,7 @@ pub fn Stick.displace(edit self) { @is_displaced = true }
 pub fn Stick.press(edit self, hand: Hand) {
   if @pressed_by is not none { return }
   @pressed_by = hand
+  @last_press = Press { number: @last_press.number + 1 }
   @prod(@tip)
 }
 
@@ -67,7 +70,7 @@ fn Stick.prod(edit self, point: Vec2) {
   if not @map.has(point) { return }
   @has_landed = true
   @lift = 0
-  @prods.push(point)
+  @prods.push(Prod { at: point, press: @last_press })
 }
 
 pub fn Stick.release(edit self, hand: Hand) {
@@ -77,9 +80,9 @@ pub fn Stick.release(edit self, hand: Hand) {
 }
 
 // A stick that's held down goes on prodding, which keeps its hole open.
-pub fn Stick.take_prods(edit self) -> List<Vec2> {
+pub fn Stick.take_prods(edit self) -> List<Prod> {
   // It never pokes the margin, and always pokes while it's held down on the map.
-  claim every point in result { @map.has(point) }
+  claim every prod in result { @map.has(prod.at) }
   claim if @pressed_by is not none and @map.has(@tip) { not result.is_empty() }
 
   if @pressed_by is not none and @prods.is_empty() { @prod(@tip) }

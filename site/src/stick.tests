@@ -2,21 +2,23 @@ import shading { vec2 }
 
 const map = Grid { columns: 61, rows: 61 }
 
+fn points(edit stick: Stick) -> List<Vec2> { stick.take_prods().map(prod => prod.at) }
+
 test "a click that's over between two frames prods once" {
   var stick = Stick(map, vec2(0, 0))
   stick.move_to(:mouse, vec2(8, 3))
   stick.press(:mouse)
   stick.release(:mouse)
-  expect stick.take_prods() == [vec2(8, 3)]
-  expect stick.take_prods() == []
+  expect points(edit stick) == [vec2(8, 3)]
+  expect points(edit stick) == []
 }
 
 test "a fast drag prods all along its way, and goes on where it stops" {
   var stick = Stick(map, vec2(0, 0))
   stick.press(:mouse)
   stick.move_to(:mouse, vec2(8, 0))
-  expect stick.take_prods().map(prod => prod.x) == [0, 2, 4, 6, 8]
-  expect stick.take_prods() == [vec2(8, 0)]
+  expect points(edit stick).map(prod => prod.x) == [0, 2, 4, 6, 8]
+  expect points(edit stick) == [vec2(8, 0)]
 }
 
 test "a second finger can neither move the stick nor lift it" {
@@ -25,7 +27,7 @@ test "a second finger can neither move the stick nor lift it" {
   stick.move_to(:finger(2), vec2(50, 50))
   stick.press(:finger(2))
   stick.release(:finger(2))
-  expect stick.take_prods() == [vec2(0, 0)] and stick.pressed_by == Hand.finger(1)
+  expect points(edit stick) == [vec2(0, 0)] and stick.pressed_by == Hand.finger(1)
 }
 
 test "lava lights the stick, and the sea puts it out but leaves it charred" {
@@ -42,12 +44,12 @@ test "lava lights the stick, and the sea puts it out but leaves it charred" {
 test "a press in the margin prods nothing until it's dragged onto the map, or after it has left" {
   var stick = Stick(map, vec2(5, -3))
   stick.press(:mouse)
-  expect stick.take_prods() == [] and not stick.has_landed and stick.lift == 1
+  expect points(edit stick) == [] and not stick.has_landed and stick.lift == 1
   stick.move_to(:mouse, vec2(5, 5))
-  expect stick.take_prods().map(prod => prod.y) == [1, 3, 5] and stick.has_landed
+  expect points(edit stick).map(prod => prod.y) == [1, 3, 5] and stick.has_landed
   stick.move_to(:mouse, vec2(5, -3))
-  expect stick.take_prods().map(prod => prod.y) == [3, 1]
-  expect stick.take_prods() == []
+  expect points(edit stick).map(prod => prod.y) == [3, 1]
+  expect points(edit stick) == []
 }
 
 type Pixels = Int where 100 <= it <= 4000
@@ -63,7 +65,7 @@ test "in any window, a press at the map's very corner prods there, and one a pix
     for (step, count) in [(vec2(0, 0), 1), (vec2(outward.x, 0), 0), (vec2(0, outward.y), 0)] {
       var stick = Stick(map, camera.to_map(corner + step))
       stick.press(:mouse)
-      prods = stick.take_prods()
+      prods = points(edit stick)
       expect prods.size == count
       expect prods.all(prod => (camera.to_stage(prod) - corner).length() < 0.01)
     }
@@ -76,5 +78,14 @@ test "once the map has moved under the hand, one move is a jump, and the next is
   stick.displace()
   stick.move_to(:mouse, vec2(30, 0))
   stick.move_to(:mouse, vec2(34, 0))
-  expect stick.take_prods().map(prod => prod.x) == [0, 30, 32, 34]
+  expect points(edit stick).map(prod => prod.x) == [0, 30, 32, 34]
+}
+
+test "two clicks between two frames can be told apart, and a drag is all one press" {
+  var stick = Stick(map, vec2(0, 0))
+  stick.press(:mouse)
+  stick.release(:mouse)
+  stick.press(:mouse)
+  stick.move_to(:mouse, vec2(4, 0))
+  expect stick.take_prods().map(prod => prod.press.number) == [1, 2, 2, 2]
 }

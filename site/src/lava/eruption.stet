@@ -21,6 +21,8 @@ pub const stick_reach: F32 = 2.5
 
 pub type Touch = crust | bare_lava | set_rock | ground | sea
 
+pub fn Touch.is_lava(self) -> Bool { self is :crust | :bare_lava }
+
 pub data Quench { cell: Int, force: F32 }
 
 // What happened in one tick.

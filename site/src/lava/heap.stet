@@ -10,14 +10,21 @@ import ./skin { Patch }
 pub data Heap { at: Vec2, gob: Gob, is_in_sea: Bool }
 
 // The units that were still molten once it had landed.
-pub fn Heap.molten(self) -> Int { if @is_in_sea { 0 } else { @gob.molten() } }
+pub fn Heap.molten(self) -> Int {
+  if @is_in_sea { 0 } else { @gob.molten() }
+}
 
 // A heap's height at `distance` from its middle, where it's 1.
 pub fn profile(distance: F32) -> F32 { max(1 - (distance / gob_reach).powi(2), 0).powi(2) }
 
 pub fn land(edit field: Field, point: Vec2) -> Heap {
   grid = field.terrain.grid
-  heap = Heap { at: point, gob: field.rock.gob, is_in_sea: field.is_under_water(grid.cell_at(point)) }
+  heap = Heap {
+    at: point,
+    gob: field.rock.gob,
+    is_in_sea: field.is_under_water(grid.cell_at(point)),
+  }
+
   cells = grid.cells_near(point, gob_reach)
   weights = cells.map(cell => {
     (profile((grid.point_of(cell) - point).length()) * 1_000_000).to_int_clamped(0)
