@@ -1,14 +1,18 @@
 // What each press of the stick does to the lava. This is decided beside the lava, in the worker,
-// since the page may not yet have heard what the last press found.
+// since the page may not yet have heard whether the last press found a gob.
 import shading { Vec2 }
 
 import ./lava/eruption { Eruption, Touch }
+import ./lava/heap { Heap }
 
-// Each press has its own number.
-pub data Press { number: Int = 0 }
+// Each press has its own number. `scoops` is whether Scoop was on as it began.
+pub data Press { number: Int = 0, scoops: Bool = false }
 
 // A point that the stick's tip has been at, on the map, while it was pressed down.
 pub data Prod { at: Vec2, press: Press = Press {} }
+
+// Where the press that made the latest prod has got to.
+pub type Hold = lifted | in_margin | on_map(tip: Vec2)
 
 pub data Poke {
   at: Vec2,
@@ -16,18 +20,78 @@ pub data Poke {
   // Whether it's the first of its press, and whether it's the first of them to find lava.
   is_first: Bool,
   is_first_lava: Bool,
+  scoops: Bool,
 }
 
-pub type Grip { press: Press? = none, has_found_lava: Bool = false }
+pub fn Poke.lifts_gob(self) -> Bool { @scoops and @is_first_lava }
+
+// What came of a prod.
+pub type Deed = poke(Poke) | drop(Heap) | nothing
+
+// `press` is none once the stick has lifted.
+pub type Grip { press: Press? = none, has_found_lava: Bool = false, has_dropped: Bool = false }
 
 pub fn Grip.new() -> Grip { Grip {} }
 
-pub fn Grip.prod(edit self, edit eruption: Eruption, prod: Prod) -> Poke {
+pub fn Grip.prod(edit self, edit eruption: Eruption, prod: Prod) -> Deed {
+  spec is_new = old @press != prod.press
+  spec drops = is_new and not old eruption.field.rock.gob.is_empty()
+  spec is_spent = not is_new and old @has_dropped
+
+  // A new press drops any gob, and then does nothing more. Any other prod is a poke.
+  claim @press == prod.press and @has_dropped == (drops or is_spent)
+  claim Eruption.drop.calls.size == if drops { 1 } else { 0 }
+  claim Eruption.prod.calls.size == if drops or is_spent { 0 } else { 1 }
+  claim match result {
+    :drop(heap) => drops and identical(heap.at, prod.at)
+    :nothing => is_spent and identical(eruption, old eruption)
+    :poke(poke) => identical(poke.at, prod.at) and Eruption.prod returned poke.touch
+  }
+
+  // It lifts lava just once in a press, when it first finds some, and only if Scoop was on.
+  spec has_found = not is_new and old @has_found_lava
+  spec finds = result is :poke(poke) and poke.touch.is_lava()
+  claim @has_found_lava == (has_found or finds)
+  claim Eruption.scoop.calls.size
+    == if prod.press.scoops and finds and not has_found { 1 } else { 0 }
+
+  claim before Eruption.prod(_, point) { identical(point, prod.at) }
+  claim before Eruption.scoop(_, point) { identical(point, prod.at) }
+  claim before Eruption.drop(_, point) { identical(point, prod.at) }
+
   is_first = @press != prod.press
-  if is_first { self = Grip { press: prod.press } }
+  if is_first {
+    self = Grip { press: prod.press, has_dropped: not eruption.field.rock.gob.is_empty() }
+  }
+
+  if @has_dropped {
+    return if is_first { :drop(eruption.drop(prod.at)) } else { :nothing }
+  }
 
   touch = eruption.prod(prod.at)
   is_first_lava = touch.is_lava() and not @has_found_lava
+  poke = Poke { at: prod.at, touch, is_first, is_first_lava, scoops: prod.press.scoops }
   if is_first_lava { @has_found_lava = true }
-  Poke { at: prod.at, touch, is_first, is_first_lava }
+  if poke.lifts_gob() { eruption.scoop(prod.at) }
+  :poke(poke)
+}
+
+// A gob grows for as long as the press that lifted it lasts, and sets from then on.
+pub fn Grip.tick(edit self, edit eruption: Eruption, hold: Hold) {
+  spec before = old eruption.field.rock.gob
+  claim if before.is_empty() { identical(eruption, old eruption) }
+  claim if hold is :lifted and not before.is_empty() {
+    eruption.field.rock.gob.units == before.units
+      and eruption.field.rock.gob.age == min(before.age + 1, 150)
+  }
+
+  claim if hold is not :lifted and old @press is not none {
+    eruption.field.rock.gob.age == before.age
+  }
+
+  claim before.units <= eruption.field.rock.gob.units <= before.units + 4000
+
+  if hold is :lifted { @press = none }
+  if eruption.field.rock.gob.is_empty() { return }
+  if @press is none { eruption.age_gob() } else if hold is :on_map(tip) { eruption.scoop(tip) }
 }

@@ -12,6 +12,8 @@ pub data Readings {
   // Its two parts are counted in `molten` and `solid`.
   gob: Gob = Gob {},
   new_land_cells: Int = 0,
+  // Those of them that gobs made by landing there.
+  heaped_land_cells: Int = 0,
   // The highest pressure under any crust, as a percentage of that crust's strength.
   strain: Int = 0,
 }
@@ -28,12 +30,20 @@ pub fn Readings.of(field: Field) -> Readings {
     erupted: field.rock.erupted,
     gob: field.rock.gob,
     new_land_cells: cooling.new_land(field),
+    heaped_land_cells: field.heaped_land,
     strain: highest_strain(field),
   }
 }
 
 pub fn Readings.new_land(self) -> Text {
   "{(F64(@new_land_cells) / F64(cells_per_square_meter)).to_fixed(2)} m²"
+}
+
+pub fn Readings.has_flowed_to_sea(self) -> Bool { @new_land_cells > @heaped_land_cells }
+
+pub fn Readings.gob_text(self) -> Text? {
+  if @gob.is_empty() { return none }
+  "{@gob.units.with_commas()} on the stick, {100 * @gob.solid() / @gob.units}% set"
 }
 
 fn highest_strain(field: Field) -> Int {

@@ -41,6 +41,6 @@ pub fn about_change(before: Readings, after: Readings) -> Text? {
   if before.erupted == 0 { return none }
   if before.molten > 0 and after.molten == 0 { return all_set }
   if before.molten == 0 and after.molten > 0 { return revived }
-  if before.new_land_cells == 0 and after.new_land_cells > 0 { return first_land }
+  if not before.has_flowed_to_sea() and after.has_flowed_to_sea() { return first_land }
   none
 }

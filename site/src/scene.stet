@@ -1,7 +1,7 @@
 // An eruption and its painter. This runs as Wasm in a worker, and hands the page a frame at a time.
 import shading { Vec2, random }
 
-import ./grip { Grip, Poke, Prod }
+import ./grip { Deed, Grip, Hold, Prod }
 import ./lava/eruption { Eruption, Quench, Report }
 import ./lava/field { Field, ticks_per_second }
 import ./lava/grid { Grid }
@@ -26,7 +26,13 @@ pub table Vent | label: Str | rate: Int {
 }
 
 // What the page asks for.
-pub data Orders { ticks: Size, vent: Vent, prods: List<Prod> = [], wants_xray: Bool = false }
+pub data Orders {
+  ticks: Size,
+  vent: Vent,
+  prods: List<Prod> = [],
+  hold: Hold = :lifted,
+  wants_xray: Bool = false,
+}
 
 // How things stand, and what has happened since the last frame.
 pub data Frame {
@@ -34,7 +40,8 @@ pub data Frame {
   xray: List<u8>?,
   readings: Readings,
   vent_at: Vec2,
-  pokes: List<Poke>,
+  // There's one for each prod.
+  deeds: List<Deed>,
   breakouts: List<Vec2>,
   steam: List<Vec2>,
 }
@@ -70,17 +77,22 @@ export fn Scene.advance(edit self, orders: Orders) -> Frame {
   claim @eruption.field.rock.erupted
     == old @eruption.field.rock.erupted + orders.ticks * orders.vent.rate * map.columns
 
-  // Every prod is carried out, in order and before any tick, and the page is told what each hit.
-  claim Eruption.prod.calls.size == orders.prods.size
-  claim before Eruption.prod(_, point) {
-    done = Eruption.prod.calls.size
-    done < orders.prods.size
-      and identical(point, orders.prods[done].at)
-      and not Eruption.tick called
+  // Every prod is carried out, in order and before any tick, and the page is told what each did.
+  claim Grip.prod.calls.size == orders.prods.size
+  claim before Grip.prod(_, _, prod) {
+    done = Grip.prod.calls.size
+    done < orders.prods.size and identical(prod, orders.prods[done]) and not Eruption.tick called
   }
 
-  claim identical(result.pokes.map(poke => poke.at), orders.prods.map(prod => prod.at))
-  claim result.pokes.map(poke => some(poke.touch)) == Eruption.prod.calls.map(call => call.result)
+  claim identical(result.deeds.map(deed => some(deed)), Grip.prod.calls.map(call => call.result))
+
+  // A gob grows or sets once in each tick, and the stick does nothing else to the lava.
+  claim Grip.tick.calls.size == orders.ticks
+  claim before Grip.tick(_, _, hold) { identical(hold, orders.hold) }
+  claim never uses Eruption.prod except [Grip.prod]
+  claim never uses Eruption.drop except [Grip.prod]
+  claim never uses Eruption.scoop except [Grip.prod, Grip.tick]
+  claim never uses Eruption.age_gob except [Grip.tick]
 
   // The page is told of every breakout, where it happened, and of no others.
   claim identical(
@@ -94,10 +106,11 @@ export fn Scene.advance(edit self, orders: Orders) -> Frame {
   claim identical(result.vent_at, map.point_of(@eruption.field.terrain.vent))
 
   grid = @eruption.field.terrain.grid
-  pokes = orders.prods.map(prod => @grip.prod(edit @eruption, prod))
+  deeds = orders.prods.map(prod => @grip.prod(edit @eruption, prod))
   var breakouts = List<Vec2>(), steam = List<Vec2>()
   for _ in 0..orders.ticks {
     report = @tick(orders.vent)
+    @grip.tick(edit @eruption, orders.hold)
     if report.breakout is some(cell) { breakouts.push(grid.point_of(cell)) }
     for quench in report.quenches {
       if raises_steam(@eruption.field, quench) { steam.push(grid.point_of(quench.cell)) }
@@ -111,7 +124,7 @@ export fn Scene.advance(edit self, orders: Orders) -> Frame {
     xray: if orders.wants_xray { xray_of(@eruption.field, @eruption.drift) } else { none },
     readings: Readings.of(@eruption.field),
     vent_at: grid.point_of(@eruption.field.terrain.vent),
-    pokes,
+    deeds,
     breakouts,
     steam,
   }

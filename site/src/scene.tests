@@ -73,5 +73,6 @@ test "a drag that comes in one frame cuts a gash all along its way" {
   prods = (way + [vec2(20, 2)]).map(at => Prod { at })
   frame = scene.advance(Orders { ticks: 6, vent: :shut, prods })
   expect way.all(point => not is_crust_at(scene, point))
-  expect frame.pokes.map(poke => poke.touch) == List.filled(9, Touch.crust) + [:ground]
+  pokes = frame.deeds.filter_map(deed => if deed is :poke(poke) { poke } else { none })
+  expect pokes.map(poke => poke.touch) == List.filled(9, Touch.crust) + [:ground]
 }

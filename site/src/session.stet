@@ -128,7 +128,9 @@ fn show(frame: Frame) {
     @figures = frame.readings
   }
 
-  for poke in frame.pokes { answer(poke) }
+  for deed in frame.deeds {
+    if deed is :poke(poke) { answer(poke) }
+  }
 }
 
 fn answer(poke: Poke) {

@@ -1,0 +1,167 @@
+// Scoops and drops gobs, a tick at a time, on the map that a window of 1280 by 760 gets.
+import shading { Vec2, vec2 }
+
+import ./grip { Deed, Grip, Hold, Press, Prod }
+import ./lava/eruption { Eruption }
+import ./lava/grid { Grid }
+import ./lava/terrain { Terrain, sea_level }
+import ./readings { Readings }
+import ./remarks
+
+const map = Grid { columns: 249, rows: 137 }
+const steady = 40 * map.columns
+const vent = vec2(27, 69)
+
+type Game { eruption: Eruption, grip: Grip = Grip(), presses: Int = 0, supply: Size = steady }
+
+// The flow has had its head start.
+fn Game.new(seed: u32) -> Game {
+  var game = Game { eruption: Eruption(Terrain.generate(map, seed)) }
+  game.run(900)
+  game
+}
+
+fn Game.run(edit self, ticks: Int, hold: Hold = :lifted) {
+  for _ in 0..ticks {
+    if hold is :on_map(tip) { _ = @prod(tip) }
+    _ = @eruption.tick(@supply)
+    @grip.tick(edit @eruption, hold)
+  }
+}
+
+fn Game.prod(edit self, at: Vec2) -> Deed {
+  @grip.prod(edit @eruption, Prod { at, press: Press { number: @presses, scoops: true } })
+}
+
+fn Game.press(edit self, at: Vec2) {
+  @presses += 1
+  _ = @prod(at)
+}
+
+// Lifts a full gob from the vent's pool, and carries it for a while.
+fn Game.lift(edit self, carried_ticks: Int) {
+  @press(vent)
+  @run(60, :on_map(vent))
+  @run(carried_ticks)
+  expect @readings().gob.units == 180_000
+}
+
+fn Game.readings(self) -> Readings { Readings.of(@eruption.field) }
+
+fn Game.figures(self) -> (Int, Int, Int) {
+  readings = @readings()
+  (readings.molten, readings.solid, readings.erupted)
+}
+
+test "the vent's pool gives 60,000 at once and 180,000 in a second, and no figure changes by it" {
+  set_time_limit(3m)
+  var game = Game(1)
+  before = game.figures()
+  game.press(vent)
+  expect game.readings().gob_text() == "60,000 on the stick, 0% set" and game.figures() == before
+  game.press(vec2(100, 10))
+  expect game.readings().gob_text() is none and game.figures() == before
+
+  game.press(vent)
+  for (ticks, units) in [(15, 120_000), (15, 180_000), (30, 180_000)] {
+    game.run(ticks, :on_map(vent))
+    expect game.readings().gob.units == units and game.readings().gob.solid() == 0
+  }
+
+  game.run(60)
+  expect game.readings().gob.solid() == 72_000
+  expect game.readings().gob_text() == "180,000 on the stick, 40% set"
+  game.run(89)
+  expect game.readings().gob_text() == "180,000 on the stick, 99% set"
+  game.run(1)
+  expect game.readings().gob_text() == "180,000 on the stick, 100% set"
+}
+
+test "a gob that has set slips under the flow's crust, which doesn't then burst over it" {
+  set_time_limit(3m)
+  var game = Game(1)
+  game.lift(150)
+  (before, spot) = (game.eruption.field, vec2(70, 69))
+  heap = map.cells_near(spot, 3.4)
+  expect heap.all(cell => before.is_molten(cell) and before.skin[cell].is_crust())
+  game.press(spot)
+  expect heap.sum(cell => game.eruption.field.rock.solid[cell] - before.rock.solid[cell]) == 180_000
+  expect game.eruption.field.rock.molten == before.rock.molten
+  for _ in 0..90 {
+    game.run(1)
+    expect heap.all(cell => game.eruption.field.skin[cell].is_crust())
+  }
+}
+
+test "a gob makes an island off the beach and sinks further out, and the flow's own news waits" {
+  set_time_limit(3m)
+  var game = Game(1)
+  shore = game.eruption.field.terrain.bed[20 * map.columns..].find_where(bed => bed < sea_level)
+  game.lift(60)
+  before = game.readings()
+  game.press(vec2(F32(shore else panic("there's a sea")) + 6, 20))
+  island = game.readings()
+  expect (island.molten, island.solid) == (before.molten - 108_000, before.solid + 108_000)
+  expect 10 <= island.new_land_cells <= 40 and remarks.about_change(before, island) is none
+
+  game.lift(60)
+  game.press(vec2(242, 20))
+  expect game.readings().new_land_cells == island.new_land_cells
+
+  while game.readings().new_land_cells == island.new_land_cells { game.run(30) }
+  expect remarks.about_change(island, game.readings()) == remarks.first_land
+}
+
+test "a flow goes around a row of five set gobs, and without them it covers that ground" {
+  set_time_limit(5m)
+  has_wall = each(true, false)
+  var game = Game(1)
+  line = List.filled_by(5, i => vec2(140, F32(61 + 4 * i)))
+  foot = line.flat_map(spot => map.cells_near(spot, 4))
+  for spot in line {
+    game.lift(0)
+
+    // There's no need for the flow to go on while it sets.
+    for _ in 0..150 { game.eruption.age_gob() }
+    game.press(if has_wall { spot } else { vec2(242, 20) })
+  }
+
+  expect not foot.any(cell => game.eruption.field.is_molten(cell))
+  crest = List.filled_by(17, i => map.cell_at(vec2(140, F32(61 + i))))
+  heights = crest.map(cell => game.eruption.field.surface(cell))
+  while not foot.any(cell => game.eruption.field.is_molten(cell)) { game.run(1) }
+  game.run(60 * 30)
+
+  field = game.eruption.field
+  for i, cell in crest { expect (field.surface(cell) == heights[i]) == has_wall }
+  expect field.surface(crest[8] + 8) > field.terrain.bed[crest[8] + 8]
+}
+
+test "once it has all set there's nothing to scoop, but a gob of the last lava holds that news up" {
+  set_time_limit(5m)
+  var game = Game(1)
+  game.supply = 0
+  while game.readings().molten > 100_000 { game.run(30) }
+
+  // One press is dragged to wherever there's lava left.
+  game.presses += 1
+  while game.eruption.field.rock.molten.find_where(units => units > 0) is some(cell) {
+    game.run(1, :on_map(map.point_of(cell)))
+  }
+
+  for _ in 0..150 {
+    before = game.readings()
+    expect before.molten > 0
+    game.run(1)
+    expect (remarks.about_change(before, game.readings()) == remarks.all_set)
+      == (game.readings().gob.age == 150)
+  }
+
+  game.press(vec2(100, 10))
+  cold = game.readings()
+  for spot in [vent, vec2(70, 69), vec2(100, 10), vec2(60, 10), vec2(240, 69)] {
+    game.press(spot)
+    game.run(10, :on_map(spot))
+    expect game.readings() == cold and cold.gob.is_empty()
+  }
+}
