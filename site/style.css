@@ -54,6 +54,14 @@ h1 {
   font-size: clamp(0.85rem, 1.4vw, 1.05rem);
 }
 
+.gob {
+  margin-top: 0.4rem;
+  color: #ffc978;
+  font-size: clamp(0.85rem, 1.4vw, 1.05rem);
+  font-variant-numeric: tabular-nums;
+  font-weight: 600;
+}
+
 .legend {
   display: flex;
   gap: 1rem;
@@ -156,7 +164,7 @@ h1 {
 .guide h2 { outline: none; font: bold 1.6rem var(--font-heading) }
 .guide li { margin-block: 0.3rem }
 
-@media (width < 1080px) {
+@media (width < 1150px) {
   .dashboard { gap: 0.3rem 0.75rem; padding: 0.5rem 0.75rem }
   .dashboard dl { gap: 1rem }
   .dashboard dt, #vent-label { font-size: 0.6rem }
@@ -183,4 +191,9 @@ h1 {
   .vent .segmented, .vent button { flex: 1 }
   .tools { justify-content: end }
   .tools button { flex: 0 1 2.2rem; min-width: 0 }
+}
+
+@media (width < 350px) {
+  .dashboard { column-gap: 0.25rem; padding-inline: 0.5rem }
+  .dashboard .gauges { gap: 0.4rem }
 }

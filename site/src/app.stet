@@ -23,6 +23,7 @@ view Page() {
     shortcut = @listener.press(key, help.commands) else return
     if key.repeat { return }
     match shortcut {
+      :scoop => session.toggle_scoop()
       :xray => session.toggle_xray()
       :pause => session.toggle_pause()
       :sound => audio.toggle()
@@ -37,6 +38,7 @@ view Page() {
         <h1>"Poke the Lava"</h1>
         <p role="status">{session.remark.shown()}</p>
         if session.shows_xray { <Legend/> }
+        if session.figures.gob_text() is some(words) { <div class="gob">{words}</div> }
       </header>
     </section>
     <Dashboard on.help={@shows_guide = true}/>

@@ -211,7 +211,8 @@ test "it stays paused if P is held long enough to repeat" {
 
 // Whatever a key can turn on or off.
 fn switches(tab: BrowserTab) -> List<Bool> {
-  pressed = ["Sound", "See under the crust"].map(it => tab.attribute(it, "aria-pressed") == "true")
+  labels = ["Scoop", "Sound", "See under the crust"]
+  pressed = labels.map(it => tab.attribute(it, "aria-pressed") == "true")
   pressed + [tab.is_visible("Play")]
 }
 
@@ -272,7 +273,7 @@ test "at any width, each control and figure is on the screen and clear of the ot
   for width in 300..=1300 by 20 {
     tab.resize(width, 520)
     boxes = tab.bounding_boxes(css(".dashboard button, .dashboard dl > div"))
-    expect boxes.size == 14
+    expect boxes.size == 15
     for i, box in boxes {
       expect box.x >= 0 and box.x + box.width <= F64(width) and box.width >= 24
       expect not boxes[..i].any(other => other.overlaps(box))
@@ -772,4 +773,185 @@ test "a drag from the ground says that it's through once it cuts the crust, and 
   tab.finger_move(canvas, 150, 440)
   wait(600ms)
   expect remark(tab).starts_with("You're through!")
+}
+
+fn gob(tab: BrowserTab) -> Text { tab.texts(css(".gob")).join("") }
+
+fn pool(tab: BrowserTab) -> (F64, F64) {
+  stage = tab.bounding_box(canvas)
+  if stage.width > stage.height { return (stage.width * 0.11, stage.height / 2.0) }
+  (stage.width / 2.0, stage.height * 0.11)
+}
+
+// Presses the vent's pool for two seconds, and leaves the button down.
+fn hold_pool(tab: BrowserTab) {
+  tab.point_at(canvas, pool(tab).0, pool(tab).1)
+  tab.pointer_down()
+  wait(2s)
+}
+
+fn lift_gob(tab: BrowserTab) {
+  if tab.attribute("Scoop", "aria-pressed") == "false" { tab.click("Scoop") }
+  hold_pool(tab)
+  expect gob(tab) == "180,000 on the stick, 0% set"
+  tab.pointer_up()
+}
+
+fn adds_up(tab: BrowserTab) -> Bool {
+  figure(tab, "molten") + figure(tab, "solid") == figure(tab, "erupted")
+}
+
+test "only a press that begins with Scoop on lifts a gob, and a click lifts 60,000 units" {
+  set_time_limit(5m)
+  tab = open_page(1280, 760)
+  expect tab.attribute("Scoop", "aria-pressed") == "false"
+  hold_pool(tab)
+  tab.press("g")
+  wait(600ms)
+  tab.pointer_up()
+  expect gob(tab) == "" and tab.attribute("Scoop", "aria-pressed") == "true"
+
+  // At this rate a frame is one tick.
+  tab.set_frame_rate(30)
+  wait(400ms)
+  tab.pointer_down()
+  tab.pointer_up()
+  expect becomes_true(1s, () => gob(tab) != "")
+  expect gob(tab) == "60,000 on the stick, 0% set" and remark(tab) == remarks.scooped
+  expect adds_up(tab)
+}
+
+test "a gob sets in five seconds of play, and outlasts a pause and the margin but not New slope" {
+  set_time_limit(5m)
+  tab = open_page(1280, 760)
+  lift_gob(tab)
+  expect becomes_true(3s, () => gob(tab) == "180,000 on the stick, 40% set")
+  tab.press("p")
+  wait(1m)
+  resize(tab, 800, 760)
+  tab.press("x")
+  poke(tab, crust_x, 60)
+  expect gob(tab) == "180,000 on the stick, 40% set" and adds_up(tab) and tab.is_visible("Play")
+
+  // It goes on setting under a press in the margin.
+  tab.press("x")
+  tab.press("p")
+  tab.pointer_down()
+  wait(2600ms)
+  expect gob(tab) != "180,000 on the stick, 100% set"
+  wait(800ms)
+  tab.pointer_up()
+  expect gob(tab) == "180,000 on the stick, 100% set" and adds_up(tab)
+
+  tab.click("New slope")
+  wait(1s)
+  expect gob(tab) == "" and tab.attribute("Scoop", "aria-pressed") == "true"
+}
+
+test "a press that drops a gob ends a pause, and then neither cuts the crust nor scoops" {
+  set_time_limit(5m)
+  tab = open_page()
+  lift_gob(tab)
+  if each(false, true) { tab.press("g") }
+  tab.press("p")
+  tab.point_at(canvas, crust_x, 40)
+  tab.pointer_down()
+  tab.point_at(canvas, crust_x, middle(tab))
+  wait(600ms)
+  expect is_bare(tab, crust_x + 4.0, 40)
+
+  // The stick's flame would pass for bare lava.
+  tab.point_at(canvas, crust_x + 60.0, 400)
+  wait(600ms)
+  expect tab.is_visible("Pause") and gob(tab) == "" and remark(tab).starts_with("Splat!")
+  expect not is_bare(tab, crust_x, middle(tab)) and adds_up(tab)
+}
+
+test "a double click lifts a gob and drops it, before the page has heard of it" {
+  set_time_limit(3m)
+  tab = open_page()
+  tab.press("g")
+  tab.point_at(canvas, crust_x, middle(tab))
+  tab.pointer_down()
+  tab.pointer_up()
+  poke(tab, crust_x, middle(tab))
+  expect gob(tab) == "" and remark(tab).starts_with("Splat!")
+}
+
+test "a gob starts to set when a menu lifts the stick" {
+  set_time_limit(3m)
+  tab = open_page()
+  tab.press("g")
+  hold_pool(tab)
+  tab.fire_event(canvas, "contextmenu")
+  wait(6s)
+  expect gob(tab) == "180,000 on the stick, 100% set"
+}
+
+test "on the narrowest phone, a finger lifts a gob and drops it, and so does Space" {
+  set_time_limit(3m)
+  tab = open_page(300, 600)
+  for box in tab.bounding_boxes(css(".dashboard button")) {
+    expect box.x >= 0 and box.x + box.width <= 300 and box.y + box.height <= 600
+  }
+
+  tab.tap("Scoop")
+  tab.finger_down(canvas, pool(tab).0, pool(tab).1)
+  wait(2s)
+  expect gob(tab) == "180,000 on the stick, 0% set"
+  tab.finger_up()
+  tab.finger_down(canvas, pool(tab).0 - 112.0, pool(tab).1)
+  tab.finger_up()
+  wait(600ms)
+  expect gob(tab) == "" and remark(tab).starts_with("Splat!")
+
+  tab.focus(canvas)
+  for _ in 0..8 { tab.press("right") }
+  tab.key_down("space")
+  wait(2s)
+  expect gob(tab) == "180,000 on the stick, 0% set"
+  tab.key_up("space")
+  for _ in 0..8 { tab.press("right") }
+  tab.press("space")
+  wait(600ms)
+  expect gob(tab) == "" and is_bare(tab, pool(tab).0 + 115.0, pool(tab).1)
+}
+
+test "scooping and dropping each make their own sound, once" with Speaker = Listener {} {
+  set_time_limit(3m)
+  tab = open_page()
+  tab.click("Sound")
+  lift_gob(tab)
+  expect sounds().count(sound => sound == :slurp) == 1 and not sounds().has(:plop)
+  tab.point_at(canvas, 400, 30)
+  tab.pointer_down()
+  wait(1s)
+  expect sounds().filter(sound => sound is :slurp | :plop | :thud) == [:slurp, :plop]
+}
+
+test "if the sea sets the last of the lava as a gob lands, the page says that it has all set" {
+  set_time_limit(10m)
+  tab = open_page(750, 360)
+  tab.click("Shut")
+  tab.press("g")
+  tab.point_at(canvas, crust_x, middle(tab))
+  tab.pointer_down()
+  wait(2s)
+
+  // The gob stays molten for as long as the stick is down, and here it keeps no hole open.
+  tab.point_at(canvas, crust_x, 5)
+  expect becomes_true(150s, () => gob(tab).starts_with("{figure(tab, "molten").with_commas()} on"))
+  expect remark(tab) != remarks.all_set
+  tab.pointer_up()
+  poke(tab, 730, 100)
+  expect remark(tab) == remarks.all_set and figure(tab, "molten") == 0 and adds_up(tab)
+
+  for (x, y) in [(crust_x, middle(tab)), (400.0, 10.0), (730.0, 200.0)] {
+    before = figures(tab)
+    tab.point_at(canvas, x, y)
+    tab.pointer_down()
+    wait(1s)
+    tab.pointer_up()
+    expect gob(tab) == "" and figures(tab) == before
+  }
 }

@@ -15,6 +15,8 @@ pub table Sound | pitch: F64 | focus: F64 | loudness: F64 | fade_seconds: F64 {
   clink         | 2600.0     | 30.0       | 5.0           | 0.03
   thud          | 140.0      | 2.0        | 3.0           | 0.04
   splash        | 1700.0     | 0.9        | 0.35          | 0.16
+  slurp         | 480.0      | 7.0        | 2.4           | 0.22
+  plop          | 110.0      | 3.0        | 4.0           | 0.12
 }
 
 // There's a volume for each sound, in order.

@@ -50,6 +50,9 @@ view VentControl() {
 
 view Tools(on.help) {
   <div class="tools">
+    <Tool label="Scoop" aria-pressed={session.scoops} on.click={session.toggle_scoop()}>
+      <Icon name={icons.shovel}/>
+    </Tool>
     <Tool
       label="See under the crust"
       aria-pressed={session.shows_xray}

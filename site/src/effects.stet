@@ -5,6 +5,8 @@ import ./air { Air }
 import ./audio { Sound }
 import ./grip { Poke }
 import ./lava/eruption { Touch }
+import ./lava/gob { full_gob }
+import ./lava/heap { Heap }
 import ./scene { Frame, Vent }
 
 pub var sky = Air()
@@ -42,6 +44,7 @@ pub fn follow(frame: Frame, vent: Vent, seconds: F32) {
 // The stick's first blow throws up more than holding it there does.
 pub fn strike(poke: Poke) {
   if poke.is_first { audio.play(sound_of(poke.touch)) }
+  if poke.lifts_gob() { audio.play(:slurp) }
   force: F32 = if poke.is_first { 1 } else { 0.03 }
   match poke.touch {
     :crust | :bare_lava => @sky.release(:spark, poke.at, 26 * force)
@@ -56,6 +59,25 @@ table sound_of(touch: Touch) -> Sound {
   :set_rock  => :clink
   :ground    => :thud
   :sea       => :splash
+}
+
+pub fn land(heap: Heap) {
+  // Whatever was molten raises steam from the sea and sparks from anywhere else.
+  spec is_hot = heap.gob.molten() > 0
+  claim Air.release(kind: :steam) called == (is_hot and heap.is_in_sea)
+  claim Air.release(kind: :spark) called == (is_hot and not heap.is_in_sea)
+  claim before Air.release(_, _, at) { identical(at, heap.at) }
+
+  audio.play(:plop)
+  if heap.is_in_sea { audio.play(:splash) }
+  if heap.gob.molten() == 0 { return }
+  force = 0.3 + 0.7 * F32(heap.gob.molten()) / F32(full_gob)
+  if heap.is_in_sea {
+    @sky.release(:steam, heap.at, 16 * force)
+    audio.play(:hiss, F64(force))
+  } else {
+    @sky.release(:spark, heap.at, 50 * force)
+  }
 }
 
 pub fn burn(tip: Vec2, heat: F32, seconds: F32) {

@@ -2,9 +2,10 @@
 import widgets/dialog
 import widgets/shortcuts { Command }
 
-pub type Shortcut = xray | pause | sound | help
+pub type Shortcut = scoop | xray | pause | sound | help
 
 pub const commands: List<Command<Shortcut>> = [
+  Command { id: :scoop, label: "Scoop on or off", keys: "g" },
   Command { id: :xray, label: "See under the crust", keys: "x" },
   Command { id: :pause, label: "Pause or play", keys: "p" },
   Command { id: :sound, label: "Sound on or off", keys: "s" },

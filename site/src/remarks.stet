@@ -1,6 +1,7 @@
 // What the page says about what has just happened.
 import ./grip { Poke }
 import ./lava/eruption { Touch }
+import ./lava/heap { Heap }
 import ./readings { Readings }
 
 pub const loading = "Waking the volcano…"
@@ -9,6 +10,7 @@ pub const welcome = "Here's your stick. Poke the dark crust near its edge."
 pub const first_land = "It has reached the sea, and is building new land."
 pub const all_set = "It has all set. Open the vent to send a new flow across it."
 pub const revived = "Here it comes again."
+pub const scooped = "You've got a gob! Hold for more, then let go and press again to drop it."
 
 // These stay until another replaces them, and any other remark goes when its time is up.
 const lasting: List<Text> = [loading, not_loaded, welcome, all_set]
@@ -34,7 +36,20 @@ pub table about(touch: Touch) -> Str {
 
 // Only the first thing that a press hits, and its first lava, get one, so a drag doesn't chatter.
 pub fn about_poke(poke: Poke) -> Text? {
+  if poke.lifts_gob() { return scooped }
   if poke.is_first or poke.is_first_lava { about(poke.touch) } else { none }
+}
+
+pub fn about_heap(heap: Heap) -> Text {
+  if heap.is_in_sea {
+    return "Splash! Gobs make islands where it's shallow, and sink where it's deep."
+  }
+
+  if heap.molten() > 0 {
+    return "Splat! Let a gob go black first, and it stays where it lands."
+  }
+
+  "Thunk! That's ground now. A row of those will turn a flow aside."
 }
 
 pub fn about_change(before: Readings, after: Readings) -> Text? {

@@ -26,6 +26,7 @@ pub var remark = Remark(remarks.loading)
 pub var vent = Vent.steady
 pub var is_paused = prefers_less_motion()
 pub var shows_xray = false
+pub var scoops = false
 
 var slopes_begun = 1
 
@@ -41,6 +42,8 @@ pub fn set_vent(setting: Vent) { @vent = setting }
 pub fn toggle_pause() { @is_paused = not @is_paused }
 
 pub fn toggle_xray() { @shows_xray = not @shows_xray }
+
+pub fn toggle_scoop() { @scoops = not @scoops }
 
 pub fn start_over() {
   @slopes_begun += 1
@@ -59,7 +62,7 @@ pub fn move_stick(hand: Hand, spot: Vec2) {
 }
 
 pub fn press_stick(hand: Hand) {
-  @poker.press(hand)
+  @poker.press(hand, scoops: @scoops)
   if @poker.has_landed { @is_paused = false }
 }
 
@@ -102,7 +105,10 @@ task erupt {
     ticks = if @is_paused { 0 } else { due.to_int_clamped(0, most_ticks_per_frame) }
     is_up_to_date = not film.is_blank and film.has_xray == @shows_xray
     if ticks == 0 and is_up_to_date { continue }
-    orders = Orders { ticks, vent: @vent, prods: @poker.take_prods(), wants_xray: @shows_xray }
+
+    // A stick that's dragged into lava during a pause lifts nothing until Play.
+    prods = if @is_paused { [] } else { @poker.take_prods() }
+    orders = Orders { ticks, vent: @vent, prods, hold: @poker.hold(), wants_xray: @shows_xray }
     frame = await kept.run((edit it) => it.advance(orders))
     show(frame)
     effects.follow(frame, orders.vent, F32(ticks) * tick_seconds)
@@ -119,17 +125,28 @@ fn begin_on(map: Grid) {
 }
 
 fn show(frame: Frame) {
+  var news: Text? = none
   if @is_paused and not film.is_blank {
     // The worker may have begun this frame before the pause, so its lava has to wait for Play.
     if film.has_xray != (frame.xray is not none) { film.keep_xray(frame, @layout) }
   } else {
     film.keep(frame, @layout)
-    if remarks.about_change(@figures, frame.readings) is some(news) { @remark = Remark(news) }
+    news = remarks.about_change(@figures, frame.readings)
+    say(news)
     @figures = frame.readings
   }
 
   for deed in frame.deeds {
-    if deed is :poke(poke) { answer(poke) }
+    match deed {
+      :poke(poke) => answer(poke)
+      :drop(heap) => {
+        effects.land(heap)
+
+        // If the sea has just set the last of the lava, that's the bigger news.
+        say(news else remarks.about_heap(heap))
+      }
+      :nothing => {}
+    }
   }
 }
 
@@ -137,5 +154,9 @@ fn answer(poke: Poke) {
   effects.strike(poke)
   if poke.touch == :sea { effects.douse(poke.at, @poker.heat) }
   @poker.feel(poke.touch)
-  if remarks.about_poke(poke) is some(words) { @remark = Remark(words) }
+  say(remarks.about_poke(poke))
+}
+
+fn say(news: Text?) {
+  if news is some(words) { @remark = Remark(words) }
 }

@@ -2,7 +2,7 @@
 import shading { Vec2, exp, mix, vec2 }
 
 import ./camera { Camera }
-import ./grip { Press, Prod }
+import ./grip { Hold, Press, Prod }
 import ./lava/eruption { Touch }
 import ./lava/grid { Grid }
 
@@ -59,10 +59,10 @@ pub fn Stick.move_to(edit self, hand: Hand, point: Vec2) {
 
 pub fn Stick.displace(edit self) { @is_displaced = true }
 
-pub fn Stick.press(edit self, hand: Hand) {
+pub fn Stick.press(edit self, hand: Hand, scoops: Bool = false) {
   if @pressed_by is not none { return }
   @pressed_by = hand
-  @last_press = Press { number: @last_press.number + 1 }
+  @last_press = Press { number: @last_press.number + 1, scoops }
   @prod(@tip)
 }
 
@@ -87,6 +87,12 @@ pub fn Stick.take_prods(edit self) -> List<Prod> {
 
   if @pressed_by is not none and @prods.is_empty() { @prod(@tip) }
   replace(edit @prods, [])
+}
+
+// A new press that's still in the margin counts as none, so that a gob goes on setting.
+pub fn Stick.hold(self) -> Hold {
+  if not @has_landed { return :lifted }
+  if @map.has(@tip) { :on_map(@tip) } else { :in_margin }
 }
 
 pub fn Stick.feel(edit self, touch: Touch) {

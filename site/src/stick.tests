@@ -89,3 +89,17 @@ test "two clicks between two frames can be told apart, and a drag is all one pre
   stick.move_to(:mouse, vec2(4, 0))
   expect stick.take_prods().map(prod => prod.press.number) == [1, 2, 2, 2]
 }
+
+test "a press scoops if it began that way, and is held from when it reaches the map until it lifts" {
+  var stick = Stick(map, vec2(5, -3))
+  stick.press(:mouse, scoops: true)
+  expect stick.hold() == :lifted
+  stick.press(:keyboard, scoops: false)
+  stick.move_to(:mouse, vec2(5, 5))
+  expect stick.hold() == :on_map(vec2(5, 5))
+  expect stick.take_prods().map(prod => prod.press.scoops) == [true, true, true]
+  stick.move_to(:mouse, vec2(5, -3))
+  expect stick.hold() == :in_margin
+  stick.release(:mouse)
+  expect stick.hold() == :lifted
+}
