@@ -955,3 +955,27 @@ test "if the sea sets the last of the lava as a gob lands, the page says that it
     expect gob(tab) == "" and figures(tab) == before
   }
 }
+
+test "the gob hangs from the stick, trails a strand, and fades from yellow through red to black" {
+  set_time_limit(5m)
+  tab = open_page()
+  lift_gob(tab)
+  (x, y) = (pool(tab).0, pool(tab).1 - 100.0)
+  tab.point_at(canvas, x, y)
+  wait(400ms)
+  strand = square((x + 2.0, y + 25.0), 6, 1)
+  expect greens(tab, strand).any(green => green > 100)
+  yellow = tab.color_at(canvas, x + 3.0, y - 28.0)
+  expect yellow.r > 240 and yellow.g > 180 and yellow.b < 130
+
+  wait(2600ms)
+  expect greens(tab, strand).all(green => green < 100)
+  tab.point_at(canvas, 700, 200)
+  wait(200ms)
+  red = tab.color_at(canvas, 703, 172)
+  expect red.r > 100 and red.r > 3 * max(red.g, red.b)
+
+  wait(2400ms)
+  black = tab.color_at(canvas, 703, 172)
+  expect max(black.r, black.b) < 60 and not is_sea(tab, 703, 172) and is_sea(tab, 670, 172)
+}

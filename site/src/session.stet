@@ -134,6 +134,7 @@ fn show(frame: Frame) {
     news = remarks.about_change(@figures, frame.readings)
     say(news)
     @figures = frame.readings
+    @poker.carry(frame.readings.gob)
   }
 
   for deed in frame.deeds {
@@ -154,6 +155,7 @@ fn answer(poke: Poke) {
   effects.strike(poke)
   if poke.touch == :sea { effects.douse(poke.at, @poker.heat) }
   @poker.feel(poke.touch)
+  if poke.scoops and poke.touch.is_lava() { @poker.pull_strand(poke.at) }
   say(remarks.about_poke(poke))
 }
 

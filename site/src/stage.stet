@@ -5,6 +5,7 @@ import shading { vec2 }
 import ./air_drawing { draw_air, make_sprites }
 import ./effects
 import ./film
+import ./gob_drawing { draw_gob }
 import ./session
 import ./stick { Hand }
 import ./stick_drawing { draw_stick }
@@ -96,6 +97,7 @@ fn animate(canvas: HTMLCanvasElement) {
       film.draw(pen, session.camera)
       draw_stick(pen, session.poker, session.camera, session.stage)
       draw_air(pen, effects.sky, session.camera, sprites)
+      draw_gob(pen, session.poker, session.camera)
     }
 
     now = await Window.next_frame()

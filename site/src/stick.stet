@@ -1,9 +1,11 @@
-// The stick: where its tip is on the map, who is pressing it down, and how hot it has got.
+// The stick: where its tip is on the map, who is pressing it down, how hot it has got, and
+// what hangs from it.
 import shading { Vec2, exp, mix, vec2 }
 
 import ./camera { Camera }
 import ./grip { Hold, Press, Prod }
 import ./lava/eruption { Touch }
+import ./lava/gob { Gob, full_gob }
 import ./lava/grid { Grid }
 
 // A dragged tip prods this many cells apart, which leaves no gaps in the gash.
@@ -13,6 +15,16 @@ const burning_seconds: F32 = 9
 
 // How many pixels from its shadow the tip hovers, until it's pressed down.
 const hover = vec2(5, -13)
+
+// A full gob is drawn with a radius of this many cells.
+const full_gob_radius: F32 = 2.8
+
+// A strand parts after this long, or sooner if it's stretched to this many cells.
+const strand_seconds: F32 = 1.2
+const longest_strand: F32 = 30
+
+// It runs to the gob from where that last touched lava. `thickness` goes from 1 down to 0.
+pub data Strand { root: Vec2, thickness: F32 = 1 }
 
 // A pen counts as a finger.
 pub type Hand = mouse | finger(id: Int) | keyboard
@@ -29,6 +41,9 @@ pub type Stick {
   pub readonly lift: F32 = 1,
   pub readonly heat: F32 = 0,
   pub readonly charring: F32 = 0,
+  // The gob is in the worker's ledger, and this is how the page last saw it.
+  pub readonly gob: Gob = Gob {},
+  pub readonly strand: Strand? = none,
   // Whether the map has moved under the hand since the hand last moved.
   is_displaced: Bool = false,
   // Where it has prodded since the lava was last told.
@@ -38,7 +53,16 @@ pub type Stick {
 
 pub fn Stick.new(map: Grid, tip: Vec2) -> Stick { Stick { map, tip } }
 
-pub fn Stick.tip_on_stage(self, camera: Camera) -> Vec2 { camera.to_stage(@tip) + hover * @lift }
+// A loaded stick is held higher, so that its gob hangs clear of the ground.
+pub fn Stick.tip_on_stage(self, camera: Camera) -> Vec2 {
+  camera.to_stage(@tip) + (hover - vec2(0, 1.6 * @gob_radius(camera))) * @lift
+}
+
+// This is in stage pixels. Even a few units make a bead that can be seen.
+pub fn Stick.gob_radius(self, camera: Camera) -> F32 {
+  if @gob.is_empty() { return 0 }
+  2 + full_gob_radius * (F32(@gob.units) / F32(full_gob)).cbrt() * camera.scale
+}
 
 // While one hand presses the stick down, any other is ignored.
 fn Stick.obeys(self, hand: Hand) -> Bool { @pressed_by is none or @pressed_by == hand }
@@ -103,8 +127,17 @@ pub fn Stick.feel(edit self, touch: Touch) {
   }
 }
 
+pub fn Stick.carry(edit self, gob: Gob) { @gob = gob }
+
+pub fn Stick.pull_strand(edit self, root: Vec2) { @strand = Strand { root } }
+
 pub fn Stick.pass_time(edit self, seconds: F32) {
   if not @has_landed { @lift = mix(1, @lift, exp(-seconds * 9)) }
   @charring = min(@charring + @heat * seconds / 30, 1)
   @heat = max(@heat - seconds / burning_seconds, 0)
+  if @strand is some(strand) {
+    slack = 1 - (@tip - strand.root).length() / longest_strand
+    thickness = min(strand.thickness - seconds / strand_seconds, slack)
+    @strand = if thickness > 0 { Strand { ..strand, thickness } } else { none }
+  }
 }

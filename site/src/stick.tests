@@ -103,3 +103,22 @@ test "a press scoops if it began that way, and is held from when it reaches the 
   stick.release(:mouse)
   expect stick.hold() == :lifted
 }
+
+test "a strand thins and parts in about a second, or as soon as it's stretched too far" {
+  (distance, seconds, holds) =
+    each((0, 1.0, true), (0, 1.3, false), (25, 0.1, true), (31, 0.1, false))
+  var stick = Stick(map, vec2(0, 0))
+  stick.pull_strand(vec2(0, 0))
+  stick.move_to(:mouse, vec2(F32(distance), 0))
+  stick.pass_time(F32(seconds))
+  expect (stick.strand is some(strand) and strand.thickness < 0.2) == holds
+  expect (stick.strand is none) != holds
+}
+
+test "a gob is drawn by its units" {
+  var stick = Stick(map, vec2(0, 0))
+  for (units, radius) in [(0, 0), (1, 2), (60_000, 12), (180_000, 16)] {
+    stick.carry(Gob { units })
+    expect stick.gob_radius(Camera(map, vec2(300, 300))).round() == F32(radius)
+  }
+}
