@@ -979,3 +979,44 @@ test "the gob hangs from the stick, trails a strand, and fades from yellow throu
   black = tab.color_at(canvas, 703, 172)
   expect max(black.r, black.b) < 60 and not is_sea(tab, 703, 172) and is_sea(tab, 670, 172)
 }
+
+fn is_rock(tab: BrowserTab, x: F64, y: F64) -> Bool {
+  color = tab.color_at(canvas, x, y)
+  color.r <= color.g <= color.b < min(2 * color.r, 120)
+}
+
+test "a gob that's dropped off the beach raises steam and leaves an island, with no news of the sea" {
+  set_time_limit(5m)
+  tab = open_page(1280, 760)
+  (x, y) = (905.0, 150.0)
+  expect is_sea(tab, x, y) and not is_sea(tab, x - 45.0, y)
+  lift_gob(tab)
+  wait(2s)
+  poke(tab, x, y)
+  tab.point_at(canvas, 1200, 600)
+  expect square((x, y - 15.0), 4, 8).count(point => is_pale(tab, point)) > 8
+  land = tab.texts(css(".land dd"))
+  expect "0.10 m²" <= land[0] <= "0.40 m²" and remark(tab).starts_with("Splash!") and adds_up(tab)
+  wait(5s)
+  expect is_rock(tab, x, y) and remark(tab).starts_with("Splash!")
+
+  lift_gob(tab)
+  poke(tab, 1250, y)
+  tab.point_at(canvas, 1200, 600)
+  wait(5s)
+  expect is_sea(tab, 1250, y) and tab.texts(css(".land dd")) == land
+}
+
+test "a gob that has set lands as a lump, with no sparks and no glow" {
+  set_time_limit(5m)
+  tab = open_page()
+  lift_gob(tab)
+  wait(9s)
+  expect not is_rock(tab, 397, 40)
+  tab.point_at(canvas, 400, 43)
+  tab.pointer_down()
+  tab.point_at(canvas, 700, 300)
+  wait(600ms)
+  expect is_rock(tab, 397, 40) and remark(tab).starts_with("Thunk!")
+  expect square((400.0, 43.0), 6, 4).all(point => tab.color_at(canvas, point.0, point.1).r < 130)
+}

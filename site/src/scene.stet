@@ -107,6 +107,10 @@ export fn Scene.advance(edit self, orders: Orders) -> Frame {
 
   grid = @eruption.field.terrain.grid
   deeds = orders.prods.map(prod => @grip.prod(edit @eruption, prod))
+  for deed in deeds {
+    if deed is :drop(heap) { @painter.add_heap(grid, heap) }
+  }
+
   var breakouts = List<Vec2>(), steam = List<Vec2>()
   for _ in 0..orders.ticks {
     report = @tick(orders.vent)

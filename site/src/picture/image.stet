@@ -19,12 +19,17 @@ pub fn Image.new(grid: Grid) -> Image {
 
 // Paints a round spot with a soft edge.
 pub fn Image.dab(edit self, center: Vec2, radius: F32, color: Rgb, opacity: F32 = 1) {
+  @each_near(center, radius, (spot, edit pixel) => {
+    pixel = pixel.mix(color, saturate(radius + 0.5 - (spot - center).length()) * opacity)
+  })
+}
+
+// Lets `paint` change each pixel of a square that holds the disc.
+pub fn Image.each_near(edit self, center: Vec2, radius: F32, paint: fn(Vec2, edit Rgb)) {
   (from, to) = (center - vec2(radius, radius), center + vec2(radius + 2, radius + 2))
   for y in from.y.to_int_clamped(0, @height)..to.y.to_int_clamped(0, @height) {
     for x in from.x.to_int_clamped(0, @width)..to.x.to_int_clamped(0, @width) {
-      inside = saturate(radius + 0.5 - (vec2(F32(x), F32(y)) - center).length())
-      edit pixel = @colors[y * @width + x]
-      pixel = pixel.mix(color, inside * opacity)
+      paint(vec2(F32(x), F32(y)), edit @colors[y * @width + x])
     }
   }
 }

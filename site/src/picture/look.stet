@@ -7,6 +7,9 @@ import /site/src/lava/field { Field }
 // Ropes are drawn about this many cells apart.
 const rope_spacing: F32 = 1.7
 
+// This many units of rise from one cell to the next are drawn as a slope of 1.
+const heap_shading: F32 = 22_000
+
 pub data Look {
   warmth: F32 = 0,
   formed_at: F32 = 0,
@@ -45,6 +48,11 @@ pub fn look_at(field: Field, heights: [F32], cell: Int) -> Look {
     rope_octave: -log2(seconds_per_cell * rope_spacing),
     embers: embers(field, cell),
   }
+}
+
+// A toe's shape is only for the eye, but over a heap the lava is shaded by how it really lies.
+pub fn slope_over_heap(field: Field, cell: Int) -> Vec2 {
+  gradient(field.terrain.grid.columns, cell, other => F32(field.surface(other))) / heap_shading
 }
 
 fn gradient(columns: Int, cell: Int, value_at: fn(Int) -> F32) -> Vec2 {

@@ -4,13 +4,16 @@ import shading { Rgb, rgb, smoothstep, vec2 }
 
 import ./ground { paint_ground }
 import ./image { Image, pixels_per_cell, to_byte }
-import ./look { Look, look_at }
+import ./look { Look, look_at, slope_over_heap }
+import ./lump { lump_reach, paint_lump }
 import ./pahoehoe
 import ./relief { Relief }
 import ./sea { surf_depth, under_water, wave_height }
 import ./setting { Setting, settings_of }
 import ./texture { Texture }
 import /site/src/lava/field { Field }
+import /site/src/lava/grid { Grid }
+import /site/src/lava/heap { Heap }
 import /site/src/lava/terrain { Terrain }
 
 // Firelight brightens what it falls on, and hangs in the air as a haze.
@@ -30,6 +33,8 @@ pub type Painter {
   looks: List<Look>,
   // Whether each square showed just the ground when it was last painted.
   is_plain: List<Bool>,
+  // The cells that a gob has just landed by, whose squares don't wait for their turn.
+  urgent: List<Int> = [],
   turn: Int = 0,
   // There are four bytes for each pixel, as a canvas wants them.
   pub readonly pixels: List<u8>,
@@ -53,6 +58,13 @@ pub fn Painter.new(terrain: Terrain, seed: u32) -> Painter {
 // Call this after every tick, whether or not that tick is painted.
 pub fn Painter.follow(edit self, field: Field) { @relief.follow(field) }
 
+// Rock usually gets into the picture while it's molten, but a gob may have set before it lands.
+pub fn Painter.add_heap(edit self, grid: Grid, heap: Heap) {
+  paint_lump(edit @ground, heap, @clouds, @plates)
+  @relief.add_heap(grid, heap.at)
+  @urgent += grid.cells_near(heap.at, lump_reach)
+}
+
 // Repaints every square that isn't just ground.
 pub fn Painter.paint_all(edit self, field: Field) { @paint(field, longest_wait) }
 
@@ -65,10 +77,18 @@ pub fn Painter.paint(edit self, field: Field, turns: Int) {
   for cell, here in settings {
     if here.has_lava() {
       @looks[cell] = look_at(field, heights, grid.cell_at(grid.point_of(cell)))
+      if @relief.is_heaped[cell] { @looks[cell].slope += slope_over_heap(field, cell) }
     }
   }
 
-  waits = List.filled_by(grid.size(), cell => patience(settings[cell], @looks[cell]))
+  var waits = List.filled_by(grid.size(), cell => patience(settings[cell], @looks[cell]))
+  for cell in replace(edit @urgent, []) {
+    waits[cell] = 1
+    for square in [cell, cell - 1, cell - grid.columns, cell - grid.columns - 1] {
+      @is_plain[square] = false
+    }
+  }
+
   for row in 0..grid.rows - 1 {
     for column in 0..grid.columns - 1 {
       cell = row * grid.columns + column

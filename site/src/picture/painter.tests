@@ -1,3 +1,6 @@
+import shading { Vec2 }
+
+import /site/src/lava/heap { land }
 import /site/src/lava/samples { add_lava, plain, plot, ramp }
 
 data Shade { red: Int, green: Int, blue: Int }
@@ -82,4 +85,36 @@ test "crumpled skin has a glowing trough every eight or nine pixels, and smooth 
   expect troughs.all(x => ropy[x - 2..x + 2].any(red => red > 240))
   expect crests.all(x => ropy[x - 2..x + 2].all(red => red < 240))
   expect not troughs.all(x => smooth[x - 2..x + 2].any(red => red > 240))
+}
+
+fn drop_set_gob(edit field: Field, edit painter: Painter, at: Vec2) {
+  field.rock.erupt(0, 180_000)
+  field.rock.scoop([0], 180_000)
+  field.rock.age_gob(150)
+  painter.add_heap(plot, land(edit field, at))
+  painter.paint(field, 1)
+}
+
+test "a heap shows whole in the very next turn, as dark rock that's lit from the top left" {
+  var field = each(plain(), pool(0), Field(ramp(-1000, 0))), painter = painted(field)
+  before = painter.pixels
+  drop_set_gob(edit field, edit painter, vec2(5, 5))
+  (lit, shaded) = (shade_at(painter, 4, 4), shade_at(painter, 6, 6))
+  expect lit.red <= lit.green <= lit.blue < 2 * lit.red and lit.blue > shaded.blue + 15
+  for row in 3..=7 {
+    pixel = (row * painter.ground.width + 5) * pixels_per_cell * 4
+    expect painter.pixels[pixel..pixel + 3] != before[pixel..pixel + 3]
+  }
+}
+
+test "a heap that sinks doesn't show, and one at the map's corner does" {
+  var sea = Field(ramp(-60_000, 0)), painter = painted(sea)
+  drop_set_gob(edit sea, edit painter, vec2(5, 5))
+  expect shade_at(painter, 5, 5).blue > 2 * shade_at(painter, 5, 5).red
+
+  var field = plain(), on_land = painted(field)
+  drop_set_gob(edit field, edit on_land, vec2(0, 0))
+  expect [0, 1].all(
+    step => shade_at(on_land, step, step).blue > shade_at(on_land, step, step).green
+  )
 }
