@@ -10,10 +10,10 @@ const sprite_radius = 48
 
 // The colors at a sprite's middle, partway out, and at its rim.
 table colors_of(kind: Kind) -> [Str; 3] {
-  :steam => ["rgb(255 240 232 / 0.3)", "rgb(232 228 232 / 0.18)", "rgb(215 220 230 / 0)"]
-  :smoke => ["rgb(160 155 155 / 0.26)", "rgb(140 138 140 / 0.15)", "rgb(130 130 135 / 0)"]
-  :flame => ["rgb(255 190 80 / 0.9)", "rgb(255 90 10 / 0.5)", "rgb(200 20 0 / 0)"]
-  :spark => ["rgb(255 250 210)", "rgb(255 150 30)", "rgb(255 60 0 / 0)"]
+  :steam                => ["rgb(255 240 232 / 0.3)", "rgb(232 228 232 / 0.18)", "rgb(215 220 230 / 0)"]
+  :smoke or :fern_smoke => ["rgb(160 155 155 / 0.26)", "rgb(140 138 140 / 0.15)", "rgb(130 130 135 / 0)"]
+  :flame or :fern_flame => ["rgb(255 190 80 / 0.9)", "rgb(255 90 10 / 0.5)", "rgb(200 20 0 / 0)"]
+  :spark                => ["rgb(255 250 210)", "rgb(255 150 30)", "rgb(255 60 0 / 0)"]
 }
 
 // There's one for each kind, in order.
@@ -42,7 +42,7 @@ fn blobs_of(kind: Kind) -> List<(Vec2, F32)> {
   )
 }
 
-fn is_fire(kind: Kind) -> Bool { kind is :flame | :spark }
+fn is_fire(kind: Kind) -> Bool { kind is :flame | :fern_flame | :spark }
 
 pub fn draw_air(
   pen: CanvasRenderingContext2D,
@@ -53,7 +53,7 @@ pub fn draw_air(
   // Nothing that's in the air is left out of the picture.
   claim every mote in air.motes { draw_mote(mote: mote) called }
 
-  // Steam and sparks stop at the map's edge, but smoke and flames go wherever the stick does.
+  // The stick's smoke and flames go wherever it does, and the rest stop at the map's edge.
   pen.save()
   clip_to_map(pen, camera)
   for done, mote in air.motes {

@@ -1020,3 +1020,24 @@ test "a gob that has set lands as a lump, with no sparks and no glow" {
   expect is_rock(tab, 397, 40) and remark(tab).starts_with("Thunk!")
   expect square((400.0, 43.0), 6, 4).all(point => tab.color_at(canvas, point.0, point.1).r < 130)
 }
+
+test "a gob that's dropped on a fern sets it alight for a while, and spreads into a wider splat" {
+  set_time_limit(5m)
+  tab = open_page(1280, 760)
+  (x, y) = (750.0, 135.0)
+  above = square((x + 8.0, y - 42.0), 5, 4)
+  expect tab.color_at(canvas, x, y).g > tab.color_at(canvas, x, y).r
+  lift_gob(tab)
+  tab.press("g")
+  tab.point_at(canvas, x, y)
+  tab.pointer_down()
+  tab.point_at(canvas, 330, 400)
+  wait(1400ms)
+
+  // By now the sparks have gone out. A heap is 18 pixels in radius.
+  expect above.any(point => tab.color_at(canvas, point.0, point.1).r > 200)
+  expect [-22.0, 22.0].map(step => tab.color_at(canvas, x + step, y)).all(it => it.r > 3 * it.g)
+  expect not is_bare(tab, 420, 340)
+  wait(2400ms)
+  expect above.all(point => tab.color_at(canvas, point.0, point.1).r < 130)
+}

@@ -27,6 +27,8 @@ pub fn follow(frame: Frame, vent: Vent, seconds: F32) {
     }
   }
 
+  claim every point in frame.lit_ferns { Air.light_fern(at: point) called }
+
   // Only the vent's own sparks are left to chance.
   claim before Air.release(_, kind, at, count) {
     count >= 1 or (kind == :spark and identical(at, frame.vent_at))
@@ -35,6 +37,7 @@ pub fn follow(frame: Frame, vent: Vent, seconds: F32) {
   @sky.release(:spark, frame.vent_at, F32(vent.rate) * seconds * 0.6)
   for point in frame.breakouts { @sky.release(:spark, point, 7) }
   for point in frame.steam { @sky.release(:steam, point, 1) }
+  for point in frame.lit_ferns { @sky.light_fern(point) }
 
   if vent != :shut { audio.play(:rumble, F64(vent.rate) / F64(Vent.surge.rate)) }
   if not frame.breakouts.is_empty() { audio.play(:pop) }

@@ -44,6 +44,7 @@ pub data Frame {
   deeds: List<Deed>,
   breakouts: List<Vec2>,
   steam: List<Vec2>,
+  lit_ferns: List<Vec2>,
 }
 
 pub unique type Scene { eruption: Eruption, painter: Painter, grip: Grip = Grip() }
@@ -62,8 +63,12 @@ export fn Scene.new(grid: Grid, seed: u32) -> Scene {
   for tick in 1..=head_start_seconds * ticks_per_second {
     _ = scene.tick(:steady)
 
-    // Rock gets into the picture only if it's painted before it sets.
-    if tick % (10 * ticks_per_second) == 0 { scene.painter.paint_all(scene.eruption.field) }
+    // Rock gets into the picture only if it's painted before it sets. The ferns that it covers
+    // have burned out by the time that anyone sees them.
+    if tick % (10 * ticks_per_second) == 0 {
+      scene.painter.paint_all(scene.eruption.field)
+      _ = scene.painter.light_ferns(scene.eruption.field)
+    }
   }
 
   scene
@@ -121,6 +126,8 @@ export fn Scene.advance(edit self, orders: Orders) -> Frame {
     }
   }
 
+  lit_ferns = @painter.light_ferns(@eruption.field)
+
   // If frames are far apart, more rows are repainted in each, or they'd show as stripes.
   @painter.paint(@eruption.field, orders.ticks.ceil_div(2))
   Frame {
@@ -131,6 +138,7 @@ export fn Scene.advance(edit self, orders: Orders) -> Frame {
     deeds,
     breakouts,
     steam,
+    lit_ferns,
   }
 }
 

@@ -76,3 +76,22 @@ test "a drag that comes in one frame cuts a gash all along its way" {
   pokes = frame.deeds.filter_map(deed => if deed is :poke(poke) { poke } else { none })
   expect pokes.map(poke => poke.touch) == List.filled(9, Touch.crust) + [:ground]
 }
+
+test "ferns catch fire one by one at the flow's edge, and none from before the page opened" {
+  set_time_limit(3m)
+  grid = Grid { columns: 151, rows: 80 }
+  var scene = Scene(grid, 3), lit = List<Vec2>()
+  expect scene.advance(Orders { ticks: 0, vent: :steady }).lit_ferns == []
+  for _ in 0..30 {
+    for root in second_of(edit scene, :steady).lit_ferns {
+      field = scene.eruption.field
+      around = grid.cells_near(root, 4)
+      expect around.any(cell => field.is_molten(cell))
+        and not around.all(cell => field.is_molten(cell))
+      expect not lit.has(root)
+      lit.push(root)
+    }
+  }
+
+  expect lit.size >= 3
+}

@@ -2,6 +2,7 @@
 import random { Rng }
 import shading { Rgb, Vec2, black, direction, mix, rgb, smoothstep, vec2 }
 
+import ./ferns { Fern, Ferns }
 import ./image { Image, pixels_per_cell }
 import ./texture { Texture }
 import /site/src/lava/terrain { Terrain, cone_radius }
@@ -17,8 +18,11 @@ const pale_frond = rgb(0.075, 0.16, 0.055)
 
 const top_of_beach: F32 = 650
 
-pub fn paint_ground(terrain: Terrain, clouds: Texture, seed: u32) -> Image {
-  var image = Image(terrain.grid), rng = random.new(seed)
+// This is a share of its fern's size.
+const shortest_frond: F32 = 0.7
+
+pub fn paint_ground(terrain: Terrain, clouds: Texture, seed: u32) -> (Image, Ferns) {
+  var image = Image(terrain.grid), ferns = List<Fern>(), rng = random.new(seed)
   shift = vec2(between(edit rng, 0, 4000), between(edit rng, 0, 4000))
   for y in 0..image.height {
     for x in 0..image.width {
@@ -37,11 +41,14 @@ pub fn paint_ground(terrain: Terrain, clouds: Texture, seed: u32) -> Image {
     if is_barren or lushness(clouds, spot + shift) < 0.1 {
       paint_stone(edit image, spot, 1 + 4 * between(edit rng, 0, 1).powi(5))
     } else if rng.chance(0.6) {
-      paint_fern(edit image, spot, edit rng)
+      size = between(edit rng, 9, 27)
+      paint_fern(edit image, spot, size, edit rng)
+      (root, reach) = (spot / F32(pixels_per_cell), size * shortest_frond / F32(pixels_per_cell))
+      ferns.push(Fern { root, cells: terrain.grid.cells_near(root, reach) })
     }
   }
 
-  image
+  (image, Ferns(ferns))
 }
 
 fn between(edit rng: Rng, low: F32, high: F32) -> F32 { mix(low, high, F32(rng.float())) }
@@ -81,12 +88,11 @@ fn paint_stone(edit image: Image, center: Vec2, radius: F32) {
   image.dab(center - vec2(0.2, 0.25) * radius, radius * 0.65, stone * 1.5, opacity: 0.7)
 }
 
-fn paint_fern(edit image: Image, root: Vec2, edit rng: Rng) {
-  size = between(edit rng, 9, 27)
+fn paint_fern(edit image: Image, root: Vec2, size: F32, edit rng: Rng) {
   for frond in 0..rng.between(6, 9) {
     // Fronds come at the golden angle, as they do on a real plant.
     angle = F32(frond) * 2.4 + size
-    (length, curl) = (size * between(edit rng, 0.7, 1), between(edit rng, -0.5, 0.5))
+    (length, curl) = (size * between(edit rng, shortest_frond, 1), between(edit rng, -0.5, 0.5))
     color = dark_frond.mix(pale_frond, between(edit rng, 0, 1))
     paint_frond(edit image, root + vec2(2, 3), angle, length, curl, dark_moss * 0.3)
     paint_frond(edit image, root, angle, length, curl, color)

@@ -1,11 +1,12 @@
 // Turns an eruption into pixels. It works out how each cell looks, and blends those looks across
 // the square of pixels that lies between each four cells.
-import shading { Rgb, rgb, smoothstep, vec2 }
+import shading { Rgb, Vec2, rgb, smoothstep, vec2 }
 
+import ./ferns { Ferns }
 import ./ground { paint_ground }
 import ./image { Image, pixels_per_cell, to_byte }
 import ./look { Look, look_at, slope_over_heap }
-import ./lump { lump_reach, paint_lump }
+import ./lump { lump_radius, lump_reach, paint_lump }
 import ./pahoehoe
 import ./relief { Relief }
 import ./sea { surf_depth, under_water, wave_height }
@@ -30,6 +31,7 @@ pub type Painter {
   relief: Relief,
   // The map with no glow or water. Lava is painted into it too, and stays there when it has set.
   ground: Image,
+  ferns: Ferns,
   looks: List<Look>,
   // Whether each square showed just the ground when it was last painted.
   is_plain: List<Bool>,
@@ -43,13 +45,14 @@ pub type Painter {
 pub fn Painter.new(terrain: Terrain, seed: u32) -> Painter {
   cells = terrain.grid.size()
   clouds = Texture.clouds()
-  ground = paint_ground(terrain, clouds, seed)
+  (ground, ferns) = paint_ground(terrain, clouds, seed)
   Painter {
     pixels: List.filled(ground.colors.size * 4, u8(255)),
     clouds,
     plates: Texture.plates(),
     relief: Relief(cells),
     ground,
+    ferns,
     looks: List.filled(cells, Look {}),
     is_plain: List.filled(cells, false),
   }
@@ -63,7 +66,11 @@ pub fn Painter.add_heap(edit self, grid: Grid, heap: Heap) {
   paint_lump(edit @ground, heap, @clouds, @plates)
   @relief.add_heap(grid, heap.at)
   @urgent += grid.cells_near(heap.at, lump_reach)
+  if heap.molten() == 0 { @ferns.bury(grid.cells_near(heap.at, lump_radius(heap))) }
 }
+
+// Returns where the ferns are that lava has reached since this was last called.
+pub fn Painter.light_ferns(edit self, field: Field) -> List<Vec2> { @ferns.light(field) }
 
 // Repaints every square that isn't just ground.
 pub fn Painter.paint_all(edit self, field: Field) { @paint(field, longest_wait) }

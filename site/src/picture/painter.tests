@@ -1,5 +1,6 @@
 import shading { Vec2 }
 
+import ./ferns { Fern }
 import /site/src/lava/heap { land }
 import /site/src/lava/samples { add_lava, plain, plot, ramp }
 
@@ -117,4 +118,25 @@ test "a heap that sinks doesn't show, and one at the map's corner does" {
   expect [0, 1].all(
     step => shade_at(on_land, step, step).blue > shade_at(on_land, step, step).green
   )
+}
+
+fn fern_at(root: Vec2) -> Fern { Fern { root, cells: plot.cells_near(root, 2) } }
+
+test "a fern burns when lava first reaches its fronds, and never again" {
+  var field = plain(), painter = painted(field)
+  painter.ferns = Ferns([fern_at(vec2(5, 5)), fern_at(vec2(12, 5))])
+  steps: List<(Int, List<Vec2>)> = [(8, []), (7, [vec2(5, 5)]), (5, []), (12, [vec2(12, 5)])]
+  for (column, lit) in steps {
+    add_lava(edit field, plot.cell_at(vec2(F32(column), 5)), 2000)
+    expect painter.light_ferns(field) == lit
+  }
+}
+
+test "a gob that has set lights no fern, and one that it buries doesn't burn later" {
+  var field = plain(), painter = painted(field)
+  painter.ferns = Ferns([fern_at(vec2(5, 5)), fern_at(vec2(8, 5))])
+  drop_set_gob(edit field, edit painter, vec2(5, 5))
+  expect painter.light_ferns(field) == []
+  for cell in 0..plot.size() { add_lava(edit field, cell, 2000) }
+  expect painter.light_ferns(field) == [vec2(8, 5)]
 }
