@@ -160,8 +160,9 @@ h1 {
 
 .tools svg { width: 1.15rem; height: 1.15rem }
 
-.guide { width: min(33rem, 100vw - 2rem) }
+.guide { width: min(39rem, 100vw - 2rem) }
 .guide h2 { outline: none; font: bold 1.6rem var(--font-heading) }
+.guide h3 { font: bold 1.15rem var(--font-heading) }
 .guide li { margin-block: 0.3rem }
 
 @media (width < 1150px) {

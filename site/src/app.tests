@@ -191,6 +191,7 @@ test "the guide opens and closes, and the keys that it lists work" {
   tab = open_page()
   tab.click("Field guide")
   expect tab.is_visible("A field guide")
+  expect tab.is_visible("Build with gobs") and tab.is_visible("Scoop on or off")
   tab.click("Back to the lava")
   expect not tab.is_visible("A field guide")
   for key in ["x", "p", "s"] { tab.press(key) }

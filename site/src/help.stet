@@ -30,8 +30,24 @@ pub view Guide(on.close) {
         <strong>"Shut the vent,"</strong> " let it all set, and send a new flow over the top."
       </li>
     </ul>
+    <h3>"Build with gobs"</h3>
+    <ul>
+      <li>
+        <strong>"Turn on Scoop,"</strong> " and press in the lava to pull up a gob. "
+        "Hold or drag for more."
+      </li>
+      <li>
+        <strong>"Let go,"</strong> " and it sets in five seconds. "
+        "Your next press on the map drops it, with Scoop on or off."
+      </li>
+      <li>
+        <strong>"Drop it hot"</strong> " for a splat, which sets ferns alight as a flow does. "
+        "Drop it black for a lump, and a row of those turns a flow aside."
+      </li>
+      <li><strong>"Drop it just off the beach"</strong> " for an island. Further out, it sinks."</li>
+    </ul>
     <p class="muted">
-      "With a keyboard, Tab to the lava. The arrows move the stick, and Space pokes."
+      "With a keyboard, Tab to the lava. The arrows move the stick, and Space pokes, scoops and drops."
     </p>
     <shortcuts.Sheet commands={commands}/>
     <button class="primary" on.click={on.close()}>"Back to the lava"</button>

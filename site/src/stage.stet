@@ -16,7 +16,7 @@ const key_step: F32 = 14
 pub view Stage() {
   <canvas
     role="application"
-    aria-label="The lava flow. The arrow keys move the stick, and Space pokes."
+    aria-label="The lava flow. The arrow keys move the stick, and Space pokes, scoops and drops."
     tabindex="0"
     on.mount={
       watch_for_lost_releases()
