@@ -1042,3 +1042,20 @@ test "a gob that's dropped on a fern sets it alight for a while, and spreads int
   wait(2400ms)
   expect above.all(point => tab.color_at(canvas, point.0, point.1).r < 130)
 }
+
+test "a stick that's dragged into lava during a pause lifts nothing until Play" {
+  set_time_limit(3m)
+  tab = open_page()
+  tab.press("g")
+  tab.point_at(canvas, pool(tab).0, 20)
+  tab.pointer_down()
+  wait(600ms)
+  tab.press("p")
+  tab.point_at(canvas, pool(tab).0, pool(tab).1)
+  tab.press("x")
+  wait(1s)
+  expect gob(tab) == "" and remark(tab).starts_with("That's only the ground.")
+  tab.press("p")
+  wait(2s)
+  expect gob(tab) == "180,000 on the stick, 0% set" and remark(tab) == remarks.scooped
+}

@@ -4,6 +4,7 @@ import shading { Vec2 }
 
 import ./lava/eruption { Eruption, Touch }
 import ./lava/heap { Heap }
+import ./lava/rock { units_set }
 
 // Each press has its own number. `scoops` is whether Scoop was on as it began.
 pub data Press { number: Int = 0, scoops: Bool = false }
@@ -58,6 +59,7 @@ pub fn Grip.prod(edit self, edit eruption: Eruption, prod: Prod) -> Deed {
   claim before Eruption.prod(_, point) { identical(point, prod.at) }
   claim before Eruption.scoop(_, point) { identical(point, prod.at) }
   claim before Eruption.drop(_, point) { identical(point, prod.at) }
+  claim units_set(eruption.field.rock) >= units_set(old eruption.field.rock)
 
   is_first = @press != prod.press
   if is_first {
@@ -80,6 +82,7 @@ pub fn Grip.prod(edit self, edit eruption: Eruption, prod: Prod) -> Deed {
 pub fn Grip.tick(edit self, edit eruption: Eruption, hold: Hold) {
   spec before = old eruption.field.rock.gob
   claim if before.is_empty() { identical(eruption, old eruption) }
+  claim @press == if hold is :lifted { none } else { old @press }
   claim if hold is :lifted and not before.is_empty() {
     eruption.field.rock.gob.units == before.units
       and eruption.field.rock.gob.age == min(before.age + 1, 150)
@@ -90,6 +93,10 @@ pub fn Grip.tick(edit self, edit eruption: Eruption, hold: Hold) {
   }
 
   claim before.units <= eruption.field.rock.gob.units <= before.units + 4000
+  claim units_set(eruption.field.rock) >= units_set(old eruption.field.rock)
+  claim if hold is :on_map(tip) and old @press is not none and not before.is_empty() {
+    Eruption.scoop(point: tip) called
+  }
 
   if hold is :lifted { @press = none }
   if eruption.field.rock.gob.is_empty() { return }

@@ -1,6 +1,7 @@
 import shading { vec2 }
 
-import ./lava/samples { ramp }
+import ./lava/samples { plot, ramp }
+import ./stick { Hand, Stick }
 
 // A pool that's some twelve cells across, at the west end of level ground.
 fn pool() -> Eruption {
@@ -54,4 +55,87 @@ test "a second press drops the gob even before a tick has passed, and then does 
   }
 
   expect (eruption.field.rock, eruption.wounds) == before and eruption.field.rock.gob.is_empty()
+}
+
+// The pool never runs short. The sea is deep, so nothing that's dropped there can be scooped up.
+table Place | point: Vec2 {
+  lava      | vec2(4, 5)
+  sea       | vec2(19, 5)
+  margin    | vec2(4, -3)
+}
+
+type Actor = mouse | keyboard
+type Ticks = Int where 0 <= it <= 40
+type Action = press(Actor, Bool) | release(Actor) | jump(Actor, Place) | frame(Ticks)
+type Actions = List<Action> where it.size <= 24
+
+fn hand_of(actor: Actor) -> Hand {
+  if actor == :mouse { :mouse } else { :keyboard }
+}
+
+type Purpose = poking | scooping | unknown(scoops: Bool)
+
+// The ticket's rules, as if each action took effect at once.
+data Model {
+  place: Place = :lava,
+  presser: Actor? = none,
+  purpose: Purpose = :poking,
+  units: Int = 0,
+  ticks_lifted: Int = 0,
+}
+
+fn Model.touch(edit self) {
+  if @presser is none or @place == :margin { return }
+  if @purpose is :unknown(scoops) {
+    @purpose = if scoops and @units == 0 { :scooping } else { :poking }
+    (@units, @ticks_lifted) = (0, 0)
+  }
+
+  if @purpose == :scooping and @place == :lava and @units == 0 { @units = 60_000 }
+}
+
+fn Model.act(edit self, action: Action) {
+  match action {
+    :press(actor, scoops) => if @presser is none {
+      (@presser, @purpose) = (actor, :unknown(scoops))
+    }
+    :release(actor) => if @presser == actor { @presser = none }
+    :jump(actor, place) => if @presser is none or @presser == actor { @place = place }
+    :frame(ticks) => if @presser is none or @purpose != :scooping {
+      @ticks_lifted += ticks
+    } else if @place == :lava {
+      @units = min(@units + 4000 * ticks, 180_000)
+    }
+  }
+
+  @touch()
+}
+
+test "however two hands press, move and let go between frames, the gob is as the rules say" (
+  actions: Actions,
+) {
+  set_time_limit(3m)
+  var eruption = Eruption(ramp(5_000_000, 1_000_000))
+  var grip = Grip()
+  var stick = Stick(plot, Place.lava.point)
+  var model = Model {}
+  _ = eruption.tick(50_000_000)
+  for action in actions + [:frame(1)] {
+    model.act(action)
+    match action {
+      :press(actor, scoops) => stick.press(hand_of(actor), scoops: scoops)
+      :release(actor) => stick.release(hand_of(actor))
+      :jump(actor, place) => {
+        stick.displace()
+        stick.move_to(hand_of(actor), place.point)
+      }
+      :frame(ticks) => {
+        for prod in stick.take_prods() { _ = grip.prod(edit eruption, prod) }
+        for _ in 0..ticks { grip.tick(edit eruption, stick.hold()) }
+        gob = eruption.field.rock.gob
+        expect gob.units == model.units
+        expect gob.solid() == model.units * min(model.ticks_lifted, 150) / 150
+      }
+    }
+  }
 }

@@ -44,7 +44,9 @@ pub view Guide(on.close) {
         <strong>"Drop it hot"</strong> " for a splat, which sets ferns alight as a flow does. "
         "Drop it black for a lump, and a row of those turns a flow aside."
       </li>
-      <li><strong>"Drop it just off the beach"</strong> " for an island. Further out, it sinks."</li>
+      <li>
+        <strong>"Drop it just off the beach"</strong> " for an island. Further out, it sinks."
+      </li>
     </ul>
     <p class="muted">
       "With a keyboard, Tab to the lava. The arrows move the stick, and Space pokes, scoops and drops."

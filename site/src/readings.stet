@@ -4,6 +4,7 @@ import ./lava/crust
 import ./lava/field { Field }
 import ./lava/gob { Gob }
 import ./lava/grid { cells_per_square_meter }
+import ./lava/rock { units_set }
 
 pub data Readings {
   molten: Int = 0,
@@ -21,7 +22,7 @@ pub data Readings {
 pub fn Readings.of(field: Field) -> Readings {
   claim result.molten + result.solid == result.erupted
   claim result.erupted == field.rock.erupted
-  claim result.solid == field.rock.solid.sum() + field.rock.gob.solid()
+  claim result.solid == units_set(field.rock)
   claim result.gob == field.rock.gob
 
   Readings {

@@ -5,7 +5,7 @@ import ./grip { Deed, Grip, Hold, Prod }
 import ./lava/eruption { Eruption, Quench, Report }
 import ./lava/field { Field, ticks_per_second }
 import ./lava/grid { Grid }
-import ./lava/rock { stays_set }
+import ./lava/rock { stays_set, units_set }
 import ./lava/terrain { Terrain, sea_level }
 import ./picture/painter { Painter }
 import ./picture/xray { xray_of }
@@ -51,6 +51,9 @@ pub unique type Scene { eruption: Eruption, painter: Painter, grip: Grip = Grip(
   claim every pub method {
     stays_set(old @eruption.field.rock, @eruption.field.rock)
       and identical(@eruption.field.terrain, old @eruption.field.terrain)
+  }
+  claim every pub method {
+    units_set(@eruption.field.rock) >= units_set(old @eruption.field.rock)
   }
 
 export fn Scene.new(grid: Grid, seed: u32) -> Scene {
@@ -99,6 +102,14 @@ export fn Scene.advance(edit self, orders: Orders) -> Frame {
   claim never uses Eruption.scoop except [Grip.prod, Grip.tick]
   claim never uses Eruption.age_gob except [Grip.tick]
 
+  // There's no gob until a press begins with Scoop on.
+  claim if old @eruption.field.rock.gob.is_empty()
+      and orders.prods.all(prod => not prod.press.scoops) {
+    @eruption.field.rock.gob.is_empty()
+      and Eruption.scoop never called
+      and Eruption.drop never called
+  }
+
   // The page is told of every breakout, where it happened, and of no others.
   claim identical(
     result.breakouts,
@@ -111,13 +122,20 @@ export fn Scene.advance(edit self, orders: Orders) -> Frame {
   claim identical(result.vent_at, map.point_of(@eruption.field.terrain.vent))
 
   grid = @eruption.field.terrain.grid
-  deeds = orders.prods.map(prod => @grip.prod(edit @eruption, prod))
+  deeds = orders.prods.map(prod => {
+    invariant units_set(@eruption.field.rock) >= units_set(old @eruption.field.rock)
+
+    @grip.prod(edit @eruption, prod)
+  })
+
   for deed in deeds {
     if deed is :drop(heap) { @painter.add_heap(grid, heap) }
   }
 
   var breakouts = List<Vec2>(), steam = List<Vec2>()
   for _ in 0..orders.ticks {
+    invariant units_set(@eruption.field.rock) >= units_set(old @eruption.field.rock)
+
     report = @tick(orders.vent)
     @grip.tick(edit @eruption, orders.hold)
     if report.breakout is some(cell) { breakouts.push(grid.point_of(cell)) }

@@ -8,7 +8,7 @@ import ./current { Current }
 import ./field { Field, ticks_per_second }
 import ./gob { Gob, first_scoop, full_gob, gob_reach, scoop_per_tick }
 import ./heap { Heap }
-import ./rock { Rock, is_heaped, stays_set }
+import ./rock { Rock, is_heaped, stays_set, units_set }
 import ./skin { Patch }
 import ./terrain { Terrain }
 import ./wound { Wound, bare, well_up }
@@ -42,7 +42,7 @@ pub type Eruption {
     stays_set(old @field.rock, @field.rock) and identical(@field.terrain, old @field.terrain)
   }
   // Nor does any of it melt on the stick, or on its way on or off it.
-  claim every pub method { @field.rock.all_solid() >= old @field.rock.all_solid() }
+  claim every pub method { units_set(@field.rock) >= units_set(old @field.rock) }
   claim @field.rock.gob.units <= 180_000
 
 pub fn Eruption.new(take terrain: Terrain) -> Eruption {
@@ -207,7 +207,7 @@ pub fn Eruption.scoop(edit self, point: Vec2) {
   // Only molten rock is lifted, from near the tip, and the figures stay as they were.
   claim identical(@field, Field { ..before, rock: @field.rock }) and @wounds == old @wounds
   claim @field.rock.solid == before.rock.solid and @field.rock.erupted == before.rock.erupted
-  claim @field.rock.all_solid() == before.rock.all_solid()
+  claim units_set(@field.rock) == units_set(before.rock)
   claim every cell in 0..@field.skin.size {
     @field.rock.molten[cell] == before.rock.molten[cell]
       or (@field.rock.molten[cell] < before.rock.molten[cell] and grid.is_near(cell, point, 3.4))

@@ -16,7 +16,7 @@ pub type Rock {
   claim every units in @molten { units >= 0 }
   claim every units in @solid { units >= 0 }
   // Nothing melts, whether it has set on the map or on the stick.
-  claim every pub method { @all_solid() >= old @all_solid() }
+  claim every pub method { units_set(self) >= units_set(old self) }
 
 pub fn Rock.new(cells: Size) -> Rock {
   claim result.erupted == 0 and result.molten.size == cells and result.gob == Gob {}
@@ -27,6 +27,9 @@ pub fn Rock.new(cells: Size) -> Rock {
 pub fn Rock.all_molten(self) -> Int { @molten.sum() + @gob.molten() }
 
 pub fn Rock.all_solid(self) -> Int { @solid.sum() + @gob.solid() }
+
+// The units that have set, on the map and on the stick.
+pub spec fn units_set(rock: Rock) -> Int { rock.solid.sum() + rock.gob.units * rock.gob.age / 150 }
 
 // Every unit that had set in `before` is still solid in `after`, and in the same cell.
 pub spec fn stays_set(before: Rock, after: Rock) -> Bool {
