@@ -3,7 +3,7 @@
 A lava flow creeps from a cinder cone down to the sea, and you have a stick. The lava's skin rides
 along, wrinkles into ropes where the front slows, and hardens. Pressure builds behind that crust
 until a weak spot, or your stick, lets out a new toe. At the shore it sets in bursts of steam, and
-leaves land for later flows to cross.
+leaves land for later flows to cross. You can also pull up a gob, and build with it.
 
 Run `stet run --watch`, and open the address that it prints. Stet's pages are experimental, and
 this one has been tried only in Chromium.
@@ -43,7 +43,7 @@ this one has been tried only in Chromium.
   count under Molten and Solid, and the page shows its units and the share that has set. New slope
   empties the stick.
 - **The next press on the map drops it,** with Scoop on or off, and does nothing more but end a
-  pause. A press in the margin drops it only if it's dragged onto the map, where it comes on.
+  pause. A press in the margin drops it only if it's dragged onto the map, at the map's edge.
 - **It lands as a rounded heap** within 3.4 cells of the tip, and inside the map's walls. The set
   part goes under any lava there, and is ground from then on. The molten part lands bare, and is
   lava like any other. If the tip is over the sea, it all sets as it lands.
@@ -58,21 +58,24 @@ this one has been tried only in Chromium.
   minutes of Surge set in 150 seconds, but an hour of it left a pond that took 45 minutes.
 - **Warm skin can stay on rock that has set.** Where a flow has set quickly and been left behind,
   its skin stops cooling, and can warm the next flow that arrives.
+- **The picture keeps rock wherever lava has lain,** so ground that's scooped clean still looks
+  covered. A fern that has burned stays green wherever the lava doesn't cover it.
 
 ## The rules, and what's proved
 
-These are proved for every poke and every tick, of which there are 30 in a second. A proof says
+These are proved for every poke, scoop, drop and tick. There are 30 ticks in a second. A proof says
 nothing about a call that panics, and the code isn't proved never to panic.
 
 1. **Molten and solid rock together always equal the whole units that have left the vent.** No cell
    ever holds less than nothing, a tick adds exactly the vent's supply, at the vent, and a poke adds
    and removes none. Lava is poured only between cells that touch. The three figures that are handed
-   to the page are the totals of the rock as it then lies.
+   to the page are the totals of the rock as it then lies, on the map and on the stick.
 2. **An unprompted breakout happens where pressure most exceeds the crust's strength.** The crust is
    tested every 18 ticks. It then breaks at that spot, or nowhere if it holds everywhere. Holes come
    only from breakouts, the stick and an open vent's mouth, and each stays until its time is up.
    Away from them, a cold crust warms only beside warm skin, and dry ground is covered only beside
-   skin that isn't a crust. That skin needn't be on lava (see Limits).
+   skin that isn't a crust. That skin needn't be on lava (see Limits). A gob that's dropped is the
+   one exception (see rule 9).
    - Only tested: the formulas for pressure, for strength and for what counts as crust, the crust's
      weak spots, the figure of 18, a hole's size and time, and that a hole really does turn crust
      into bare lava. So is the rule that no other skin, such as a crust that's still warm, gets
@@ -84,29 +87,48 @@ nothing about a call that panics, and the code isn't proved never to panic.
    there are open holes in reach, it renews the nearest.
    - Only tested: that every cell in reach is looked at, where a new hole goes among them, and what
      a miss is said to have hit.
-5. **A frame does what the page asked for, and reports it truly.** It carries out every poke that it
-   was given, in order, and then runs just the ticks that were asked for, at the vent's setting. It
-   reports what each poke hit, and each breakout at its own cell. Given a frame, the page asks for
-   sparks and steam at each place that it reports, and it draws all that's in the air.
+5. **A frame does what the page asked for, and reports it truly.** It carries out every poke and drop
+   that it was given, in order, and then runs just the ticks that were asked for, at the vent's
+   setting. It reports what each poke hit, each drop, and each breakout at its own cell. Given a
+   frame, the page asks for sparks, steam and a fern's fire at each place that it reports, and it
+   draws all that's in the air.
    - Only tested: turning a cell into a point on the map or the screen, where steam is reported,
      that the sparks and steam are then made, where and how each is drawn, and the loop that passes
      pokes to the worker and shows the frames that come back.
-6. **The stick never pokes the margin,** and has a poke for each frame while it's held on the map.
+6. **The stick never pokes the margin,** or drops a gob there. It has a point for the worker in
+   each frame while it's held on the map.
    - Only tested: where the map ends, that the whole of it shows, that a poke lands under the tip,
      and when the stick lifts.
 7. **No sound starts while the sound is off or the page is paused.** Any other that's asked for is
    sent to the speaker. One that had already begun is left to die away.
    - Only tested: which sounds are asked for, and that the buttons turn the sound off and pause.
      No check covers the Web Audio code behind the speaker, beyond that it runs.
+8. **The stick lifts only molten rock, and only if Scoop was on.** A scoop in lava takes exactly
+   60,000 units onto an empty stick, or 4,000 more up to 180,000, or else all that's in reach. It
+   comes from within 3.4 cells, and the three figures don't change. A press scoops once as it first
+   finds lava, and then at most once in a tick. Once the stick has lifted, each tick sets the gob by
+   a 150th, rounded down, and adds nothing. **The total that has set never falls,** whether it's on
+   the map or on the stick.
+   - Only tested: that every cell in reach is counted and thinned evenly, what the page tells the
+     worker about each press and when it lifts, and that a gob waits during a pause.
+9. **A gob lands with exactly the units that it had.** A new press drops it, and then does nothing
+   more. Its set part lands as solid rock and its molten part as bare lava, or all of it as solid
+   rock if the tip is over the sea. No cell loses any rock, no hole opens, and no skin changes
+   where no molten rock lands.
+   - Only tested: the heap's shape, that it stays inside the walls, what counts as the sea, the
+     land that it makes and the news that waits, and that a row of heaps turns a flow.
 
-These are only tested too: that lava runs downhill and along tubes and stays off the map's edge,
-that skin is carried along and crumples where it slows, that a poke lets out a lobe and a drag cuts
-a gash, that lava sets when it's left alone, that the sea sets it and raises steam, the count of new
-land, the pressure gauge, the picture, the controls, how long a remark stays, and that a pause or a
-resize leaves the lava alone. No test looks at a toe's rounded shape, and the tests only signal a
-menu, without opening a real one. They check which sounds start, but nobody has listened to them.
+These are only tested too: that an eruption with nothing scooped goes just as it did before there
+were gobs, that lava runs downhill and along tubes and stays off the map's edge, that skin is
+carried along and crumples where it slows, that a poke lets out a lobe and a drag cuts a gash, that
+lava sets when it's left alone, that the sea sets it and raises steam, the count of new land, the
+pressure gauge, the picture, which ferns burn, the controls, how long a remark stays, and that a
+pause or a resize leaves the lava alone. No test looks at a toe's rounded shape, and the tests only
+signal a menu, without opening a real one. They check which sounds start, but nobody has listened to
+them.
 
-It's a toy, with numbers chosen by eye. Sparks and steam are for show, and carry no rock.
+It's a toy, with numbers chosen by eye. Sparks, steam and burning ferns are for show, and carry no
+rock.
 
 ## The code
 
@@ -114,8 +136,10 @@ It's a toy, with numbers chosen by eye. Sparks and steam are for show, and carry
 |-|-|
 | `lava/` | The rules. Start with `rock.stet`, `crust.stet` and `eruption.stet` |
 | `lava/rules.tests` | Watches whole eruptions, and checks the map after every tick |
+| `grip.stet` | Decides whether each press pokes, scoops or drops |
+| `building.tests` | Builds splats, walls and islands on a full-sized map |
 | `picture/` | Paints the map, pixel by pixel |
-| `scene.stet` | Runs those two as Wasm in a worker, at up to 30 frames a second |
+| `scene.stet` | Runs all that as Wasm in a worker, at up to 30 frames a second |
 | `session.stet` | The page's state and its main loop |
 | `stage.stet`, `dashboard.stet`, `help.stet` | The canvas, the strip under it, and the guide |
 
