@@ -74,8 +74,8 @@ nothing about a call that panics, and the code isn't proved never to panic.
    tested every 18 ticks. It then breaks at that spot, or nowhere if it holds everywhere. Holes come
    only from breakouts, the stick and an open vent's mouth, and each stays until its time is up.
    Away from them, a cold crust warms only beside warm skin, and dry ground is covered only beside
-   skin that isn't a crust. That skin needn't be on lava (see Limits). A gob that's dropped is the
-   one exception (see rule 9).
+   skin that isn't a crust. That skin needn't be on lava (see Limits). A gob that's
+   dropped is the one exception (see rule 9).
    - Only tested: the formulas for pressure, for strength and for what counts as crust, the crust's
      weak spots, the figure of 18, a hole's size and time, and that a hole really does turn crust
      into bare lava. So is the rule that no other skin, such as a crust that's still warm, gets
@@ -87,8 +87,8 @@ nothing about a call that panics, and the code isn't proved never to panic.
    there are open holes in reach, it renews the nearest.
    - Only tested: that every cell in reach is looked at, where a new hole goes among them, and what
      a miss is said to have hit.
-5. **A frame does what the page asked for, and reports it truly.** It carries out every poke and drop
-   that it was given, in order, and then runs just the ticks that were asked for, at the vent's
+5. **A frame does what the page asked for, and reports it truly.** It carries out every poke and
+   drop that it was given, in order, and then runs just the ticks that were asked for, at the vent's
    setting. It reports what each poke hit, each drop, and each breakout at its own cell. Given a
    frame, the page asks for sparks, steam and a fern's fire at each place that it reports, and it
    draws all that's in the air.

@@ -10,10 +10,12 @@ const sprite_radius = 48
 
 // The colors at a sprite's middle, partway out, and at its rim.
 table colors_of(kind: Kind) -> [Str; 3] {
-  :steam                => ["rgb(255 240 232 / 0.3)", "rgb(232 228 232 / 0.18)", "rgb(215 220 230 / 0)"]
-  :smoke or :fern_smoke => ["rgb(160 155 155 / 0.26)", "rgb(140 138 140 / 0.15)", "rgb(130 130 135 / 0)"]
-  :flame or :fern_flame => ["rgb(255 190 80 / 0.9)", "rgb(255 90 10 / 0.5)", "rgb(200 20 0 / 0)"]
-  :spark                => ["rgb(255 250 210)", "rgb(255 150 30)", "rgb(255 60 0 / 0)"]
+  :steam      => ["rgb(255 240 232 / 0.3)", "rgb(232 228 232 / 0.18)", "rgb(215 220 230 / 0)"]
+  :smoke      => ["rgb(160 155 155 / 0.26)", "rgb(140 138 140 / 0.15)", "rgb(130 130 135 / 0)"]
+  :flame      => ["rgb(255 190 80 / 0.9)", "rgb(255 90 10 / 0.5)", "rgb(200 20 0 / 0)"]
+  :spark      => ["rgb(255 250 210)", "rgb(255 150 30)", "rgb(255 60 0 / 0)"]
+  :fern_flame => colors_of(:flame)
+  :fern_smoke => colors_of(:smoke)
 }
 
 // There's one for each kind, in order.

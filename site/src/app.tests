@@ -986,7 +986,7 @@ fn is_rock(tab: BrowserTab, x: F64, y: F64) -> Bool {
   color.r <= color.g <= color.b < min(2 * color.r, 120)
 }
 
-test "a gob that's dropped off the beach raises steam and leaves an island, with no news of the sea" {
+test "a gob that lands off the beach raises steam and leaves an island, with no news of the sea" {
   set_time_limit(5m)
   tab = open_page(1280, 760)
   (x, y) = (905.0, 150.0)

@@ -49,7 +49,8 @@ pub view Guide(on.close) {
       </li>
     </ul>
     <p class="muted">
-      "With a keyboard, Tab to the lava. The arrows move the stick, and Space pokes, scoops and drops."
+      "With a keyboard, Tab to the lava. "
+      "The arrows move the stick, and Space pokes, scoops and drops."
     </p>
     <shortcuts.Sheet commands={commands}/>
     <button class="primary" on.click={on.close()}>"Back to the lava"</button>

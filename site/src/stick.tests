@@ -90,7 +90,7 @@ test "two clicks between two frames can be told apart, and a drag is all one pre
   expect stick.take_prods().map(prod => prod.press.number) == [1, 2, 2, 2]
 }
 
-test "a press scoops if it began that way, and is held from when it reaches the map until it lifts" {
+test "a press scoops if it began that way, and is held from reaching the map until it lifts" {
   var stick = Stick(map, vec2(5, -3))
   stick.press(:mouse, scoops: true)
   expect stick.hold() == :lifted

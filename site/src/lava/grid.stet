@@ -68,6 +68,7 @@ pub fn Grid.cells_near(self, center: Vec2, radius: F32) -> List<Int> {
     invariant is_ascending(cells) and every cell in cells { cell < row * @columns }
 
     for column in first % @columns..=last % @columns {
+      // Each cell comes after all those that are already listed.
       invariant is_ascending(cells) and every cell in cells { cell < row * @columns + column }
 
       cell = row * @columns + column
