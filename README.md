@@ -51,6 +51,25 @@ this one has been tried only in Chromium.
   flowing lava makes some. That may be a molten gob that has run down the beach.
 - **A fern flares and smokes** for two seconds when lava first reaches its fronds. A gob that has
   set buries what it lands on, with no fire.
+- **A splat wrinkles as it skins over,** and sets into ropes like the flow's. That's only for show.
+
+## Another
+
+- **Another** (A) shows in place of the gob's units whenever the stick is empty, from the first drop
+  until New slope. It works with Scoop on or off. It does nothing while the stick holds a gob or is
+  pressed down, even in the margin.
+- **It puts a twin of the last gob that was dropped on the stick,** with the same units, and set
+  just as far as that gob was on the stick, even if the sea then set the rest. The twin's set part
+  moves from Molten to Solid, and from there it sets and drops like any gob.
+- **The units come from within 3.4 cells of where the original first found lava,** as do those of a
+  twin's twin. Each cell gives the same share of its lava. No hole opens, and no strand trails.
+- **If there's too little lava left there, there's no twin.** Nothing is taken, the page says why,
+  and it can be tried again. The ticket doesn't cover this. A scoop takes what there is, but a twin
+  has to have exactly its original's units, and only the vent makes rock.
+- **It ends a pause,** even if the lava then turns out to be too little. During a pause it works
+  only if its button is showing.
+- **Pressing the button never pokes the map under it,** and moves the focus to the lava, so that
+  Space drops the twin.
 
 ## Limits
 
