@@ -165,3 +165,34 @@ test "once it has all set there's nothing to scoop, but a gob of the last lava h
     expect game.readings() == cold and cold.gob.is_empty()
   }
 }
+
+fn Game.digest(self) -> Int {
+  rock = @eruption.field.rock
+  var digest = 0
+  for cell, units in rock.molten {
+    digest = (digest * 31 + units * 7 + rock.solid[cell]) % 1_000_000_007
+  }
+
+  digest
+}
+
+// The digests were recorded before there were twins, and before splats had wrinkles.
+test "without Another, gobs and the flow leave each unit where they always have" {
+  set_time_limit(5m)
+  var game = Game(1)
+  far_ground = vec2(40, 15)
+  game.lift(20)
+  game.press(far_ground)
+  game.run(60 * 30)
+  splat = map.cells_near(far_ground, 12)
+  expect splat.sum(cell => game.eruption.field.rock.solid[cell]) == 180_000
+  expect game.digest() == 2_902_049
+
+  for (ticks, spot) in [(0, vec2(70, 69)), (60, vec2(242, 20)), (75, far_ground), (150, vent)] {
+    game.lift(ticks)
+    game.press(spot)
+  }
+
+  game.run(150)
+  expect game.digest() == 958_565_676
+}
