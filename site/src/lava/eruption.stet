@@ -1,5 +1,5 @@
-// A whole eruption. The rest of the page can change it only by `tick`, `prod`, `scoop`, `age_gob`
-// and `drop`, so their claims cover all that ever happens to the lava.
+// A whole eruption. The rest of the page can change it only by `tick`, `prod`, `scoop`, `twin`,
+// `age_gob` and `drop`, so their claims cover all that ever happens to the lava.
 import shading { Vec2, vec2 }
 
 import ./cooling
@@ -217,6 +217,35 @@ pub fn Eruption.scoop(edit self, point: Vec2) {
   gob = @field.rock.gob
   units = if gob.is_empty() { first_scoop } else { min(scoop_per_tick, full_gob - gob.units) }
   @field.rock.scoop(@field.terrain.grid.cells_near(point, gob_reach), units)
+}
+
+// Puts a gob just like `original` on the empty stick, out of the lava around `source`. If there's
+// too little there, it takes none and returns false.
+pub fn Eruption.twin(edit self, original: Gob, source: Vec2) -> Bool {
+  require @field.rock.gob.is_empty(), 0 < original.units <= full_gob
+  spec before = old @field
+  spec grid = before.terrain.grid
+  spec in_reach = grid.cells_near(source, gob_reach)
+  claim result == (in_reach.sum(cell => before.rock.molten[cell]) >= original.units)
+  claim if result { @field.rock.gob == original } else { identical(self, old self) }
+
+  // It's all taken from molten rock near the source, and no hole opens there.
+  claim identical(@field, Field { ..before, rock: @field.rock }) and @wounds == old @wounds
+  claim @field.rock.solid == before.rock.solid and @field.rock.erupted == before.rock.erupted
+  claim if result {
+    @field.rock.molten.sum() == before.rock.molten.sum() - original.units
+  }
+
+  claim every cell in 0..@field.skin.size {
+    @field.rock.molten[cell] == before.rock.molten[cell]
+      or (@field.rock.molten[cell] < before.rock.molten[cell] and grid.is_near(cell, source, 3.4))
+  }
+
+  cells = @field.terrain.grid.cells_near(source, gob_reach)
+  if cells.sum(cell => @field.rock.molten[cell]) < original.units { return false }
+  @field.rock.scoop(cells, original.units)
+  @field.rock.age_gob(original.age)
+  true
 }
 
 // Lets any gob on the stick set for one tick.

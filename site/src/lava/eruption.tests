@@ -1,3 +1,4 @@
+import ./gob { Age }
 import ./grid { Grid }
 import ./samples { add_lava, at, plot, ramp }
 
@@ -272,6 +273,28 @@ test "a scoop takes what there is, and nothing unless the stick is in lava" {
   expect eruption.field.rock.gob.units == 7000
   eruption.scoop(vec2(11, 5))
   expect eruption.field.rock.gob.units == 9000
+}
+
+test "a twin thins the lava within 3.4 cells evenly, and its set part counts as solid at once" {
+  (age, solid) = each((0, 0), (60, 14_800), (150, 37_000))
+  var eruption = sheet(9000)
+  original = Gob { units: 37_000, age: Age(age) }
+  expect eruption.twin(original, vec2(9, 5))
+  rock = eruption.field.rock
+  expect rock.gob == original and rock.all_solid() == solid and eruption.wounds.is_empty()
+  expect rock.molten.count(units => units == 8000) == 37 and rock.molten[at(12, 7)] == 9000
+}
+
+test "a twin is whole or isn't made at all, and needs no lava at the very middle of its source" {
+  (units, y, is_made) = each((7000, 5, true), (7001, 5, false), (3000, 8, true), (1, 9, false))
+  var eruption = crusted_row()
+  before = eruption.field.rock
+  expect eruption.twin(Gob { units: Size(units), age: 150 }, vec2(9, F32(y))) == is_made
+  expect if is_made {
+    eruption.field.rock.gob.units == units
+  } else {
+    eruption.field.rock == before
+  }
 }
 
 // Puts a full gob on the stick, without taking any from the map, and lets it set for a while.
