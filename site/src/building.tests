@@ -166,6 +166,96 @@ test "once it has all set there's nothing to scoop, but a gob of the last lava h
   }
 }
 
+fn Game.another(edit self) -> Deed { @grip.another(edit @eruption) }
+
+test "a black gob's twin moves 180,000 from Molten to Solid, out of the pool and nowhere else" {
+  set_time_limit(3m)
+  var game = Game(1)
+  game.lift(150)
+  game.press(vec2(100, 10))
+  (before, holes) = (game.eruption.field, game.eruption.wounds)
+  (molten, solid, erupted) = game.figures()
+  expect game.another() is :twin
+  expect game.readings().gob_text() == "180,000 on the stick, 100% set"
+  expect game.figures() == (molten - 180_000, solid + 180_000, erupted)
+
+  (after, pool) = (game.eruption.field, map.cells_near(vent, 3.4))
+  expect pool.sum(cell => before.rock.molten[cell] - after.rock.molten[cell]) == 180_000
+  for cell, units in before.rock.molten {
+    expect pool.has(cell) or after.rock.molten[cell] == units
+  }
+
+  expect after.rock.solid == before.rock.solid and after.skin == before.skin
+  expect game.eruption.wounds == holes
+}
+
+test "a gob and four twins, a second apart, make a wall of 900,000 within twelve seconds" {
+  set_time_limit(3m)
+  var game = Game(each(u32(1), 2, 3))
+  line = List.filled_by(5, i => vec2(140, F32(61 + 4 * i)))
+  began = game.eruption.field.ticks
+  game.lift(150)
+  game.press(line[0])
+  for spot in line[1..] {
+    expect game.another() is :twin
+    game.run(30)
+    game.press(spot)
+  }
+
+  wall = map.cells_near(line[2], 12)
+  expect wall.sum(cell => game.eruption.field.rock.solid[cell]) == 900_000
+  expect game.eruption.field.ticks - began <= 12 * 30
+}
+
+test "a twin has set as far as its original had on the stick, whatever the sea did, and goes on" {
+  set_time_limit(3m)
+  var game = Game(1)
+  game.lift(60)
+  game.press(vec2(242, 20))
+  game.run(300)
+  (molten, solid, erupted) = game.figures()
+  expect game.another() is :twin
+  expect game.readings().gob_text() == "180,000 on the stick, 40% set"
+  expect game.figures() == (molten - 72_000, solid + 72_000, erupted)
+
+  game.run(30)
+  expect game.readings().gob.solid() == 108_000
+  game.press(vec2(100, 10))
+  expect game.another() is :twin
+  expect game.readings().gob_text() == "180,000 on the stick, 60% set"
+}
+
+test "with no tick between, a click's gob has one twin, and a later gob replaces it as original" {
+  set_time_limit(3m)
+  var game = Game(1)
+  before = game.figures()
+  game.press(vent)
+  game.press(vec2(100, 10))
+  expect game.another() is :twin and game.another() is :nothing
+  expect game.readings().gob_text() == "60,000 on the stick, 0% set" and game.figures() == before
+
+  game.press(vec2(110, 10))
+  game.lift(0)
+  game.press(vec2(120, 10))
+  expect game.another() is :twin and game.readings().gob.units == 180_000
+}
+
+test "twins that are asked for too fast run the pool short, until the vent has filled it again" {
+  set_time_limit(3m)
+  var game = Game(1)
+  game.lift(150)
+  game.press(vec2(242, 20))
+  while game.another() is :twin {
+    expect game.readings().gob.units == 180_000
+    game.press(vec2(242, 20))
+  }
+
+  before = game.eruption.field.rock
+  expect game.another() is :too_little_lava and game.eruption.field.rock == before
+  game.run(30)
+  expect game.another() is :twin and game.readings().gob_text() == "180,000 on the stick, 100% set"
+}
+
 fn Game.digest(self) -> Int {
   rock = @eruption.field.rock
   var digest = 0

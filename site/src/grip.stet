@@ -1,8 +1,9 @@
-// What each press of the stick does to the lava. This is decided beside the lava, in the worker,
-// since the page may not yet have heard whether the last press found a gob.
-import shading { Vec2 }
+// What each press of the stick, and Another, does to the lava. This is decided beside the lava, in
+// the worker, since the page may not yet have heard whether the last press found or dropped a gob.
+import shading { Vec2, vec2 }
 
 import ./lava/eruption { Eruption, Touch }
+import ./lava/gob { Gob, gob_reach }
 import ./lava/heap { Heap }
 import ./lava/rock { units_set }
 
@@ -26,11 +27,19 @@ pub data Poke {
 
 pub fn Poke.lifts_gob(self) -> Bool { @scoops and @is_first_lava }
 
-// What came of a prod.
-pub type Deed = poke(Poke) | drop(Heap) | nothing
+// What came of a prod, or of asking for another gob.
+pub type Deed = poke(Poke) | drop(Heap) | twin | too_little_lava | nothing
 
-// `press` is none once the stick has lifted.
-pub type Grip { press: Press? = none, has_found_lava: Bool = false, has_dropped: Bool = false }
+pub type Grip {
+  // This is none once the stick has lifted.
+  press: Press? = none,
+  has_found_lava: Bool = false,
+  has_dropped: Bool = false,
+  // The last gob that was dropped, as it was on the stick.
+  pub readonly original: Gob? = none,
+  // Where the last press that lifted a gob first found lava. A twin doesn't move it.
+  source: Vec2 = vec2(0, 0),
+}
 
 pub fn Grip.new() -> Grip { Grip {} }
 
@@ -47,6 +56,7 @@ pub fn Grip.prod(edit self, edit eruption: Eruption, prod: Prod) -> Deed {
     :drop(heap) => drops and identical(heap.at, prod.at)
     :nothing => is_spent and identical(eruption, old eruption)
     :poke(poke) => identical(poke.at, prod.at) and Eruption.prod returned poke.touch
+    :twin | :too_little_lava => false
   }
 
   // It lifts lava just once in a press, when it first finds some, and only if Scoop was on.
@@ -56,6 +66,10 @@ pub fn Grip.prod(edit self, edit eruption: Eruption, prod: Prod) -> Deed {
   claim Eruption.scoop.calls.size
     == if prod.press.scoops and finds and not has_found { 1 } else { 0 }
 
+  // Only a drop changes what a twin will be like, and only a lift where it will come from.
+  claim @original == if drops { some(old eruption.field.rock.gob) } else { old @original }
+  claim identical(@source, if Eruption.scoop called { prod.at } else { old @source })
+
   claim before Eruption.prod(_, point) { identical(point, prod.at) }
   claim before Eruption.scoop(_, point) { identical(point, prod.at) }
   claim before Eruption.drop(_, point) { identical(point, prod.at) }
@@ -63,19 +77,58 @@ pub fn Grip.prod(edit self, edit eruption: Eruption, prod: Prod) -> Deed {
 
   is_first = @press != prod.press
   if is_first {
-    self = Grip { press: prod.press, has_dropped: not eruption.field.rock.gob.is_empty() }
+    @press = prod.press
+    @has_found_lava = false
+    @has_dropped = not eruption.field.rock.gob.is_empty()
   }
 
   if @has_dropped {
-    return if is_first { :drop(eruption.drop(prod.at)) } else { :nothing }
+    if not is_first { return :nothing }
+    @original = eruption.field.rock.gob
+    return :drop(eruption.drop(prod.at))
   }
 
   touch = eruption.prod(prod.at)
   is_first_lava = touch.is_lava() and not @has_found_lava
   poke = Poke { at: prod.at, touch, is_first, is_first_lava, scoops: prod.press.scoops }
   if is_first_lava { @has_found_lava = true }
-  if poke.lifts_gob() { eruption.scoop(prod.at) }
+  if poke.lifts_gob() {
+    @source = prod.at
+    eruption.scoop(prod.at)
+  }
+
   :poke(poke)
+}
+
+// The page asks for this only while the stick is lifted.
+pub fn Grip.another(edit self, edit eruption: Eruption) -> Deed {
+  spec before = old eruption.field
+  spec lava =
+    before.terrain.grid.cells_near(old @source, gob_reach).sum(cell => before.rock.molten[cell])
+
+  // An empty stick gets the very gob that was last dropped, if its source has the lava for it.
+  claim if before.rock.gob.is_empty() and old @original is some(gob) {
+    if lava >= gob.units {
+      result is :twin and eruption.field.rock.gob == gob
+    } else {
+      result is :too_little_lava
+    }
+  } else {
+    result is :nothing
+  }
+
+  claim before Eruption.twin(_, _, source) { identical(source, old @source) }
+  claim result is :twin or identical(eruption, old eruption)
+  claim identical(self, Grip { ..old self, press: if result is :twin { none } else { old @press } })
+  claim units_set(eruption.field.rock) >= units_set(before.rock)
+
+  original = @original else return :nothing
+  if not eruption.field.rock.gob.is_empty() { return :nothing }
+  if not eruption.twin(original, @source) { return :too_little_lava }
+
+  // There may have been no tick since the last press ended, and a twin is no press's to add to.
+  @press = none
+  :twin
 }
 
 // A gob grows for as long as the press that lifted it lasts, and sets from then on.
@@ -83,6 +136,7 @@ pub fn Grip.tick(edit self, edit eruption: Eruption, hold: Hold) {
   spec before = old eruption.field.rock.gob
   claim if before.is_empty() { identical(eruption, old eruption) }
   claim @press == if hold is :lifted { none } else { old @press }
+  claim @original == old @original and identical(@source, old @source)
   claim if hold is :lifted and not before.is_empty() {
     eruption.field.rock.gob.units == before.units
       and eruption.field.rock.gob.age == min(before.age + 1, 150)

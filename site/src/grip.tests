@@ -57,6 +57,41 @@ test "a second press drops the gob even before a tick has passed, and then does 
   expect (eruption.field.rock, eruption.wounds) == before and eruption.field.rock.gob.is_empty()
 }
 
+test "Another does nothing before the first drop, or while there's a gob on the stick" {
+  var eruption = pool(), grip = Grip()
+  expect grip.another(edit eruption) is :nothing and eruption.field.rock.gob.is_empty()
+  for number in [1, 3] {
+    _ = grip.prod(edit eruption, Prod { at: in_lava, press: Press { number, scoops: true } })
+    before = eruption.field.rock
+    expect grip.another(edit eruption) is :nothing and eruption.field.rock == before
+    drop = Prod { at: on_ground, press: Press { number: number + 1 } }
+    expect grip.prod(edit eruption, drop) is :drop(_)
+  }
+}
+
+test "a twin and its own twin come from where the drag first found lava, whatever is poked since" {
+  var eruption = pool(), grip = Grip()
+  _ = eruption.tick(1_000_000)
+  for at in [on_ground, in_lava, vec2(8, 5)] {
+    _ = grip.prod(edit eruption, Prod { at, press: scooping })
+    grip.tick(edit eruption, :on_map(at))
+  }
+
+  for number in [2, 5] {
+    // These are a drop, a poke with Scoop off, and a miss with it on.
+    _ = grip.prod(edit eruption, Prod { at: vec2(11, 2), press: Press { number } })
+    _ = grip.prod(edit eruption, Prod { at: vec2(8, 5), press: Press { number: number + 1 } })
+    miss = Prod { at: vec2(18, 9), press: Press { number: number + 2, scoops: true } }
+    _ = grip.prod(edit eruption, miss)
+
+    before = eruption.field.rock.molten
+    expect grip.another(edit eruption) is :twin
+    source = plot.cells_near(in_lava, 3.4)
+    expect source.sum(cell => before[cell] - eruption.field.rock.molten[cell]) == 68_000
+    expect eruption.field.rock.gob.units == 68_000
+  }
+}
+
 // The pool never runs short. The sea is deep, so nothing that's dropped there can be scooped up.
 table Place | point: Vec2 {
   lava      | vec2(4, 5)

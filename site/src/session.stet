@@ -146,7 +146,7 @@ fn show(frame: Frame) {
         // If the sea has just set the last of the lava, that's the bigger news.
         say(news else remarks.about_heap(heap))
       }
-      :nothing => {}
+      :twin | :too_little_lava | :nothing => {}
     }
   }
 }
