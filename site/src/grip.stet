@@ -13,6 +13,9 @@ pub data Press { number: Int = 0, scoops: Bool = false }
 // A point that the stick's tip has been at, on the map, while it was pressed down.
 pub data Prod { at: Vec2, press: Press = Press {} }
 
+// What the stick is asked to do. The order matters, since Another may come just after a drop.
+pub type Move = prod(Prod) | another
+
 // Where the press that made the latest prod has got to.
 pub type Hold = lifted | in_margin | on_map(tip: Vec2)
 
@@ -27,7 +30,7 @@ pub data Poke {
 
 pub fn Poke.lifts_gob(self) -> Bool { @scoops and @is_first_lava }
 
-// What came of a prod, or of asking for another gob.
+// What came of a move.
 pub type Deed = poke(Poke) | drop(Heap) | twin | too_little_lava | nothing
 
 pub type Grip {
@@ -42,6 +45,19 @@ pub type Grip {
 }
 
 pub fn Grip.new() -> Grip { Grip {} }
+
+pub fn Grip.make(edit self, edit eruption: Eruption, move: Move) -> Deed {
+  claim Grip.prod.calls.size + Grip.another.calls.size == 1
+  claim before Grip.prod(_, _, prod) { identical(move, Move.prod(prod)) }
+  claim before Grip.another(_, _) { move is :another }
+  claim Grip.prod.calls.all(call => identical(call.result, some(result)))
+  claim Grip.another.calls.all(call => identical(call.result, some(result)))
+
+  match move {
+    :prod(prod) => @prod(edit eruption, prod)
+    :another => @another(edit eruption)
+  }
+}
 
 pub fn Grip.prod(edit self, edit eruption: Eruption, prod: Prod) -> Deed {
   spec is_new = old @press != prod.press

@@ -101,7 +101,7 @@ table Place | point: Vec2 {
 
 type Actor = mouse | keyboard
 type Ticks = Int where 0 <= it <= 40
-type Action = press(Actor, Bool) | release(Actor) | jump(Actor, Place) | frame(Ticks)
+type Action = press(Actor, Bool) | release(Actor) | jump(Actor, Place) | another | frame(Ticks)
 type Actions = List<Action> where it.size <= 24
 
 fn hand_of(actor: Actor) -> Hand {
@@ -110,19 +110,22 @@ fn hand_of(actor: Actor) -> Hand {
 
 type Purpose = poking | scooping | unknown(scoops: Bool)
 
-// The ticket's rules, as if each action took effect at once.
+// The tickets' rules, as if each action took effect at once.
 data Model {
   place: Place = :lava,
   presser: Actor? = none,
   purpose: Purpose = :poking,
   units: Int = 0,
   ticks_lifted: Int = 0,
+  // The units and ticks of the last gob that was dropped.
+  dropped: (Int, Int) = (0, 0),
 }
 
 fn Model.touch(edit self) {
   if @presser is none or @place == :margin { return }
   if @purpose is :unknown(scoops) {
     @purpose = if scoops and @units == 0 { :scooping } else { :poking }
+    if @units > 0 { @dropped = (@units, @ticks_lifted) }
     (@units, @ticks_lifted) = (0, 0)
   }
 
@@ -136,6 +139,7 @@ fn Model.act(edit self, action: Action) {
     }
     :release(actor) => if @presser == actor { @presser = none }
     :jump(actor, place) => if @presser is none or @presser == actor { @place = place }
+    :another => if @presser is none and @units == 0 { (@units, @ticks_lifted) = @dropped }
     :frame(ticks) => if @presser is none or @purpose != :scooping {
       @ticks_lifted += ticks
     } else if @place == :lava {
@@ -146,10 +150,7 @@ fn Model.act(edit self, action: Action) {
   @touch()
 }
 
-test "however two hands press, move and let go between frames, the gob is as the rules say" (
-  actions: Actions,
-) {
-  set_time_limit(3m)
+fn expect_as_modeled(actions: [Action]) {
   var eruption = Eruption(ramp(5_000_000, 1_000_000))
   var grip = Grip()
   var stick = Stick(plot, Place.lava.point)
@@ -164,8 +165,9 @@ test "however two hands press, move and let go between frames, the gob is as the
         stick.displace()
         stick.move_to(hand_of(actor), place.point)
       }
+      :another => _ = stick.ask_for_another()
       :frame(ticks) => {
-        for prod in stick.take_prods() { _ = grip.prod(edit eruption, prod) }
+        for move in stick.take_moves() { _ = grip.make(edit eruption, move) }
         for _ in 0..ticks { grip.tick(edit eruption, stick.hold()) }
         gob = eruption.field.rock.gob
         expect gob.units == model.units
@@ -173,4 +175,23 @@ test "however two hands press, move and let go between frames, the gob is as the
       }
     }
   }
+}
+
+test "however two hands press, move and let go between frames, the gob is as the rules say" (
+  actions: Actions,
+) {
+  set_time_limit(3m)
+  expect_as_modeled(actions)
+}
+
+// Few generated runs get as far as a drop by themselves.
+test "and so it is after a gob has been dropped, when there can be twins" (
+  held: Ticks,
+  carried: Ticks,
+  actions: Actions,
+) {
+  set_time_limit(3m)
+  lift: List<Action> = [:press(:mouse, true), :frame(held), :release(:mouse), :frame(carried)]
+  drop: List<Action> = [:press(:mouse, false), :release(:mouse)]
+  expect_as_modeled(lift + drop + actions)
 }

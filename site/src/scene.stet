@@ -1,7 +1,7 @@
 // An eruption and its painter. This runs as Wasm in a worker, and hands the page a frame at a time.
 import shading { Vec2, random }
 
-import ./grip { Deed, Grip, Hold, Prod }
+import ./grip { Deed, Grip, Hold, Move }
 import ./lava/eruption { Eruption, Quench, Report }
 import ./lava/field { Field, ticks_per_second }
 import ./lava/grid { Grid }
@@ -29,7 +29,7 @@ pub table Vent | label: Str | rate: Int {
 pub data Orders {
   ticks: Size,
   vent: Vent,
-  prods: List<Prod> = [],
+  moves: List<Move> = [],
   hold: Hold = :lifted,
   wants_xray: Bool = false,
 }
@@ -39,8 +39,10 @@ pub data Frame {
   pixels: List<u8>,
   xray: List<u8>?,
   readings: Readings,
+  // Whether a gob has been dropped on this slope, and the stick is empty.
+  offers_another: Bool,
   vent_at: Vec2,
-  // There's one for each prod.
+  // There's one for each move.
   deeds: List<Deed>,
   breakouts: List<Vec2>,
   steam: List<Vec2>,
@@ -85,26 +87,34 @@ export fn Scene.advance(edit self, orders: Orders) -> Frame {
   claim @eruption.field.rock.erupted
     == old @eruption.field.rock.erupted + orders.ticks * orders.vent.rate * map.columns
 
-  // Every prod is carried out, in order and before any tick, and the page is told what each did.
-  claim Grip.prod.calls.size == orders.prods.size
-  claim before Grip.prod(_, _, prod) {
-    done = Grip.prod.calls.size
-    done < orders.prods.size and identical(prod, orders.prods[done]) and not Eruption.tick called
+  // Every move is carried out, in order and before any tick, and the page is told what each did.
+  claim Grip.make.calls.size == orders.moves.size
+  claim before Grip.make(_, _, move) {
+    done = Grip.make.calls.size
+    done < orders.moves.size and identical(move, orders.moves[done]) and not Eruption.tick called
   }
 
-  claim identical(result.deeds.map(deed => some(deed)), Grip.prod.calls.map(call => call.result))
+  claim identical(result.deeds.map(deed => some(deed)), Grip.make.calls.map(call => call.result))
 
   // A gob grows or sets once in each tick, and the stick does nothing else to the lava.
   claim Grip.tick.calls.size == orders.ticks
   claim before Grip.tick(_, _, hold) { identical(hold, orders.hold) }
+  claim never uses Grip.prod except [Grip.make]
+  claim never uses Grip.another except [Grip.make]
+  claim never uses Eruption.twin except [Grip.another]
   claim never uses Eruption.prod except [Grip.prod]
   claim never uses Eruption.drop except [Grip.prod]
   claim never uses Eruption.scoop except [Grip.prod, Grip.tick]
   claim never uses Eruption.age_gob except [Grip.tick]
 
-  // There's no gob until a press begins with Scoop on.
-  claim if old @eruption.field.rock.gob.is_empty()
-      and orders.prods.all(prod => not prod.press.scoops) {
+  // There's no twin unless one is asked for.
+  claim if orders.moves.all(move => move is :prod(_)) { Eruption.twin never called }
+
+  // There's no gob until a press begins with Scoop on, or Another is asked for after a drop.
+  claim if old @eruption.field.rock.gob.is_empty() and orders.moves.all(move => match move {
+    :prod(prod) => not prod.press.scoops
+    :another => old @grip.original is none
+  }) {
     @eruption.field.rock.gob.is_empty()
       and Eruption.scoop never called
       and Eruption.drop never called
@@ -119,13 +129,14 @@ export fn Scene.advance(edit self, orders: Orders) -> Frame {
   // The painter keeps up with every tick, and the figures are those of the rock as it now lies.
   claim Painter.follow.calls.size == orders.ticks
   claim result.readings == Readings.of(@eruption.field)
+  claim result.offers_another == (@grip.original is not none and result.readings.gob.is_empty())
   claim identical(result.vent_at, map.point_of(@eruption.field.terrain.vent))
 
   grid = @eruption.field.terrain.grid
-  deeds = orders.prods.map(prod => {
+  deeds = orders.moves.map(move => {
     invariant units_set(@eruption.field.rock) >= units_set(old @eruption.field.rock)
 
-    @grip.prod(edit @eruption, prod)
+    @grip.make(edit @eruption, move)
   })
 
   for deed in deeds {
@@ -152,6 +163,7 @@ export fn Scene.advance(edit self, orders: Orders) -> Frame {
     pixels: @painter.pixels,
     xray: if orders.wants_xray { xray_of(@eruption.field, @eruption.drift) } else { none },
     readings: Readings.of(@eruption.field),
+    offers_another: @grip.original is not none and @eruption.field.rock.gob.is_empty(),
     vent_at: grid.point_of(@eruption.field.terrain.vent),
     deeds,
     breakouts,

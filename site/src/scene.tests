@@ -1,5 +1,6 @@
 import shading { vec2 }
 
+import ./grip { Press, Prod }
 import ./lava/cooling { touches_sea }
 import ./lava/eruption { Touch }
 import ./lava/samples { add_lava, plot, ramp }
@@ -70,11 +71,29 @@ test "a drag that comes in one frame cuts a gash all along its way" {
   way = List.filled_by(9, step => vec2(F32(22 + 2 * step), 22))
   expect way.all(point => is_crust_at(scene, point))
 
-  prods = (way + [vec2(20, 2)]).map(at => Prod { at })
-  frame = scene.advance(Orders { ticks: 6, vent: :shut, prods })
+  moves = (way + [vec2(20, 2)]).map(at => Move.prod(Prod { at }))
+  frame = scene.advance(Orders { ticks: 6, vent: :shut, moves })
   expect way.all(point => not is_crust_at(scene, point))
   pokes = frame.deeds.filter_map(deed => if deed is :poke(poke) { poke } else { none })
   expect pokes.map(poke => poke.touch) == List.filled(9, Touch.crust) + [:ground]
+}
+
+fn click(number: Int, at: Vec2) -> Move {
+  :prod(Prod { at, press: Press { number, scoops: true } })
+}
+
+test "Another takes its turn among a frame's presses, and is offered from a drop until a gob" {
+  set_time_limit(3m)
+  var scene = Scene(map, 3)
+  (pool, ground) = (map.point_of(scene.eruption.field.terrain.vent), vec2(20, 2))
+  first = scene.advance(Orders { ticks: 0, vent: :steady, moves: [:another] })
+  expect first.deeds is [:nothing] and not first.offers_another
+
+  moves: List<Move> = [click(1, pool), :another, click(2, ground), :another, :another]
+  second = scene.advance(Orders { ticks: 0, vent: :steady, moves })
+  expect second.deeds is [:poke(_), :nothing, :drop(_), :twin, :nothing]
+  expect second.readings.gob.units == 60_000 and not second.offers_another
+  expect scene.advance(Orders { ticks: 1, vent: :steady, moves: [click(3, ground)] }).offers_another
 }
 
 test "ferns catch fire one by one at the flow's edge, and none from before the page opened" {

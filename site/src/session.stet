@@ -96,7 +96,7 @@ task erupt {
   }
 
   // Pokes that were made in the dark are dropped.
-  _ = @poker.take_prods()
+  _ = @poker.take_moves()
   @remark = Remark(remarks.welcome)
   var played_until = await Window.next_frame()
   loop {
@@ -107,8 +107,8 @@ task erupt {
     if ticks == 0 and is_up_to_date { continue }
 
     // A stick that's dragged into lava during a pause lifts nothing until Play.
-    prods = if @is_paused { [] } else { @poker.take_prods() }
-    orders = Orders { ticks, vent: @vent, prods, hold: @poker.hold(), wants_xray: @shows_xray }
+    moves = if @is_paused { [] } else { @poker.take_moves() }
+    orders = Orders { ticks, vent: @vent, moves, hold: @poker.hold(), wants_xray: @shows_xray }
     frame = await kept.run((edit it) => it.advance(orders))
     show(frame)
     effects.follow(frame, orders.vent, F32(ticks) * tick_seconds)

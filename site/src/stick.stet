@@ -3,7 +3,7 @@
 import shading { Vec2, exp, mix, vec2 }
 
 import ./camera { Camera }
-import ./grip { Hold, Press, Prod }
+import ./grip { Hold, Move, Press, Prod }
 import ./lava/eruption { Touch }
 import ./lava/gob { Gob, full_gob }
 import ./lava/grid { Grid }
@@ -46,10 +46,12 @@ pub type Stick {
   pub readonly strand: Strand? = none,
   // Whether the map has moved under the hand since the hand last moved.
   is_displaced: Bool = false,
-  // Where it has prodded since the lava was last told.
-  prods: List<Prod> = [],
+  // What it has done since the lava was last told.
+  moves: List<Move> = [],
 }
-  claim every prod in @prods { @map.has(prod.at) }
+  claim every move in @moves {
+    if move is :prod(prod) { @map.has(prod.at) }
+  }
 
 pub fn Stick.new(map: Grid, tip: Vec2) -> Stick { Stick { map, tip } }
 
@@ -94,7 +96,7 @@ fn Stick.prod(edit self, point: Vec2) {
   if not @map.has(point) { return }
   @has_landed = true
   @lift = 0
-  @prods.push(Prod { at: point, press: @last_press })
+  @moves.push(:prod(Prod { at: point, press: @last_press }))
 }
 
 pub fn Stick.release(edit self, hand: Hand) {
@@ -103,14 +105,28 @@ pub fn Stick.release(edit self, hand: Hand) {
   @has_landed = false
 }
 
-// A stick that's held down goes on prodding, which keeps its hole open.
-pub fn Stick.take_prods(edit self) -> List<Prod> {
-  // It never pokes the margin, and always pokes while it's held down on the map.
-  claim every prod in result { @map.has(prod.at) }
-  claim if @pressed_by is not none and @map.has(@tip) { not result.is_empty() }
+// Returns false if the stick is pressed down. The rest is for the worker to decide.
+pub fn Stick.ask_for_another(edit self) -> Bool {
+  claim result == (old @pressed_by is none)
+  claim identical(self, Stick { ..old self, moves: @moves })
+  claim identical(@moves, if result { old @moves + [Move.another] } else { old @moves })
 
-  if @pressed_by is not none and @prods.is_empty() { @prod(@tip) }
-  replace(edit @prods, [])
+  if @pressed_by is not none { return false }
+  @moves.push(:another)
+  true
+}
+
+// A stick that's held down goes on prodding, which keeps its hole open.
+pub fn Stick.take_moves(edit self) -> List<Move> {
+  // It never pokes the margin, and always pokes while it's held down on the map.
+  claim every move in result {
+    if move is :prod(prod) { @map.has(prod.at) }
+  }
+
+  claim if @pressed_by is not none and @map.has(@tip) { result.any(move => move is :prod(_)) }
+
+  if @pressed_by is not none and not @moves.any(move => move is :prod(_)) { @prod(@tip) }
+  replace(edit @moves, [])
 }
 
 // A new press that's still in the margin counts as none, so that a gob goes on setting.

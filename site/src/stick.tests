@@ -2,7 +2,11 @@ import shading { vec2 }
 
 const map = Grid { columns: 61, rows: 61 }
 
-fn points(edit stick: Stick) -> List<Vec2> { stick.take_prods().map(prod => prod.at) }
+fn prods_of(edit stick: Stick) -> List<Prod> {
+  stick.take_moves().map(move => if move is :prod(prod) { prod } else { panic("it only prodded") })
+}
+
+fn points(edit stick: Stick) -> List<Vec2> { prods_of(edit stick).map(prod => prod.at) }
 
 test "a click that's over between two frames prods once" {
   var stick = Stick(map, vec2(0, 0))
@@ -87,7 +91,7 @@ test "two clicks between two frames can be told apart, and a drag is all one pre
   stick.release(:mouse)
   stick.press(:mouse)
   stick.move_to(:mouse, vec2(4, 0))
-  expect stick.take_prods().map(prod => prod.press.number) == [1, 2, 2, 2]
+  expect prods_of(edit stick).map(prod => prod.press.number) == [1, 2, 2, 2]
 }
 
 test "a press scoops if it began that way, and is held from reaching the map until it lifts" {
@@ -97,11 +101,25 @@ test "a press scoops if it began that way, and is held from reaching the map unt
   stick.press(:keyboard, scoops: false)
   stick.move_to(:mouse, vec2(5, 5))
   expect stick.hold() == :on_map(vec2(5, 5))
-  expect stick.take_prods().map(prod => prod.press.scoops) == [true, true, true]
+  expect prods_of(edit stick).map(prod => prod.press.scoops) == [true, true, true]
   stick.move_to(:mouse, vec2(5, -3))
   expect stick.hold() == :in_margin
   stick.release(:mouse)
   expect stick.hold() == :lifted
+}
+
+test "Another waits its turn between presses, and can't be asked for under one, even in the margin" {
+  var stick = Stick(map, vec2(5, 5))
+  stick.press(:mouse)
+  expect not stick.ask_for_another()
+  stick.release(:mouse)
+  expect stick.ask_for_another()
+  stick.press(:keyboard)
+  expect stick.take_moves() is [:prod(_), :another, :prod(_)]
+
+  stick = Stick(map, vec2(5, -3))
+  stick.press(:finger(1))
+  expect not stick.ask_for_another() and stick.take_moves().is_empty()
 }
 
 test "a strand thins and parts in about a second, or as soon as it's stretched too far" {
