@@ -62,6 +62,17 @@ h1 {
   font-weight: 600;
 }
 
+/* The rest of the header lets presses through to the map. */
+.another {
+  display: flex;
+  width: fit-content;
+  margin-top: 0.4rem;
+  border: 1px solid;
+  color: #ffc978;
+  pointer-events: auto;
+  text-shadow: none;
+}
+
 .legend {
   display: flex;
   gap: 1rem;

@@ -24,6 +24,7 @@ view Page() {
     if key.repeat { return }
     match shortcut {
       :scoop => session.toggle_scoop()
+      :another => session.ask_for_another()
       :xray => session.toggle_xray()
       :pause => session.toggle_pause()
       :sound => audio.toggle()
@@ -39,12 +40,33 @@ view Page() {
         <p role="status">{session.remark.shown()}</p>
         if session.shows_xray { <Legend/> }
         if session.figures.gob_text() is some(words) { <div class="gob">{words}</div> }
+        if session.offers_another { <Another/> }
       </header>
     </section>
     <Dashboard on.help={@shows_guide = true}/>
     if @shows_guide { <Guide on.close={@shows_guide = false}/> }
     <tooltips.Tooltips/>
   </main>
+}
+
+view Another() {
+  var was_pressed = false
+
+  <button
+    class="another"
+    aria-keyshortcuts="A"
+    on.pointerdown={@was_pressed = true}
+    on.click={
+      // A finger that drops a gob just here finds the button under it as it lifts, and clicks it.
+      if (event.touch or event.pen) and not @was_pressed { return }
+      session.ask_for_another()
+
+      // The button is about to go, and it's the lava that Space drops the twin on.
+      Window.focus("lava")
+    }
+  >
+    "Another"
+  </button>
 }
 
 view Legend() {

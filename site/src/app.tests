@@ -192,6 +192,7 @@ test "the guide opens and closes, and the keys that it lists work" {
   tab.click("Field guide")
   expect tab.is_visible("A field guide")
   expect tab.is_visible("Build with gobs") and tab.is_visible("Scoop on or off")
+  expect tab.is_visible("Press Another") and tab.is_visible("Another gob like the last")
   tab.click("Back to the lava")
   expect not tab.is_visible("A field guide")
   for key in ["x", "p", "s"] { tab.press(key) }
@@ -223,7 +224,9 @@ test "a key that's held acts once, however often it repeats" {
   tab.focus(canvas)
 
   // The guide takes the keys once it's open. Space comes last, so that it has a pause to end.
-  keys = help.commands.filter(command => command.id != :help).map(command => Text(command.keys))
+  // A needs a drop first, so it has a test of its own.
+  commands = help.commands.filter(command => command.id is not :help | :another)
+  keys = commands.map(command => Text(command.keys))
   for key in keys + ["space"] {
     before = switches(tab)
     tab.key_down(key)
@@ -1058,4 +1061,167 @@ test "a stick that's dragged into lava during a pause lifts nothing until Play" 
   tab.press("p")
   wait(2s)
   expect gob(tab) == "180,000 on the stick, 0% set" and remark(tab) == remarks.scooped
+}
+
+fn drop_gob(tab: BrowserTab) { poke(tab, 400, 130) }
+
+fn gob_units(tab: BrowserTab) -> Text { gob(tab).cut(' ').0 }
+
+// It does nothing if it neither ends a pause nor leaves anything to happen after Play.
+fn expect_a_to_do_nothing(tab: BrowserTab) {
+  before = (gob_units(tab), remark(tab))
+  tab.press("p")
+  tab.press("a")
+  expect tab.is_visible("Play")
+  tab.press("p")
+  tab.press("a")
+  wait(600ms)
+  expect (gob_units(tab), remark(tab)) == before
+}
+
+test "Another shows from the first drop until New slope, and A does nothing without it" {
+  set_time_limit(5m)
+  tab = open_page(1280, 760)
+  expect_a_to_do_nothing(tab)
+  expect not tab.is_visible("Another")
+  lift_gob(tab)
+  expect_a_to_do_nothing(tab)
+  expect not tab.is_visible("Another")
+  units_at = tab.bounding_box(css(".gob"))
+
+  drop_gob(tab)
+  button = tab.bounding_box("Another")
+  expect (button.x, button.y) == (units_at.x, units_at.y)
+  tab.click("New slope")
+  expect not tab.is_visible("Another")
+  wait(1s)
+  expect_a_to_do_nothing(tab)
+  expect not tab.is_visible("Another") and gob(tab) == ""
+}
+
+test "with Scoop off, A gives a black gob's twin and the scooping sound, once however it repeats"
+    with Speaker = Listener {} {
+  set_time_limit(5m)
+  tab = open_page(1280, 760)
+  lift_gob(tab)
+  wait(5400ms)
+  drop_gob(tab)
+  tab.press("g")
+  tab.press("s")
+  tab.key_down("a")
+  wait(600ms)
+  expect gob(tab) == "180,000 on the stick, 100% set" and adds_up(tab)
+  expect remark(tab) == "Here's another. Press to drop it." and not tab.is_visible("Another")
+
+  poke(tab, 420, 130)
+  tab.key_repeat("a")
+  wait(600ms)
+  expect gob(tab) == "" and remark(tab).starts_with("Thunk!") and tab.is_visible("Another")
+  expect sounds().count(sound => sound == :slurp) == 1
+}
+
+test "two clicks and A twice, all before the page has heard of a gob, give one twin with no strand" {
+  set_time_limit(5m)
+  tab = open_page(1280, 760)
+  tab.set_frame_rate(30)
+  tab.press("g")
+  wait(400ms)
+  (x, y) = (pool(tab).0, pool(tab).1 - 95.0)
+  for spot in [pool(tab), (400.0, 130.0)] {
+    tab.point_at(canvas, spot.0, spot.1)
+    tab.pointer_down()
+    tab.pointer_up()
+  }
+
+  tab.point_at(canvas, x, y)
+  tab.press("a")
+  tab.press("a")
+  expect becomes_true(1s, () => gob(tab) != "")
+  expect gob(tab) == "60,000 on the stick, 0% set" and remark(tab) == remarks.twinned
+  wait(100ms)
+
+  // The stick's shaft slants away to the right of where a strand would hang.
+  expect greens(tab, square((x, y + 25.0), 6, 1)).all(green => green < 100)
+}
+
+test "A does nothing under the press that drops, and a click on Another ends a pause" {
+  set_time_limit(5m)
+  tab = open_page(1280, 760)
+  lift_gob(tab)
+  tab.point_at(canvas, 400, 130)
+  tab.pointer_down()
+  wait(600ms)
+  expect_a_to_do_nothing(tab)
+  tab.pointer_up()
+  wait(600ms)
+  expect gob(tab) == ""
+
+  tab.click("Pause")
+  tab.click("Another")
+  wait(600ms)
+  expect tab.is_visible("Pause") and gob(tab).starts_with("180,000 on the stick")
+  expect remark(tab) == remarks.twinned
+
+  // The lava has the focus, and the keyboard can press the button too.
+  tab.press("space")
+  wait(600ms)
+  expect gob(tab) == "" and remark(tab).starts_with("Splat!")
+  tab.press("tab")
+  tab.press("space")
+  wait(600ms)
+  expect gob(tab).starts_with("180,000 on the stick") and tab.is_focused(canvas)
+}
+
+test "on the narrowest phone, Another is clear of all else, and a tap on it doesn't reach the map" {
+  set_time_limit(5m)
+  tab = open_page(300, 600)
+  tab.tap("Scoop")
+  tab.tap("See under the crust")
+  tab.finger_down(canvas, pool(tab).0, pool(tab).1)
+  wait(2s)
+  tab.finger_up()
+  tap_map(tab, 40, 200)
+
+  (button, stage) = (tab.bounding_box("Another"), tab.bounding_box(canvas))
+  expect button.x >= 0 and button.x + button.width <= 300 and button.height >= 24
+  expect button.y >= 0 and button.y + button.height <= stage.height
+  others = tab.bounding_boxes(css("h1, header p, .legend, .dashboard"))
+  expect others.size == 4 and not others.any(other => other.overlaps(button))
+
+  tab.tap("Another")
+  wait(600ms)
+  expect gob(tab).starts_with("180,000 on the stick") and remark(tab) == remarks.twinned
+
+  // The button comes back under this finger, which mustn't count as a tap on it.
+  tap_map(tab, button.x + button.width / 2.0, button.y + button.height / 2.0)
+  expect gob(tab) == "" and tab.is_visible("Another") and remark(tab).starts_with("Splash!")
+}
+
+fn tap_map(tab: BrowserTab, x: F64, y: F64) {
+  tab.finger_down(canvas, x, y)
+  wait(400ms)
+  tab.finger_up()
+  wait(600ms)
+}
+
+test "with too little lava at its source, Another says so, and makes no twin and no sound"
+    with Speaker = Listener {} {
+  set_time_limit(5m)
+  tab = open_page()
+  tab.press("g")
+
+  // The flow is too thin at its edge to give a full gob, so the pool makes up the rest.
+  tab.point_at(canvas, crust_x, 40)
+  tab.pointer_down()
+  tab.point_at(canvas, crust_x, middle(tab))
+  tab.point_at(canvas, pool(tab).0, pool(tab).1)
+  wait(2s)
+  expect gob(tab) == "180,000 on the stick, 0% set"
+  tab.pointer_up()
+  poke(tab, 730, 100)
+  tab.press("s")
+  tab.press("a")
+  wait(600ms)
+  expect gob(tab) == "" and remark(tab) == remarks.too_little_lava and tab.is_visible("Another")
+  expect sounds().has(:rumble) and not sounds().has(:slurp) and adds_up(tab)
 }

@@ -83,6 +83,8 @@ pub fn land(heap: Heap) {
   }
 }
 
+pub fn twin() { audio.play(:slurp) }
+
 pub fn burn(tip: Vec2, heat: F32, seconds: F32) {
   @sky.release(:flame, tip, max(heat - 0.3, 0) * seconds * 90)
   @sky.release(:smoke, tip, min(heat, 0.3) * seconds * 50)

@@ -2,10 +2,11 @@
 import widgets/dialog
 import widgets/shortcuts { Command }
 
-pub type Shortcut = scoop | xray | pause | sound | help
+pub type Shortcut = scoop | another | xray | pause | sound | help
 
 pub const commands: List<Command<Shortcut>> = [
   Command { id: :scoop, label: "Scoop on or off", keys: "g" },
+  Command { id: :another, label: "Another gob like the last", keys: "a" },
   Command { id: :xray, label: "See under the crust", keys: "x" },
   Command { id: :pause, label: "Pause or play", keys: "p" },
   Command { id: :sound, label: "Sound on or off", keys: "s" },
@@ -43,6 +44,10 @@ pub view Guide(on.close) {
       <li>
         <strong>"Drop it hot"</strong> " for a splat, which sets ferns alight as a flow does. "
         "Drop it black for a lump, and a row of those turns a flow aside."
+      </li>
+      <li>
+        <strong>"Press Another"</strong> " for a twin of the last gob that you dropped, set just "
+        "as far. It comes from where you scooped that one, while there's enough lava there."
       </li>
       <li>
         <strong>"Drop it just off the beach"</strong> " for an island. Further out, it sinks."

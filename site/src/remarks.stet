@@ -11,6 +11,9 @@ pub const first_land = "It has reached the sea, and is building new land."
 pub const all_set = "It has all set. Open the vent to send a new flow across it."
 pub const revived = "Here it comes again."
 pub const scooped = "You've got a gob! Hold for more, then let go and press again to drop it."
+pub const twinned = "Here's another. Press to drop it."
+pub const too_little_lava =
+  "There's too little lava where that gob came from. Wait for more, or scoop a new one."
 
 // These stay until another replaces them, and any other remark goes when its time is up.
 const lasting: List<Text> = [loading, not_loaded, welcome, all_set]

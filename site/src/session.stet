@@ -21,6 +21,7 @@ const most_ticks_per_frame = 6
 pub var stage = vec2(0, 0)
 pub var layout = grid_for(vec2(0, 0))
 pub var figures = Readings {}
+pub var offers_another = false
 pub var poker = Stick(@layout, vec2(0, 0))
 pub var remark = Remark(remarks.loading)
 pub var vent = Vent.steady
@@ -67,6 +68,12 @@ pub fn press_stick(hand: Hand) {
 }
 
 pub fn release_stick(hand: Hand) { @poker.release(hand) }
+
+pub fn ask_for_another() {
+  // In play the worker may be a drop ahead of the page, so it's asked even if there's no offer yet.
+  if @is_paused and not @offers_another { return }
+  if @poker.ask_for_another() { @is_paused = false }
+}
 
 pub fn pass_time(seconds: F32) {
   if @is_paused { return }
@@ -119,6 +126,7 @@ fn begin_on(map: Grid) {
   @layout = map
   film.clear()
   @figures = Readings {}
+  @offers_another = false
   @poker = Stick(map, vec2(F32(map.columns), F32(map.rows)) * 0.56)
   @remark = Remark(remarks.loading)
   effects.clear()
@@ -134,6 +142,7 @@ fn show(frame: Frame) {
     news = remarks.about_change(@figures, frame.readings)
     say(news)
     @figures = frame.readings
+    @offers_another = frame.offers_another
     @poker.carry(frame.readings.gob)
   }
 
@@ -146,7 +155,14 @@ fn show(frame: Frame) {
         // If the sea has just set the last of the lava, that's the bigger news.
         say(news else remarks.about_heap(heap))
       }
-      :twin | :too_little_lava | :nothing => {}
+      :twin => {
+        // The last gob's strand may not have parted yet.
+        @poker.cut_strand()
+        effects.twin()
+        say(news else remarks.twinned)
+      }
+      :too_little_lava => say(news else remarks.too_little_lava)
+      :nothing => {}
     }
   }
 }

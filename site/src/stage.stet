@@ -15,6 +15,7 @@ const key_step: F32 = 14
 
 pub view Stage() {
   <canvas
+    id="lava"
     role="application"
     aria-label="The lava flow. The arrow keys move the stick, and Space pokes, scoops and drops."
     tabindex="0"

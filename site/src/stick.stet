@@ -147,6 +147,8 @@ pub fn Stick.carry(edit self, gob: Gob) { @gob = gob }
 
 pub fn Stick.pull_strand(edit self, root: Vec2) { @strand = Strand { root } }
 
+pub fn Stick.cut_strand(edit self) { @strand = none }
+
 pub fn Stick.pass_time(edit self, seconds: F32) {
   if not @has_landed { @lift = mix(1, @lift, exp(-seconds * 9)) }
   @charring = min(@charring + @heat * seconds / 30, 1)
