@@ -1225,3 +1225,24 @@ test "with too little lava at its source, Another says so, and makes no twin and
   expect gob(tab) == "" and remark(tab) == remarks.too_little_lava and tab.is_visible("Another")
   expect sounds().has(:rumble) and not sounds().has(:slurp) and adds_up(tab)
 }
+
+// How many points on two lines through a spot are darker than the rock on both sides of them.
+fn grooves(tab: BrowserTab, x: F64, y: F64) -> Int {
+  [(1.0, 0.0), (0.0, 1.0)].sum(((right, down)) => {
+    line = List.filled_by(50, i => F64(i - 25))
+    blues = line.map(away => tab.color_at(canvas, x + right * away, y + down * away).b)
+    List.filled_by(44, i => min(blues[i], blues[i + 6]) - blues[i + 3]).count(depth => depth > 10)
+  })
+}
+
+test "a splat sets into wrinkled rock" {
+  set_time_limit(10m)
+  tab = open_page(1280, 760)
+  lift_gob(tab)
+  wait(600ms)
+  poke(tab, 200, 620)
+  tab.point_at(canvas, 1200, 600)
+  wait(1m)
+  expect square((202.0, 620.0), 5, 8).all(point => is_rock(tab, point.0, point.1))
+  expect grooves(tab, 202, 620) >= 6
+}

@@ -12,6 +12,7 @@ pub const all_set = "It has all set. Open the vent to send a new flow across it.
 pub const revived = "Here it comes again."
 pub const scooped = "You've got a gob! Hold for more, then let go and press again to drop it."
 pub const twinned = "Here's another. Press to drop it."
+
 pub const too_little_lava =
   "There's too little lava where that gob came from. Wait for more, or scoop a new one."
 

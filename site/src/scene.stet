@@ -140,7 +140,7 @@ export fn Scene.advance(edit self, orders: Orders) -> Frame {
   })
 
   for deed in deeds {
-    if deed is :drop(heap) { @painter.add_heap(grid, heap) }
+    if deed is :drop(heap) { @painter.add_heap(@eruption.field, heap) }
   }
 
   var breakouts = List<Vec2>(), steam = List<Vec2>()

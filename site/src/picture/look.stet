@@ -3,6 +3,7 @@ import shading { Vec2, log2, saturate, smoothstep, vec2 }
 
 import /site/src/lava/crust { pressure, strength }
 import /site/src/lava/field { Field }
+import /site/src/lava/skin { Patch }
 
 // Ropes are drawn about this many cells apart.
 const rope_spacing: F32 = 1.7
@@ -30,10 +31,10 @@ pub data Look {
 
 pub Look is vector
 
-pub fn look_at(field: Field, heights: [F32], cell: Int) -> Look {
+pub fn look_at(field: Field, skin: [Patch], heights: [F32], cell: Int) -> Look {
   grid = field.terrain.grid
-  patch = field.skin[cell]
-  aging = gradient(grid.columns, cell, other => field.skin[other].formed_at)
+  patch = skin[cell]
+  aging = gradient(grid.columns, cell, other => skin[other].formed_at)
   seconds_per_cell = max(aging.length(), 0.02)
   Look {
     warmth: patch.warmth,

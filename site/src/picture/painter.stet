@@ -11,9 +11,9 @@ import ./pahoehoe
 import ./relief { Relief }
 import ./sea { surf_depth, under_water, wave_height }
 import ./setting { Setting, settings_of }
+import ./splats { Splat, wrinkled_skin }
 import ./texture { Texture }
 import /site/src/lava/field { Field }
-import /site/src/lava/grid { Grid }
 import /site/src/lava/heap { Heap }
 import /site/src/lava/terrain { Terrain }
 
@@ -32,6 +32,8 @@ pub type Painter {
   // The map with no glow or water. Lava is painted into it too, and stays there when it has set.
   ground: Image,
   ferns: Ferns,
+  // Those that have yet to set.
+  splats: List<Splat> = [],
   looks: List<Look>,
   // Whether each square showed just the ground when it was last painted.
   is_plain: List<Bool>,
@@ -62,11 +64,16 @@ pub fn Painter.new(terrain: Terrain, seed: u32) -> Painter {
 pub fn Painter.follow(edit self, field: Field) { @relief.follow(field) }
 
 // Rock usually gets into the picture while it's molten, but a gob may have set before it lands.
-pub fn Painter.add_heap(edit self, grid: Grid, heap: Heap) {
+pub fn Painter.add_heap(edit self, field: Field, heap: Heap) {
+  grid = field.terrain.grid
   paint_lump(edit @ground, heap, @clouds, @plates)
   @relief.add_heap(grid, heap.at)
   @urgent += grid.cells_near(heap.at, lump_reach)
-  if heap.molten() == 0 { @ferns.bury(grid.cells_near(heap.at, lump_radius(heap))) }
+  if heap.molten() == 0 {
+    @ferns.bury(grid.cells_near(heap.at, lump_radius(heap)))
+  } else {
+    @splats.push(Splat(field, heap.at))
+  }
 }
 
 // Returns where the ferns are that lava has reached since this was last called.
@@ -81,9 +88,11 @@ pub fn Painter.paint(edit self, field: Field, turns: Int) {
   @turn += turns
   settings = settings_of(field)
   heights = @relief.heights(field)
+  @splats.retain(splat => not splat.has_set(field))
+  skin = wrinkled_skin(field, @splats, @clouds)
   for cell, here in settings {
     if here.has_lava() {
-      @looks[cell] = look_at(field, heights, grid.cell_at(grid.point_of(cell)))
+      @looks[cell] = look_at(field, skin, heights, grid.cell_at(grid.point_of(cell)))
       if @relief.is_heaped[cell] { @looks[cell].slope += slope_over_heap(field, cell) }
     }
   }

@@ -1,6 +1,9 @@
 import shading { Vec2 }
 
 import ./ferns { Fern }
+import /site/src/lava/eruption { Eruption }
+import /site/src/lava/gob { Gob }
+import /site/src/lava/grid { Grid }
 import /site/src/lava/heap { land }
 import /site/src/lava/samples { add_lava, plain, plot, ramp }
 
@@ -92,7 +95,8 @@ fn drop_set_gob(edit field: Field, edit painter: Painter, at: Vec2) {
   field.rock.erupt(0, 180_000)
   field.rock.scoop([0], 180_000)
   field.rock.age_gob(150)
-  painter.add_heap(plot, land(edit field, at))
+  heap = land(edit field, at)
+  painter.add_heap(field, heap)
   painter.paint(field, 1)
 }
 
@@ -118,6 +122,50 @@ test "a heap that sinks doesn't show, and one at the map's corner does" {
   expect [0, 1].all(
     step => shade_at(on_land, step, step).blue > shade_at(on_land, step, step).green
   )
+}
+
+// How many pixels within four cells are in a groove, which is darker than the rock on both sides.
+fn grooves_near(painter: Painter, at: Vec2) -> Int {
+  var count = 0
+  center = at * F32(pixels_per_cell)
+  (left, top) = (center.x.to_int_clamped() - 20, center.y.to_int_clamped() - 20)
+  for y in top..top + 40 {
+    for x in left..left + 40 {
+      blue = (y * painter.ground.width + x) * 4 + 2
+      steps = [3 * 4, 3 * 4 * painter.ground.width]
+      depths = steps.map(step => {
+        Int(min(painter.pixels[blue - step], painter.pixels[blue + step])) - painter.pixels[blue]
+      })
+
+      if depths.any(depth => depth > 10) { count += 1 }
+    }
+  }
+
+  count
+}
+
+test "splats set wrinkled, even side by side and a moment apart, and are then forgotten" {
+  set_time_limit(3m)
+  (map, spots) = (Grid { columns: 40, rows: 24 }, [vec2(13, 12), vec2(26, 12)])
+  terrain = Terrain { grid: map, bed: List.filled(map.size(), 50_000), vent: 41 }
+  var eruption = Eruption(terrain), painter = Painter(terrain, 1)
+  for tick in 0..60 * 30 {
+    if tick == 300 or tick == 324 {
+      _ = eruption.tick(180_000)
+      expect eruption.twin(Gob { units: 180_000 }, map.point_of(terrain.vent))
+      heap = eruption.drop(spots[if tick == 300 { 0 } else { 1 }])
+      painter.add_heap(eruption.field, heap)
+    }
+
+    _ = eruption.tick(0)
+    painter.follow(eruption.field)
+    if tick % 30 == 0 { painter.paint_all(eruption.field) }
+  }
+
+  expect eruption.field.rock.all_molten() == 0 and painter.splats.is_empty()
+
+  // A smooth splat has about 35, from its cracks.
+  expect spots.all(spot => grooves_near(painter, spot) > 200)
 }
 
 fn fern_at(root: Vec2) -> Fern { Fern { root, cells: plot.cells_near(root, 2) } }
