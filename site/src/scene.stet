@@ -111,10 +111,9 @@ export fn Scene.advance(edit self, orders: Orders) -> Frame {
   claim if orders.moves.all(move => move is :prod(_)) { Eruption.twin never called }
 
   // There's no gob until a press begins with Scoop on, or Another is asked for after a drop.
-  claim if old @eruption.field.rock.gob.is_empty() and orders.moves.all(move => match move {
-    :prod(prod) => not prod.press.scoops
-    :another => old @grip.original is none
-  }) {
+  spec stays_empty = old @eruption.field.rock.gob.is_empty()
+    and not asks_for_gob(orders.moves, old @grip.original is not none)
+  claim if stays_empty {
     @eruption.field.rock.gob.is_empty()
       and Eruption.scoop never called
       and Eruption.drop never called
@@ -133,11 +132,15 @@ export fn Scene.advance(edit self, orders: Orders) -> Frame {
   claim identical(result.vent_at, map.point_of(@eruption.field.terrain.vent))
 
   grid = @eruption.field.terrain.grid
-  deeds = orders.moves.map(move => {
+  var deeds = List<Deed>()
+  for move in orders.moves {
     invariant units_set(@eruption.field.rock) >= units_set(old @eruption.field.rock)
+    invariant if stays_empty {
+      @eruption.field.rock.gob.is_empty() and @grip.original == old @grip.original
+    }
 
-    @grip.make(edit @eruption, move)
-  })
+    deeds.push(@grip.make(edit @eruption, move))
+  }
 
   for deed in deeds {
     if deed is :drop(heap) { @painter.add_heap(@eruption.field, heap) }
@@ -146,6 +149,7 @@ export fn Scene.advance(edit self, orders: Orders) -> Frame {
   var breakouts = List<Vec2>(), steam = List<Vec2>()
   for _ in 0..orders.ticks {
     invariant units_set(@eruption.field.rock) >= units_set(old @eruption.field.rock)
+    invariant if stays_empty { @eruption.field.rock.gob.is_empty() }
 
     report = @tick(orders.vent)
     @grip.tick(edit @eruption, orders.hold)
@@ -169,6 +173,12 @@ export fn Scene.advance(edit self, orders: Orders) -> Frame {
     breakouts,
     steam,
     lit_ferns,
+  }
+}
+
+spec fn asks_for_gob(moves: [Move], has_dropped: Bool) -> Bool {
+  any move in moves {
+    if move is :prod(prod) { prod.press.scoops } else { has_dropped }
   }
 }
 
