@@ -3,7 +3,8 @@
 A lava flow creeps from a cinder cone down to the sea, and you have a stick. The lava's skin rides
 along, wrinkles into ropes where the front slows, and hardens. Pressure builds behind that crust
 until a weak spot, or your stick, lets out a new toe. At the shore it sets in bursts of steam, and
-leaves land for later flows to cross. You can also pull up a gob, and build with it.
+leaves land for later flows to cross. You can also pull up a gob, build with it, and ask for
+another just like it.
 
 Run `stet run --watch`, and open the address that it prints. Stet's pages are experimental, and
 this one has been tried only in Chromium.
@@ -69,7 +70,7 @@ this one has been tried only in Chromium.
 - **It ends a pause,** even if the lava then turns out to be too little. During a pause it works
   only if its button is showing.
 - **Pressing the button never pokes the map under it,** and moves the focus to the lava, so that
-  Space drops the twin.
+  Space drops the twin. A finger that drops a gob where the button then appears doesn't press it.
 
 ## Limits
 
@@ -79,11 +80,13 @@ this one has been tried only in Chromium.
   its skin stops cooling, and can warm the next flow that arrives.
 - **The picture keeps rock wherever lava has lain,** so ground that's scooped clean still looks
   covered. A fern that has burned stays green wherever the lava doesn't cover it.
+- **Another goes as soon as there's a twin,** so the second half of a double click lands on the map,
+  and drops the twin there.
 
 ## The rules, and what's proved
 
-These are proved for every poke, scoop, drop and tick. There are 30 ticks in a second. A proof says
-nothing about a call that panics, and the code isn't proved never to panic.
+These are proved for every poke, scoop, twin, drop and tick. There are 30 ticks in a second. A proof
+says nothing about a call that panics, and the code isn't proved never to panic.
 
 1. **Molten and solid rock together always equal the whole units that have left the vent.** No cell
    ever holds less than nothing, a tick adds exactly the vent's supply, at the vent, and a poke adds
@@ -106,11 +109,11 @@ nothing about a call that panics, and the code isn't proved never to panic.
    there are open holes in reach, it renews the nearest.
    - Only tested: that every cell in reach is looked at, where a new hole goes among them, and what
      a miss is said to have hit.
-5. **A frame does what the page asked for, and reports it truly.** It carries out every poke and
-   drop that it was given, in order, and then runs just the ticks that were asked for, at the vent's
-   setting. It reports what each poke hit, each drop, and each breakout at its own cell. Given a
-   frame, the page asks for sparks, steam and a fern's fire at each place that it reports, and it
-   draws all that's in the air.
+5. **A frame does what the page asked for, and reports it truly.** It carries out every poke, drop
+   and Another that it was given, in order, and then runs just the ticks that were asked for, at the
+   vent's setting. It reports what each poke hit, each drop, what came of each Another, and each
+   breakout at its own cell. Given a frame, the page asks for sparks, steam and a fern's fire at
+   each place that it reports, and it draws all that's in the air.
    - Only tested: turning a cell into a point on the map or the screen, where steam is reported,
      that the sparks and steam are then made, where and how each is drawn, and the loop that passes
      pokes to the worker and shows the frames that come back.
@@ -122,7 +125,7 @@ nothing about a call that panics, and the code isn't proved never to panic.
    sent to the speaker. One that had already begun is left to die away.
    - Only tested: which sounds are asked for, and that the buttons turn the sound off and pause.
      No check covers the Web Audio code behind the speaker, beyond that it runs.
-8. **The stick lifts only molten rock, and only if Scoop was on.** A scoop in lava takes exactly
+8. **A press lifts only molten rock, and only if Scoop was on.** A scoop in lava takes exactly
    60,000 units onto an empty stick, or 4,000 more up to 180,000, or else all that's in reach. It
    comes from within 3.4 cells, and the three figures don't change. A press scoops once as it first
    finds lava, and then at most once in a tick. Once the stick has lifted, each tick sets the gob by
@@ -136,18 +139,28 @@ nothing about a call that panics, and the code isn't proved never to panic.
    where no molten rock lands.
    - Only tested: the heap's shape, that it stays inside the walls, what counts as the sea, the
      land that it makes and the news that waits, and that a row of heaps turns a flow.
+10. **A twin has exactly the units of the last gob that was dropped, and has set just as far.** It's
+    all taken from molten rock within 3.4 cells of where the last press that lifted a gob first
+    found lava. No other cell, no skin and no hole changes, and nor does Units erupted. Another
+    gives an empty stick a twin whenever there has been a drop and there's that much lava there, and
+    otherwise changes nothing. There's no twin unless one is asked for, and a stick that's pressed
+    down can't ask.
+    - Only tested: that every cell in reach is counted and thinned evenly, when the button shows,
+      its key, sound and remarks, that it ends a pause and pokes nothing, that no strand trails, and
+      that New slope forgets the last gob.
 
 These are only tested too: that an eruption with nothing scooped goes just as it did before there
-were gobs, that lava runs downhill and along tubes and stays off the map's edge, that skin is
-carried along and crumples where it slows, that a poke lets out a lobe and a drag cuts a gash, that
-lava sets when it's left alone, that the sea sets it and raises steam, the count of new land, the
+were gobs, that one without Another goes just as it did before there were twins, that a splat sets
+wrinkled, that lava runs downhill and along tubes and stays off the map's edge, that skin is carried
+along and crumples where it slows, that a poke lets out a lobe and a drag cuts a gash, that lava
+sets when it's left alone, that the sea sets it and raises steam, the count of new land, the
 pressure gauge, the picture, which ferns burn, the controls, how long a remark stays, and that a
 pause or a resize leaves the lava alone. No test looks at a toe's rounded shape, and the tests only
 signal a menu, without opening a real one. They check which sounds start, but nobody has listened to
 them.
 
-It's a toy, with numbers chosen by eye. Sparks, steam and burning ferns are for show, and carry no
-rock.
+It's a toy, with numbers chosen by eye. Sparks, steam, burning ferns and a splat's wrinkles are for
+show, and carry no rock.
 
 ## The code
 
@@ -155,8 +168,8 @@ rock.
 |-|-|
 | `lava/` | The rules. Start with `rock.stet`, `crust.stet` and `eruption.stet` |
 | `lava/rules.tests` | Watches whole eruptions, and checks the map after every tick |
-| `grip.stet` | Decides whether each press pokes, scoops or drops |
-| `building.tests` | Builds splats, walls and islands on a full-sized map |
+| `grip.stet` | Decides whether each press pokes, scoops or drops, and what Another gives |
+| `building.tests` | Builds splats, walls, islands and twins on a full-sized map |
 | `picture/` | Paints the map, pixel by pixel |
 | `scene.stet` | Runs all that as Wasm in a worker, at up to 30 frames a second |
 | `session.stet` | The page's state and its main loop |
