@@ -65,6 +65,7 @@ pub fn Grid.cells_near(self, center: Vec2, radius: F32) -> List<Int> {
   last = @cell_at(center + vec2(radius, radius))
   var cells = List<Int>()
   for row in first / @columns..=last / @columns {
+    // The cells that are already listed are all in earlier rows.
     invariant is_ascending(cells) and every cell in cells { cell < row * @columns }
 
     for column in first % @columns..=last % @columns {
