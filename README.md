@@ -85,79 +85,80 @@ this one has been tried only in Chromium.
 
 ## The rules, and what's proved
 
-These are proved for every poke, scoop, twin, drop and tick. There are 30 ticks in a second. A proof
-says nothing about a call that panics, and the code isn't proved never to panic.
+The ten rules below are proved for every poke, scoop, twin, drop and tick, apart from what's marked
+as only tested. There are 30 ticks in a second. They share three gaps:
 
-1. **Molten and solid rock together always equal the whole units that have left the vent.** No cell
-   ever holds less than nothing, a tick adds exactly the vent's supply, at the vent, and a poke adds
-   and removes none. Lava is poured only between cells that touch. The three figures that are handed
-   to the page are the totals of the rock as it then lies, on the map and on the stick.
-2. **An unprompted breakout happens where pressure most exceeds the crust's strength.** The crust is
-   tested every 18 ticks. It then breaks at that spot, or nowhere if it holds everywhere. Holes come
-   only from breakouts, the stick and an open vent's mouth, and each stays until its time is up.
-   Away from them, a cold crust warms only beside warm skin, and dry ground is covered only beside
-   skin that isn't a crust. That skin needn't be on lava (see Limits). A gob that's
-   dropped is the one exception (see rule 9).
-   - Only tested: the formulas for pressure, for strength and for what counts as crust, the crust's
-     weak spots, the figure of 18, a hole's size and time, and that a hole really does turn crust
-     into bare lava. So is the rule that no other skin, such as a crust that's still warm, gets
-     warmer than what was around it, that the skin's numbers are never NaN, and that lava doesn't
-     burst again and again with nowhere to go.
-3. **Rock that has fully set never flows again.** No cell's solid rock ever decreases, the ground
-   under it never changes, and the stick opens holes only where there's molten rock.
-4. **A poke that finds lava opens one hole,** within the stick's reach, and closes no other. If
-   there are open holes in reach, it renews the nearest.
-   - Only tested: that every cell in reach is looked at, where a new hole goes among them, and what
-     a miss is said to have hit.
-5. **A frame does what the page asked for, and reports it truly.** It carries out every poke, drop
-   and Another that it was given, in order, and then runs just the ticks that were asked for, at the
-   vent's setting. It reports what each poke hit, each drop, what came of each Another, and each
-   breakout at its own cell. Given a frame, the page asks for sparks, steam and a fern's fire at
-   each place that it reports, and it draws all that's in the air.
-   - Only tested: turning a cell into a point on the map or the screen, where steam is reported,
-     that the sparks and steam are then made, where and how each is drawn, and the loop that passes
-     pokes to the worker and shows the frames that come back.
-6. **The stick never pokes the margin,** or drops a gob there. It has a point for the worker in
-   each frame while it's held on the map.
-   - Only tested: where the map ends, that the whole of it shows, that a poke lands under the tip,
-     and when the stick lifts.
-7. **No sound starts while the sound is off or the page is paused.** Any other that's asked for is
-   sent to the speaker. One that had already begun is left to die away.
-   - Only tested: which sounds are asked for, and that the buttons turn the sound off and pause.
-     No check covers the Web Audio code behind the speaker, beyond that it runs.
-8. **A press lifts only molten rock, and only if Scoop was on.** A scoop in lava takes exactly
-   60,000 units onto an empty stick, or 4,000 more up to 180,000, or else all that's in reach. It
-   comes from within 3.4 cells, and the three figures don't change. A press scoops once as it first
-   finds lava, and then at most once in a tick. Once the stick has lifted, each tick sets the gob by
-   a 150th, rounded down, and adds nothing. **The total that has set never falls,** whether it's on
-   the map or on the stick.
-   - Only tested: that every cell in reach is counted and thinned evenly, what the page tells the
-     worker about each press and when it lifts, and that a gob waits during a pause.
+- **The way from your hand to the lava, and back to the screen, is only tested.** The proofs cover
+  what the lava does with each request. They don't show that a click, a key or a button makes the
+  right request just once, or that the answer is shown, in the right place. That includes whether
+  Scoop is on, when the stick lifts, and that a pause stops the lava and the gob.
+- **Finding the cells in reach is partly tested.** It's proved that none is too far away. It's only
+  tested that none is missed, and that a scoop or a twin thins them evenly.
+- **The code isn't proved never to panic,** and a proof says nothing about a call that does.
+
+1. **Molten and solid rock together always equal the whole units that have left the vent.** The
+   three figures are the totals of the rock on the map and on the stick. A tick adds exactly the
+   vent's supply, at the vent, and a poke adds and removes none. Lava flows only between cells that
+   touch, and no cell ever holds less than nothing.
+2. **An unprompted breakout happens where pressure most exceeds the crust's strength.** At regular
+   times the crust breaks at that one spot, or nowhere if it holds everywhere. Holes come only from
+   breakouts, the stick and an open vent, and each stays until its time is up. Away from holes and
+   dropped gobs, a cold crust warms only beside warm skin, and lava takes new ground only beside
+   skin that's still soft. That skin may be on rock that has set (see Limits).
+   - Only tested: how pressure and strength are worked out, what counts as crust, its weak spots,
+     that it's tried every 18 ticks, a hole's size and time, and that a hole really bares the lava.
+     So is that no skin gets warmer than what was around it, that its numbers stay valid, and that
+     lava doesn't burst again and again with nowhere to go.
+3. **Rock that has fully set never flows again.** No cell ever loses solid rock, and the ground
+   under it never changes. The total that has set never falls, counting what's on the stick.
+4. **A poke that finds lava opens one hole,** in molten rock within the stick's reach, and closes no
+   other. If there are open holes in that lava, it renews the nearest.
+   - Only tested: how far the stick reaches, where in its reach a new hole goes, and what a miss is
+     said to have hit.
+5. **The lava does all that it's asked to, and reports it truly.** Each frame carries out its pokes,
+   drops and requests for Another in order, and then runs just the ticks that were asked for, at the
+   vent's setting. It reports what came of each request, and where each breakout was. The page asks
+   for sparks, steam or a fern's fire wherever one is reported, and draws all that's in the air.
+   - Only tested: where steam is reported, that sparks and steam are then made, and how they look.
+6. **The stick never pokes the margin,** or drops a gob there. While it's held down on the map, it
+   asks for a poke in every frame of play.
+   - Only tested: where the map ends, and that the whole of it shows.
+7. **No sound starts while the sound is off or the page is paused.** At any other time, asking for a
+   sound starts one.
+   - Only tested: that it's the right sound. Nothing checks how loud it is, or that it dies away.
+8. **A press lifts only molten rock, and only if Scoop was on.** It lifts 60,000 units when it first
+   finds lava, and 4,000 more in each later tick in lava, up to 180,000. If there's less within 3.4
+   cells, it takes what there is. Scooping changes none of the three figures. Once the stick has
+   lifted, the gob stops growing, and sets evenly over 150 ticks.
 9. **A gob lands with exactly the units that it had.** A new press drops it, and then does nothing
    more. Its set part lands as solid rock and its molten part as bare lava, or all of it as solid
-   rock if the tip is over the sea. No cell loses any rock, no hole opens, and no skin changes
-   where no molten rock lands.
+   rock if the tip is over the sea. The landing takes no rock from any cell, opens no hole, and
+   changes the skin only where molten rock lands.
    - Only tested: the heap's shape, that it stays inside the walls, what counts as the sea, the
-     land that it makes and the news that waits, and that a row of heaps turns a flow.
+     land that it makes, the news of reaching the sea, and that a row of heaps turns a flow.
+   - A gob that has wholly set should break no crust, but that's proved only for the moment of
+     landing. It can cause a breakout just afterward (see REVIEWS.md).
 10. **A twin has exactly the units of the last gob that was dropped, and has set just as far.** It's
-    all taken from molten rock within 3.4 cells of where the last press that lifted a gob first
-    found lava. No other cell, no skin and no hole changes, and nor does Units erupted. Another
-    gives an empty stick a twin whenever there has been a drop and there's that much lava there, and
-    otherwise changes nothing. There's no twin unless one is asked for, and a stick that's pressed
-    down can't ask.
-    - Only tested: that every cell in reach is counted and thinned evenly, when the button shows,
-      its key, sound and remarks, that it ends a pause and pokes nothing, that no strand trails, and
-      that New slope forgets the last gob.
+    all taken from molten rock within 3.4 cells of where the original first found lava. No other
+    cell, no skin and no hole changes, and nor does Units erupted. After a drop, Another gives an
+    empty stick a twin if there's that much lava there, and otherwise takes nothing. There's no twin
+    unless one is asked for, and a stick that's pressed down can't ask.
+    - Only tested: when the button shows, its sound and remarks, that it ends a pause and pokes
+      nothing, that no strand trails, and that New slope forgets the last gob.
+    - Nothing promises that there will be enough lava. Away from the vent, there seldom is for a
+      full gob, however long you wait.
 
-These are only tested too: that an eruption with nothing scooped goes just as it did before there
-were gobs, that one without Another goes just as it did before there were twins, that a splat sets
-wrinkled, that lava runs downhill and along tubes and stays off the map's edge, that skin is carried
-along and crumples where it slows, that a poke lets out a lobe and a drag cuts a gash, that lava
-sets when it's left alone, that the sea sets it and raises steam, the count of new land, the
-pressure gauge, the picture, which ferns burn, the controls, how long a remark stays, and that a
-pause or a resize leaves the lava alone. No test looks at a toe's rounded shape, and the tests only
-signal a menu, without opening a real one. They check which sounds start, but nobody has listened to
-them.
+These are only tested too:
+
+- **The flow:** lava runs downhill and along tubes, stays off the map's edge, and sets when it's
+  left alone. Skin is carried along, and crumples where it slows. A poke lets out a lobe, and a drag
+  cuts a gash. The sea sets lava and raises steam.
+- **What hasn't changed:** with nothing scooped, an eruption goes just as it did before there were
+  gobs. Without Another, it goes just as it did before there were twins.
+- **The page:** the picture, a splat's wrinkles, which ferns burn, New land, the pressure gauge, the
+  controls, how long a remark stays, and that a resize leaves the lava alone.
+
+No test looks at a toe's rounded shape or opens a real menu, and nobody has listened to the sounds.
 
 It's a toy, with numbers chosen by eye. Sparks, steam, burning ferns and a splat's wrinkles are for
 show, and carry no rock.
