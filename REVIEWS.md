@@ -51,3 +51,53 @@ didn't listen to the sound, or try another browser or a real phone.
 
 The two limits that the owner has already accepted did no harm. Ten minutes of Surge on a phone's
 map set in 122 seconds, and left warm skin on 60 of 14,817 cells.
+
+## 2027-01-08, a second look, at 28abdd9
+
+The code hasn't changed since the review above, so its bug and questions stand. I looked elsewhere.
+
+In Chromium, with the real worker, I tried downloads that fail or are cut short, 15 quick New
+slopes, a hidden tab, Back, a pen, the keyboard alone, larger text, a reset of the graphics, and
+scribbling over a whole flow. With the clock sped up, I ran 30 minutes of Surge at 1280x760 and 50
+at 300x600. Nothing panicked, and the figures added up. I measured the sound but didn't listen: it
+peaks at half of full scale, and is gone three seconds after a pause or after it's turned off.
+
+On the rules alone, a wall of five turned the flow on each of 16 slopes, and 20 splats all set
+within a minute. The flow still set within three minutes of Shut after I'd dropped twins on the vent
+or across its outlet. I didn't try another browser or a real phone.
+
+### Bugs
+
+1. **Once the browser has reset its graphics, there's no more steam, sparks, smoke or flame.**
+   - Input: open the page in a Chromium whose canvas is on the GPU, and restart its GPU process, as
+     happens when a graphics driver resets. I used `--enable-gpu --use-angle=swiftshader
+     --enable-unsafe-swiftshader --ignore-gpu-blocklist --enable-gpu-rasterization` at 750x520, and
+     sent `Browser.crashGpuProcess` over the DevTools protocol. The canvas gets `contextlost`, and
+     then `contextrestored`. Poke the pool, and let the flow reach the sea.
+   - Right answer: the whole picture comes back. SPEC.md says that lava "chills in bursts of steam",
+     and a ticket (b8b9ab8) says "Steam shows where lava meets the sea, and sparks at a breakout".
+   - What it did: the lava and the stick came back, but lava entered the sea with no steam, the vent
+     threw no sparks, and the stick had no flame. New slope didn't help. Only a reload did, which
+     loses the slope. The flame was gone in 3 of 3 tries, and stayed in a run with no reset. If the
+     page is paused at the time, the whole map also goes black until Play.
+2. **With larger text in a narrow window, the controls overlap, and Sound can wipe the slope.**
+   - Input: set the browser's font size to 24 pixels (Chromium's "Very large", or
+     `Page.setFontSizes`), open the page at 360x700, and click the middle of the Sound icon.
+   - Right answer: the sound comes on. The ticket for gobs (8ff5970) says "The controls must still
+     fit a window 300 pixels wide", though it names no size of text.
+   - What it did: it began a new slope, and the flow was lost. The six icons lie on top of each
+     other, and the middle of each but the last belongs to the next button. The same step with
+     emulated touch did reach Sound. The page also scrolls sideways, which cuts off Surge and Units
+     erupted at that size, and puts New slope and the guide off the screen at 600x700. With 20-pixel
+     text ("Large"), the icons overlap and the page scrolls at 320x700.
+
+### For the owner to decide
+
+1. **Should New slope be so easy to hit, now that there's something to build?** It can't be undone,
+   and doesn't ask. At 300x600 it's 25 pixels wide, with no gap between it and Sound or the guide.
+   It also keeps the focus, so Space with the mouse back over the lava starts yet another slope.
+2. **Should New slope need the connection?** If the host sends no caching headers, and the
+   connection has gone since the page loaded, it throws the running slope away and says "The volcano
+   couldn't be loaded". It works if the files are cached, or once the connection is back.
+3. **Should A move the focus to the lava, as the button does?** Tab to Another, and press A. The
+   page says "Press to drop it", but Space does nothing, since the focus went with the button.
