@@ -29,6 +29,9 @@ this one has been tried only in Chromium.
 - **The whole map always shows,** as large as fits, centered, unstretched, and turned so that the
   slope runs along the window's longer side. What's left over is a plain dark margin. Resizing
   never changes the eruption or its figures, and cuts no gash under a stick that's held down.
+- **Every control and figure shows whole** in any window from 300x600 or 568x320 up, with the
+  browser's text at 16 to 24 pixels. The page's text grows only as far as the window has room, but
+  the guide's is as large as the browser asks for.
 - **The stick can go in the margin,** but pokes only while its tip is on the map. A press there does
   nothing, and doesn't end a pause, until it's dragged onto the map. The arrows stay out of a
   margin that's narrower than one of their steps.

@@ -9,15 +9,26 @@
   --pumice: #f6ece3;
   --lava: #ff8a2b;
   background: var(--basalt);
+
+  /* The page needs 18.75 by 37.5 rem upright, or 35.5 by 20 sideways. Text that's larger than 16
+     pixels grows only as far as leaves it that much room. */
+  --upright: min(100vw / 18.75, 100vh / 37.5);
+  --sideways: min(100vw / 35.5, 100vh / 20);
+  font-size: min(1rem, max(16px, var(--upright), var(--sideways)));
 }
 
+/* The layout goes by this one's width in rem, since a media query can't see the root's text size. */
 main {
+  container-type: inline-size;
   display: grid;
   grid-template: minmax(3rem, 1fr) auto / minmax(0, 1fr);
   height: 100dvh;
   background: var(--basalt);
   color: var(--pumice);
+  font-size: medium;
 }
+
+main > * { font-size: var(--look-text) }
 
 .scene {
   position: relative;
@@ -171,12 +182,13 @@ h1 {
 
 .tools svg { width: 1.15rem; height: 1.15rem }
 
-.guide { width: min(39rem, 100vw - 2rem) }
-.guide h2 { outline: none; font: bold 1.6rem var(--font-heading) }
-.guide h3 { font: bold 1.15rem var(--font-heading) }
+/* The guide scrolls, so its text can be as large as the browser asks for. */
+.guide { width: min(39rem, 100vw - 2rem); font-size: max(var(--look-text), 0.875em) }
+.guide h2 { outline: none; font: bold max(1.6rem, 1.6em) var(--font-heading) }
+.guide h3 { font: bold max(1.15rem, 1.15em) var(--font-heading) }
 .guide li { margin-block: 0.3rem }
 
-@media (width < 1150px) {
+@container (width < 71.875rem) {
   .dashboard { gap: 0.3rem 0.75rem; padding: 0.5rem 0.75rem }
   .dashboard dl { gap: 1rem }
   .dashboard dt, #vent-label { font-size: 0.6rem }
@@ -188,11 +200,13 @@ h1 {
   .vent button { padding-inline: 0.5rem; font-size: 0.8rem }
 }
 
-@media (width < 940px) {
+@container (width < 58.75rem) {
   .dashboard { display: grid; grid-template-columns: auto auto }
+  .tools { min-width: 0 }
+  .tools button { flex-shrink: 1; min-width: 0 }
 }
 
-@media (width < 560px) {
+@container (width < 35rem) {
   /* The vent is at the top here, so the remarks go over the sea. */
   .scene header { display: flex; flex-direction: column; inset: 0.7rem 0.75rem }
   .scene header p { margin-top: auto }
@@ -202,10 +216,11 @@ h1 {
   .vent { grid-area: 3 / 1 / 4 / -1 }
   .vent .segmented, .vent button { flex: 1 }
   .tools { justify-content: end }
-  .tools button { flex: 0 1 2.2rem; min-width: 0 }
+  .tools button { flex-basis: 2.2rem }
 }
 
-@media (width < 350px) {
+@container (width < 21.875rem) {
   .dashboard { column-gap: 0.25rem; padding-inline: 0.5rem }
   .dashboard .gauges { gap: 0.4rem }
+  .ledger div { min-width: auto }
 }
