@@ -76,9 +76,57 @@ def steam_sparks_and_flame_come_back(tab):
     tab.mouse("mouseReleased", *POOL)
 
 
+# This counts frames, which come slowly from a GPU in software. A real one draws 30 in a second.
+CHANGED_PIXELS = """async () => {
+  let changed
+  for (let frame = 0; frame < 30 && changed !== 0; frame++) {
+    await new Promise(requestAnimationFrame)
+    const after = new Uint32Array(snapshot().data.buffer)
+    changed = before.filter((pixel, i) => pixel != after[i]).length
+  }
+
+  return changed
+}"""
+
+
+def expect_reset_to_change_nothing(tab):
+    tab.run("""async () => {
+      for (let frame = 0; frame < 10; frame++) await new Promise(requestAnimationFrame)
+      window.before = new Uint32Array(snapshot().data.buffer)
+    }""")
+    assert tab.run("() => new Set(before).size") > 1000, "there's no picture to lose"
+    words = tab.text("main")
+    reset_graphics(tab)
+    changed = tab.run(CHANGED_PIXELS)
+    assert changed == 0, f"{changed} pixels haven't come back"
+    assert tab.text("main") == words and tab.box('[aria-label="Play"]')
+
+
+def a_paused_page_comes_back_just_as_it_was(tab):
+    # The air has steam, sparks, smoke and flames in it, and there's a gob on the stick.
+    tab.press("g")
+    tab.mouse("mousePressed", *POOL)
+    wait_for("a full gob", lambda: tab.text(".gob").startswith("180,000"))
+    wait_for("steam", lambda: has_steam(tab))
+    tab.press("x")
+    tab.press("p")
+    tab.mouse("mouseReleased", *POOL)
+    expect_reset_to_change_nothing(tab)
+
+    # What has been painted again has to outlast another reset, and so does a new slope.
+    tab.press("x")
+    expect_reset_to_change_nothing(tab)
+    tab.click("New slope")
+    wait_for("a new slope", lambda: tab.text("header p").startswith("Here's your stick"))
+    wait_for("its first frame", lambda: tab.figure("erupted") > 0)
+    tab.press("p")
+    expect_reset_to_change_nothing(tab)
+
+
 with open_tab(*FLAGS) as tab:
     tab.resize(750, 520)
     tab.visit()
     tab.run(SNAPSHOT)
     wait_for("the flow to reach the sea", lambda: tab.text(".land dd") != "0.00 m²")
     steam_sparks_and_flame_come_back(tab)
+    a_paused_page_comes_back_just_as_it_was(tab)
