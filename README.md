@@ -32,6 +32,8 @@ this one has been tried only in Chromium.
 - **Every control and figure shows whole** in any window from 300x600 or 568x320 up, with the
   browser's text at 16 to 24 pixels. The page's text grows only as far as the window has room, but
   the guide's is as large as the browser asks for.
+- **If the browser resets its graphics,** the whole picture comes back with them. Nothing else
+  changes, and a paused page stays paused.
 - **The stick can go in the margin,** but pokes only while its tip is on the map. A press there does
   nothing, and doesn't end a pause, until it's dragged onto the map. The arrows stay out of a
   margin that's narrower than one of their steps.

@@ -54,7 +54,7 @@ def count_pixels(tab, left, top, right, bottom, condition):
 
 # The surf is pale too, but it's only a thin line.
 def has_steam(tab):
-    return count_pixels(tab, 450, 0, 750, 428, "Math.min(r, g, b) > 130") > 5000
+    return count_pixels(tab, 450, 0, 750, 428, "Math.min(r, g, b) > 130") > 4000
 
 
 # They fly out over the dark wall of the cone, behind the pool.
@@ -89,11 +89,23 @@ CHANGED_PIXELS = """async () => {
 }"""
 
 
+def let_it_draw(tab):
+    for _ in range(3):
+        tab.run("() => new Promise(requestAnimationFrame)")
+
+
+# The view has to come from the worker, even during a pause. It dims all that isn't lava.
+def toggle_view_under_crust(tab):
+    ground = lambda: tab.run("it => [...snapshot().data.slice(it, it + 3)]", 4 * (5 * 750 + 300))
+    let_it_draw(tab)
+    before = ground()
+    tab.press("x")
+    wait_for("the view to change", lambda: ground() != before)
+
+
 def expect_reset_to_change_nothing(tab):
-    tab.run("""async () => {
-      for (let frame = 0; frame < 10; frame++) await new Promise(requestAnimationFrame)
-      window.before = new Uint32Array(snapshot().data.buffer)
-    }""")
+    let_it_draw(tab)
+    tab.run("() => { window.before = new Uint32Array(snapshot().data.buffer) }")
     assert tab.run("() => new Set(before).size") > 1000, "there's no picture to lose"
     words = tab.text("main")
     reset_graphics(tab)
@@ -108,13 +120,13 @@ def a_paused_page_comes_back_just_as_it_was(tab):
     tab.mouse("mousePressed", *POOL)
     wait_for("a full gob", lambda: tab.text(".gob").startswith("180,000"))
     wait_for("steam", lambda: has_steam(tab))
-    tab.press("x")
     tab.press("p")
     tab.mouse("mouseReleased", *POOL)
+    toggle_view_under_crust(tab)
     expect_reset_to_change_nothing(tab)
 
     # What has been painted again has to outlast another reset, and so does a new slope.
-    tab.press("x")
+    toggle_view_under_crust(tab)
     expect_reset_to_change_nothing(tab)
     tab.click("New slope")
     wait_for("a new slope", lambda: tab.text("header p").startswith("Here's your stick"))

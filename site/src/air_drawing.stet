@@ -23,7 +23,15 @@ pub fn make_sprites() -> List<OffscreenCanvas> { Kind.all.map(kind => make_sprit
 
 fn make_sprite(kind: Kind) -> OffscreenCanvas {
   sprite = OffscreenCanvas(2 * sprite_radius, 2 * sprite_radius)
-  pen = sprite.get_context("2d") else panic("a new canvas has a 2D context")
+  paint_sprite(sprite, kind)
+
+  // The browser wipes every canvas when it resets its graphics.
+  sprite.on_contextrestored(_ => paint_sprite(sprite, kind))
+  sprite
+}
+
+fn paint_sprite(sprite: OffscreenCanvas, kind: Kind) {
+  pen = sprite.get_context("2d") else panic("this canvas has only been used in 2D")
   pen.set_transform(sprite_radius, 0, 0, sprite_radius, sprite_radius, sprite_radius)
   for (center, radius) in blobs_of(kind) {
     fade = pen.create_radial_gradient(center.x, center.y, 0, center.x, center.y, radius)
@@ -31,8 +39,6 @@ fn make_sprite(kind: Kind) -> OffscreenCanvas {
     pen.fill_style = fade
     pen.fill_rect(-1, -1, 2, 2)
   }
-
-  sprite
 }
 
 // Fire is one round blob, and vapor is a ragged bunch of small ones.

@@ -6,8 +6,12 @@ import ./lava/grid { Grid }
 import ./picture/image { pixels_per_cell }
 import ./scene { Frame }
 
-var photo: OffscreenCanvas? = none
-var xray: OffscreenCanvas? = none
+// The browser wipes every canvas when it resets its graphics, and a paused page gets no new
+// picture. So the contents are kept, to be painted again.
+data Picture { canvas: OffscreenCanvas, contents: ImageData }
+
+var photo: Picture? = none
+var xray: Picture? = none
 
 pub live is_blank = @photo is none
 pub live has_xray = @xray is not none
@@ -26,12 +30,26 @@ pub fn keep_xray(frame: Frame, grid: Grid) {
   @xray = if frame.xray is some(pixels) { filled(@xray, pixels, grid.columns) } else { none }
 }
 
-fn filled(last: OffscreenCanvas?, pixels: [u8], width: Int) -> OffscreenCanvas {
+fn filled(last: Picture?, pixels: [u8], width: Int) -> Picture {
   contents = ImageData(Uint8ClampedArray(pixels), width)
-  canvas = last else OffscreenCanvas(width, contents.height)
-  pen = canvas.get_context("2d") else panic("this canvas has only been used in 2D")
-  pen.put_image_data(contents, 0, 0)
+  picture = Picture { canvas: last?.canvas else canvas_for(contents), contents }
+  picture.paint()
+  picture
+}
+
+fn canvas_for(contents: ImageData) -> OffscreenCanvas {
+  canvas = OffscreenCanvas(contents.width, contents.height)
+  canvas.on_contextrestored(_ => {
+    if @photo is some(photo) { photo.paint() }
+    if @xray is some(xray) { xray.paint() }
+  })
+
   canvas
+}
+
+fn Picture.paint(self) {
+  pen = @canvas.get_context("2d") else panic("this canvas has only been used in 2D")
+  pen.put_image_data(@contents, 0, 0)
 }
 
 // Keeps the pen out of the margins, until it's restored.
@@ -46,10 +64,10 @@ pub fn draw(pen: CanvasRenderingContext2D, camera: Camera) {
   clip_to_map(pen, camera)
   pen.transform(camera.scale, 0, 0, camera.scale, camera.origin.x, camera.origin.y)
   if camera.is_upright { pen.transform(0, 1, 1, 0, 0, 0) }
-  if @photo is some(photo) {
+  if @photo?.canvas is some(photo) {
     pen.draw_image(photo, 0, 0, photo.width / pixels_per_cell, photo.height / pixels_per_cell)
   }
 
-  if @xray is some(xray) { pen.draw_image(xray, -0.5, -0.5) }
+  if @xray is some(xray) { pen.draw_image(xray.canvas, -0.5, -0.5) }
   pen.restore()
 }
