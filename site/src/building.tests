@@ -286,3 +286,35 @@ test "without Another, gobs and the flow leave each unit where they always have"
   game.run(150)
   expect game.digest() == 958_565_676
 }
+
+// Lets the flow go on with the stick empty, and returns where it broke out.
+fn Game.breakouts(edit self, seconds: Int) -> List<Vec2> {
+  var spots = List<Vec2>()
+  for _ in 0..seconds * 30 {
+    if @eruption.tick(@supply).breakout is some(cell) { spots.push(map.point_of(cell)) }
+  }
+
+  spots
+}
+
+fn any_near(breakouts: [Vec2], spot: Vec2) -> Bool {
+  breakouts.any(breakout => (breakout - spot).length() <= 5)
+}
+
+test "the crust holds around a black gob, at the flow's edge or well inside it, until it's poked" {
+  set_time_limit(5m)
+  (carried_ticks, spot) = each((156, vec2(60, 98)), (155, vec2(88, 62)))
+  var game = Game(1)
+  game.lift(carried_ticks)
+  game.press(spot)
+  expect not any_near(game.breakouts(1), spot)
+
+  // The lava has run off the heap's top, so this is the crust on its side.
+  var poked = copy game.eruption
+  expect poked.prod(spot + vec2(-2, 0)) == :crust
+  hole = poked.wounds.last() else panic("a poke opens one")
+  _ = poked.tick(steady)
+  expect poked.field.is_molten(hole.cell) and not poked.field.skin[hole.cell].is_crust()
+
+  expect not any_near(game.breakouts(59), spot)
+}
