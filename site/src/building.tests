@@ -1,7 +1,9 @@
 // Scoops and drops gobs, a tick at a time, on the map that a window of 1280 by 760 gets.
+import random
 import shading { Vec2, vec2 }
 
 import ./grip { Deed, Grip, Hold, Press, Prod }
+import ./lava/crust { has_crust }
 import ./lava/eruption { Eruption }
 import ./lava/grid { Grid }
 import ./lava/terrain { Terrain, sea_level }
@@ -317,4 +319,27 @@ test "the crust holds around a black gob, at the flow's edge or well inside it, 
   expect poked.field.is_molten(hole.cell) and not poked.field.skin[hole.cell].is_crust()
 
   expect not any_near(game.breakouts(59), spot)
+}
+
+test "wherever a black gob lands on crust, at most one in a hundred is followed by a new breakout" {
+  set_time_limit(20m)
+  seed = each(u32(1), 2, 3)
+  var game = Game(seed), dice = random.new(seed)
+  game.lift(155)
+  before = game.eruption.field
+  var untouched = copy game
+  usual = untouched.breakouts(10)
+
+  crust = before.active_cells().filter(cell => has_crust(before, cell))
+  drawn = List.filled_by(150, _ => map.point_of(crust[dice.below(crust.size)]))
+  spots = drawn.filter(spot => not any_near(usual, spot))
+  bursts = spots.count(spot => {
+    var trial = copy game
+    trial.press(spot)
+    solid = trial.eruption.field.rock.solid
+    expect map.cells_near(spot, 3.4).sum(cell => solid[cell] - before.rock.solid[cell]) == 180_000
+    any_near(trial.breakouts(10), spot)
+  })
+
+  expect spots.size > 100 and 100 * bursts <= spots.size
 }

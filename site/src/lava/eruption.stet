@@ -283,6 +283,13 @@ pub fn Eruption.drop(edit self, point: Vec2) -> Heap {
     }
   }
 
+  // Nor does it bring any crust nearer to bursting, whether it set on the stick or in the sea.
+  claim molten > 0 or every cell in 0..@field.skin.size {
+    not crust.has_crust(@field, cell)
+      or crust.pressure(@field, cell) - crust.strength(@field, cell)
+        <= crust.pressure(before, cell) - crust.strength(before, cell)
+  }
+
   heap.land(edit @field, point)
 }
 
