@@ -53,6 +53,10 @@ this one has been tried only in Chromium.
 - **It lands as a rounded heap** within 3.4 cells of the tip, and inside the map's walls. The set
   part goes under any lava there, and is ground from then on. The molten part lands bare, and is
   lava like any other. If the tip is over the sea, it all sets as it lands.
+- **A gob that lands wholly set braces the crust.** Wherever there's lava within 6.8 cells, the
+  heap's height is added to the crust's strength, until that lava has set or run off. That's about
+  15,000 for a full gob, where a crust has 4,000 to 10,000 of its own, and heaps add up. A poke still
+  opens it, though the heap's top is set rock once the lava has run off.
 - **A heap that stands clear of the sea is New land,** but "It has reached the sea" waits until
   flowing lava makes some. That may be a molten gob that has run down the beach.
 - **A fern flares and smokes** for two seconds when lava first reaches its fronds. A gob that has
@@ -83,6 +87,10 @@ this one has been tried only in Chromium.
   minutes of Surge set in 150 seconds, but an hour of it left a pond that took 45 minutes.
 - **Warm skin can stay on rock that has set.** Where a flow has set quickly and been left behind,
   its skin stops cooling, and can warm the next flow that arrives.
+- **Bracing doesn't ask what's to blame.** Near a set gob it also holds back a breakout that would
+  have come anyway, and the flow breaks out elsewhere. Further off, or in lava that arrives later,
+  the usual rules hold, even if the gob dammed or pushed that lava. Braced crust still breaks if
+  lava piles up high enough under it.
 - **The picture keeps rock wherever lava has lain,** so ground that's scooped clean still looks
   covered. A fern that has burned stays green wherever the lava doesn't cover it.
 - **Another goes as soon as there's a twin,** so the second half of a double click lands on the map,
@@ -138,11 +146,12 @@ as only tested. There are 30 ticks in a second. They share three gaps:
 9. **A gob lands with exactly the units that it had.** A new press drops it, and then does nothing
    more. Its set part lands as solid rock and its molten part as bare lava, or all of it as solid
    rock if the tip is over the sea. The landing takes no rock from any cell, opens no hole, and
-   changes the skin only where molten rock lands.
+   changes the skin only where molten rock lands. If it lands wholly set, that adds no more to any
+   lava's pressure than it adds to the strength of the crust there.
    - Only tested: the heap's shape, that it stays inside the walls, what counts as the sea, the
      land that it makes, the news of reaching the sea, and that a row of heaps turns a flow.
-   - A gob that has wholly set should break no crust, but that's proved only for the moment of
-     landing. It can cause a breakout just afterward (see REVIEWS.md).
+   - That's only the moment of landing. It's only tested that the crust goes on holding as the lava
+     runs off the heap, that the bracing is no wider or stronger than it should be, and that it ends.
 10. **A twin has exactly the units of the last gob that was dropped, and has set just as far.** It's
     all taken from molten rock within 3.4 cells of where the original first found lava. No other
     cell, no skin and no hole changes, and nor does Units erupted. After a drop, Another gives an

@@ -35,6 +35,7 @@ pub fn cool(edit field: Field, cell: Int, speed: F32) -> F32 {
   soaking = if field.is_under_water(cell) and field.skin[cell].is_crust() { 1 } else { quench }
   units = stillness * still_setting + soaking * quenched_setting
   field.rock.set(cell, units.round().to_int_clamped(0))
+  if not field.is_molten(cell) { field.bracing[cell] = 0 }
   quench
 }
 

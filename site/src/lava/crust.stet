@@ -3,6 +3,7 @@ import shading { random, sqrt }
 
 import ./current { spreading_depth }
 import ./field { Field }
+import ./rock { stays_set }
 import ./terrain { sea_level }
 
 // A crust thickens with the square root of its age.
@@ -33,7 +34,7 @@ pub fn pressure(field: Field, cell: Int) -> Int {
 pub fn strength(field: Field, cell: Int) -> Int {
   age = max(field.now() - field.skin[cell].formed_at, 0)
   flawless = young_strength + strength_growth * sqrt(age)
-  (flawless * (1 - worst_flaw * random(cell))).to_int_clamped(1)
+  (flawless * (1 - worst_flaw * random(cell))).to_int_clamped(1) + field.bracing[cell]
 }
 
 // The pressure as a percentage of the crust's strength, or 0 where there's no crust.
@@ -83,4 +84,29 @@ pub fn weakest_spot(field: Field) -> Int? {
   }
 
   weakest
+}
+
+// The cell's pressure has grown by no more than its strength has.
+pub spec fn is_no_nearer_bursting(before: Field, after: Field, cell: Int) -> Bool {
+  if pressure(before, cell) returns old_pressure and strength(before, cell) returns old_strength {
+    if pressure(after, cell) returns new_pressure and strength(after, cell) returns new_strength {
+      new_pressure - old_pressure <= new_strength - old_strength
+    }
+  }
+}
+
+// Raising the ground adds no more to a cell's pressure than the height that it's lifted by.
+pub proof fn bracing_bears_the_lift(before: Field, after: Field, cell: Int) {
+  require identical(after, Field {
+    ..before,
+    rock: after.rock,
+    bracing: after.bracing,
+    heaped_land: after.heaped_land,
+  })
+
+  require after.rock.molten == before.rock.molten, stays_set(before.rock, after.rock)
+  require 0 <= cell < after.rock.solid.size, cell < before.bracing.size, cell < after.bracing.size
+  require after.rock.solid[cell] - before.rock.solid[cell]
+    <= after.bracing[cell] - before.bracing[cell]
+  claim is_no_nearer_bursting(before, after, cell)
 }

@@ -37,6 +37,7 @@ pub type Eruption {
 }
   // A rule about each cell's skin leaves none of the rock out.
   claim @field.skin.size == @field.rock.molten.size == @field.terrain.bed.size
+  claim @field.bracing.size == @field.skin.size
   // Rock that has set stays where it is, and so does the ground that it lies on.
   claim every pub method {
     stays_set(old @field.rock, @field.rock) and identical(@field.terrain, old @field.terrain)
@@ -285,12 +286,25 @@ pub fn Eruption.drop(edit self, point: Vec2) -> Heap {
 
   // Nor does it bring any crust nearer to bursting, whether it set on the stick or in the sea.
   claim molten > 0 or every cell in 0..@field.skin.size {
-    not crust.has_crust(@field, cell)
-      or crust.pressure(@field, cell) - crust.strength(@field, cell)
-        <= crust.pressure(before, cell) - crust.strength(before, cell)
+    not @field.is_molten(cell) or crust.is_no_nearer_bursting(before, @field, cell)
   }
 
-  heap.land(edit @field, point)
+  landed = heap.land(edit @field, point)
+  prove if molten == 0 { @field.rock.molten == before.rock.molten }
+  prove if molten == 0 { identical(@field.skin, before.skin) }
+  prove molten > 0 or every cell in 0..@field.skin.size {
+    not @field.is_molten(cell)
+      or @field.rock.solid[cell] - before.rock.solid[cell]
+        <= @field.bracing[cell] - before.bracing[cell]
+  }
+
+  prove every cell in 0..@field.skin.size {
+    molten > 0 or not @field.is_molten(cell) or crust.is_no_nearer_bursting(before, @field, cell)
+  } by {
+    if molten == 0 and @field.is_molten(cell) { crust.bracing_bears_the_lift(before, @field, cell) }
+  }
+
+  landed
 }
 
 fn Eruption.move_lava(edit self, cells: [Int], holes: [Wound]) {

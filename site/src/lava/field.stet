@@ -17,6 +17,8 @@ pub data Field {
   terrain: Terrain,
   rock: Rock,
   skin: List<Patch>,
+  // The strength that set gobs have added to each cell's crust. It lasts as long as the lava there.
+  bracing: List<Int>,
   ticks: Int = 0,
   // The cells of sea that a gob has turned into land just by landing there.
   heaped_land: Int = 0,
@@ -24,7 +26,8 @@ pub data Field {
 
 pub fn Field.new(take terrain: Terrain) -> Field {
   cells = terrain.bed.size
-  Field { terrain, rock: Rock(cells), skin: List.filled(cells, Patch {}) }
+  skin = List.filled(cells, Patch {})
+  Field { terrain, rock: Rock(cells), skin, bracing: List.filled(cells, 0) }
 }
 
 // The seconds since the eruption began.
