@@ -1246,3 +1246,55 @@ test "a splat sets into wrinkled rock" {
   expect square((202.0, 620.0), 5, 8).all(point => is_rock(tab, point.0, point.1))
   expect grooves(tab, 202, 620) >= 6
 }
+
+const black_gob = "180,000 on the stick, 100% set"
+
+// Drops a black gob, and returns the middle of Another. From then on, a frame is one tick.
+fn offer_black_twin(tab: BrowserTab) -> (F64, F64) {
+  lift_gob(tab)
+  wait(5400ms)
+  poke(tab, 280, 250)
+  tab.set_frame_rate(30)
+  wait(400ms)
+  button = tab.bounding_box("Another")
+  (button.x + button.width / 2.0, button.y + button.height / 2.0)
+}
+
+fn press_map(tab: BrowserTab, presser: Presser, spot: (F64, F64)) {
+  match presser {
+    :mouse => {
+      tab.point_at(canvas, spot.0, spot.1)
+      tab.pointer_down()
+      tab.pointer_up()
+    }
+    :finger => {
+      tab.finger_down(canvas, spot.0, spot.1)
+      tab.finger_up()
+    }
+    :space => tab.press("space")
+  }
+}
+
+fn press_another(tab: BrowserTab, presser: Presser) {
+  match presser {
+    :mouse => tab.click("Another")
+    :finger => tab.tap("Another")
+    :space => tab.press_in("Another", "space")
+  }
+}
+
+test "a double click or tap on Another leaves one twin on the stick, and a later one drops it" {
+  set_time_limit(5m)
+  (presser, width, height) = each((Presser.mouse, 1280, 760), (Presser.finger, 300, 600))
+  tab = open_page(width, height)
+  spot = offer_black_twin(tab)
+  press_another(tab, presser)
+  wait(150ms)
+  press_map(tab, presser, spot)
+  wait(1s)
+  expect gob(tab) == black_gob and remark(tab) == remarks.twinned
+
+  press_map(tab, presser, spot)
+  wait(200ms)
+  expect gob(tab) == "" and remark(tab).starts_with(if width == 300 { "Splash!" } else { "Thunk!" })
+}
