@@ -1,3 +1,4 @@
+import random
 import test_tabs { BrowserTab, TestColor, becomes_true, css, open_blank_tab, wait }
 
 import ./audio { Sound, Speaker }
@@ -1297,4 +1298,107 @@ test "a double click or tap on Another leaves one twin on the stick, and a later
   press_map(tab, presser, spot)
   wait(200ms)
   expect gob(tab) == "" and remark(tab).starts_with(if width == 300 { "Splash!" } else { "Thunk!" })
+}
+
+fn start_press(tab: BrowserTab, presser: Presser, spot: (F64, F64)) {
+  // The button may not have gone yet.
+  scene = css(".scene")
+  match presser {
+    :mouse => {
+      tab.point_at(scene, spot.0, spot.1)
+      tab.pointer_down()
+    }
+    :finger => tab.finger_down(scene, spot.0, spot.1)
+    :space => tab.key_down("space")
+  }
+}
+
+fn drag_and_release(tab: BrowserTab, presser: Presser, spot: (F64, F64)) {
+  match presser {
+    :mouse => {
+      tab.point_at(canvas, spot.0, spot.1)
+      tab.pointer_up()
+    }
+    :finger => {
+      tab.finger_move(canvas, spot.0, spot.1)
+      tab.finger_up()
+    }
+    :space => tab.key_up("space")
+  }
+}
+
+test "a press drops a twin at once, unless it begins where Another was clicked half a second before" {
+  set_time_limit(10m)
+  tab = open_page()
+  _ = offer_black_twin(tab)
+  tab.set_frame_rate(10)
+  button = tab.bounding_box("Another")
+  (left, right) = (button.x, button.x + button.width)
+  (top, bottom) = (button.y, button.y + button.height)
+  inside = [(left + 4.0, top + 4.0), (right - 4.0, bottom - 4.0)]
+  outside = [
+    (left - 3.0, top + 9.0),
+    (right + 3.0, top + 9.0),
+    (left + 9.0, top - 3.0),
+    (left + 9.0, bottom + 3.0),
+  ]
+
+  var dice = random.new(1), ignored = 0
+  for _ in 0..48 {
+    asker = [Presser.mouse, :mouse, :finger, :finger, :space][dice.below(5)]
+    presser = [Presser.mouse, :mouse, :finger, :finger, :space][dice.below(5)]
+    delay = [0ms, 250ms, 480ms, 520ms][dice.below(4)]
+    spots = if dice.below(4) > 0 { inside[..] } else { outside[..] }
+    spot = spots[dice.below(spots.size)]
+
+    press_another(tab, asker)
+    wait(delay)
+    is_guarded = (asker != :space and delay < 500ms) or tab.is_visible("Another")
+    is_ignored = is_guarded and presser != :space and inside.has(spot)
+    start_press(tab, presser, spot)
+    wait(600ms)
+    expect gob(tab) == if is_ignored { black_gob } else { "" }
+    drag_and_release(tab, presser, (crust_x, middle(tab)))
+    wait(300ms)
+    if is_ignored {
+      expect gob(tab) == black_gob and remark(tab) == remarks.twinned
+      ignored += 1
+      tab.point_at(canvas, 400, 30)
+      tab.press("space")
+      wait(300ms)
+    }
+
+    expect gob(tab) == "" and remark(tab).starts_with("Thunk!")
+  }
+
+  expect 12 <= ignored <= 36
+}
+
+test "150 milliseconds after a click on Another, a press on dry ground or Space drops the twin" {
+  set_time_limit(5m)
+  tab = open_page(1280, 760)
+  _ = offer_black_twin(tab)
+  for presser in [Presser.mouse, :space] {
+    tab.click("Another")
+    wait(150ms)
+    expect gob(tab) == black_gob
+    press_map(tab, presser, (780.0, 110.0))
+    wait(150ms)
+    expect gob(tab) == "" and remark(tab).starts_with("Thunk!")
+    wait(400ms)
+  }
+}
+
+test "Another works again as soon as it's back, and a press that's ignored doesn't end a pause" {
+  set_time_limit(5m)
+  tab = open_page()
+  spot = offer_black_twin(tab)
+  for step in ["Another", "space", "Another", "p"] {
+    if step == "Another" { tab.click(step) } else { tab.press(step) }
+    wait(120ms)
+  }
+
+  press_map(tab, :mouse, spot)
+  wait(200ms)
+  expect gob(tab) == black_gob and tab.is_visible("Play")
 }
