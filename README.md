@@ -80,6 +80,9 @@ this one has been tried only in Chromium.
   only if its button is showing.
 - **Pressing the button never pokes the map under it,** and moves the focus to the lava, so that
   Space drops the twin. A finger that drops a gob where the button then appears doesn't press it.
+- **A double click gives one twin, and leaves it on the stick.** For half a second after a click or
+  a tap on the button, a press on the map where it was does nothing, however it's then held or
+  dragged. A press elsewhere, or Space, drops the twin at once, and the button works if it's back.
 
 ## Limits
 
@@ -93,8 +96,6 @@ this one has been tried only in Chromium.
   lava piles up high enough under it.
 - **The picture keeps rock wherever lava has lain,** so ground that's scooped clean still looks
   covered. A fern that has burned stays green wherever the lava doesn't cover it.
-- **Another goes as soon as there's a twin,** so the second half of a double click lands on the map,
-  and drops the twin there.
 
 ## The rules, and what's proved
 

@@ -3,6 +3,7 @@ import browser
 import shading { vec2 }
 
 import ./air_drawing { draw_air, make_sprites }
+import ./double_click
 import ./effects
 import ./film
 import ./gob_drawing { draw_gob }
@@ -24,6 +25,7 @@ pub view Stage() {
       await animate(element)
     }
     on.pointerdown={
+      if double_click.is_second_half(event) { return }
       follow(event)
       if event.button == 0 { session.press_stick(hand_of(event)) }
     }
