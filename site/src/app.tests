@@ -1402,3 +1402,36 @@ test "Another works again as soon as it's back, and a press that's ignored doesn
   wait(200ms)
   expect gob(tab) == black_gob and tab.is_visible("Play")
 }
+
+const advice = "Scoop from the vent's pool, which refills while the vent is open."
+
+test "a gob from the middle of the flow has no twin, and the page says where to get one that has" {
+  set_time_limit(5m)
+  (width, height, x, y) = each((1280, 760, 340.0, 350.0), (300, 600, 150.0, 135.0))
+  tab = open_page(width, height)
+  tab.press("g")
+  tab.point_at(canvas, x, y)
+  tab.pointer_down()
+  wait(2s)
+  tab.pointer_up()
+  poke(tab, 30, 200)
+  tab.press("a")
+  wait(600ms)
+  expect remark(tab) == "There's too little lava where that gob came from. {advice}"
+  expect gob(tab) == "" and adds_up(tab)
+
+  (words, stage) = (tab.bounding_box(css("header p")), tab.bounding_box(canvas))
+  expect words.x >= 0 and words.x + words.width <= stage.width
+  expect words.y >= 0 and words.y + words.height <= stage.height
+  expect not tab.overflows_horizontally(css("header p"))
+  expect not words.overlaps(tab.bounding_box("Another"))
+
+  lift_gob(tab)
+  poke(tab, 30, 200)
+  tab.press("a")
+  wait(600ms)
+  expect gob_units(tab) == "180,000" and remark(tab) == remarks.twinned
+
+  tab.press("?")
+  expect tab.has_text(css(".guide"), advice)
+}
