@@ -73,9 +73,8 @@ this one has been tried only in Chromium.
   moves from Molten to Solid, and from there it sets and drops like any gob.
 - **The units come from within 3.4 cells of where the original first found lava,** as do those of a
   twin's twin. Each cell gives the same share of its lava. No hole opens, and no strand trails.
-- **If there's too little lava left there, there's no twin.** Nothing is taken, the page says why,
-  and it can be tried again. The ticket doesn't cover this. A scoop takes what there is, but a twin
-  has to have exactly its original's units, and only the vent makes rock.
+- **If there's too little lava left there, there's no twin.** Nothing is taken, and the page says
+  to scoop from the vent's pool, which refills while the vent is open.
 - **It ends a pause,** even if the lava then turns out to be too little. During a pause it works
   only if its button is showing.
 - **Pressing the button never pokes the map under it,** and moves the focus to the lava, so that

@@ -10,6 +10,11 @@ WINDOWS = [(300, 600), (320, 700), (360, 700), (390, 800), (568, 320), (600, 700
 WINDOWS += [(width + step, 600) for width in (350, 560) for step in (-1, 0)]
 WINDOWS += [(width + step, 320) for width in (940, 1150) for step in (-1, 0)]
 
+LONGEST_REMARK = (
+    "There's too little lava where that gob came from. "
+    "Scoop from the vent's pool, which refills while the vent is open."
+)
+
 # Returns a line for each thing that's wrong with the page as it's now laid out.
 FAULTS = """() => {
   const all = (selector, within = document) => [...within.querySelectorAll(selector)]
@@ -97,6 +102,8 @@ def show_everything(tab):
       for (const figure of document.querySelectorAll(".ledger dd")) figure.innerText = "888,888,888"
       document.querySelector(".land dd").innerText = "88.88 m²"
     }""")
+
+    tab.run("it => document.querySelector('header p').innerText = it", LONGEST_REMARK)
 
 
 def draw_window(dice):

@@ -2,6 +2,8 @@
 import widgets/dialog
 import widgets/shortcuts { Command }
 
+import ./remarks
+
 pub type Shortcut = scoop | another | xray | pause | sound | help
 
 pub const commands: List<Command<Shortcut>> = [
@@ -47,7 +49,8 @@ pub view Guide(on.close) {
       </li>
       <li>
         <strong>"Press Another"</strong> " for a twin of the last gob that you dropped, set just "
-        "as far. It comes from where you scooped that one, while there's enough lava there."
+        "as far. It comes from where you scooped that one, while there's enough lava there. "
+        {remarks.where_to_scoop}
       </li>
       <li>
         <strong>"Drop it just off the beach"</strong> " for an island. Further out, it sinks."

@@ -13,8 +13,8 @@ pub const revived = "Here it comes again."
 pub const scooped = "You've got a gob! Hold for more, then let go and press again to drop it."
 pub const twinned = "Here's another. Press to drop it."
 
-pub const too_little_lava =
-  "There's too little lava where that gob came from. Wait for more, or scoop a new one."
+pub const where_to_scoop = "Scoop from the vent's pool, which refills while the vent is open."
+pub const too_little_lava = "There's too little lava where that gob came from. {where_to_scoop}"
 
 // These stay until another replaces them, and any other remark goes when its time is up.
 const lasting: List<Text> = [loading, not_loaded, welcome, all_set]
