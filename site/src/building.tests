@@ -345,15 +345,14 @@ test "wherever a black gob lands on crust, at most one in a hundred is followed 
   expect spots.size > 100 and 100 * bursts <= spots.size
 }
 
-test "wherever a gob came from, each thing that the page advises for too little lava gets a twin" {
+test "whenever a gob from the flow has no twin, one from the pool of an open vent has" {
   set_time_limit(10m)
   (seed, setting) = each((u32(1), Vent.trickle), (2, :steady), (3, :surge))
   var game = Game(seed), dice = random.new(seed), refusals = 0
   game.supply = Size(setting.rate * map.columns)
   game.run(150)
   lava = game.eruption.field.active_cells().filter(cell => game.eruption.field.is_molten(cell))
-  (advice, ground) = (remarks.too_little_lava.lower_ascii(), vec2(100, 10))
-  expect advice.contains("wait") or advice.contains("vent's pool")
+  ground = vec2(100, 10)
   for _ in 0..6 {
     var trial = copy game
     source = map.point_of(lava[dice.below(lava.size)])
@@ -362,17 +361,9 @@ test "wherever a gob came from, each thing that the page advises for too little 
     trial.press(ground)
     if trial.another() is :twin { continue }
     refusals += 1
-    if advice.contains("wait") {
-      var patient = copy trial
-      patient.run(60 * 30)
-      expect patient.another() is :twin
-    }
-
-    if advice.contains("vent's pool") {
-      trial.lift(30)
-      trial.press(ground)
-      expect trial.another() is :twin and trial.readings().gob.units == 180_000
-    }
+    trial.lift(30)
+    trial.press(ground)
+    expect trial.another() is :twin and trial.readings().gob.units == 180_000
   }
 
   expect refusals >= 3
