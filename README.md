@@ -55,8 +55,8 @@ this one has been tried only in Chromium.
   lava like any other. If the tip is over the sea, it all sets as it lands.
 - **A gob that lands wholly set braces the crust.** Wherever there's lava within 6.8 cells, the
   heap's height is added to the crust's strength, until that lava has set or run off. That's about
-  15,000 for a full gob, where a crust has 4,000 to 10,000 of its own, and heaps add up. A poke still
-  opens it, though the heap's top is set rock once the lava has run off.
+  15,000 for a full gob, where a crust has 4,000 to 10,000 of its own, and heaps add up. A poke
+  still opens it, though the heap's top is set rock once the lava has run off.
 - **A heap that stands clear of the sea is New land,** but "It has reached the sea" waits until
   flowing lava makes some. That may be a molten gob that has run down the beach.
 - **A fern flares and smokes** for two seconds when lava first reaches its fronds. A gob that has
@@ -94,7 +94,13 @@ this one has been tried only in Chromium.
   the usual rules hold, even if the gob dammed or pushed that lava. Braced crust still breaks if
   lava piles up high enough under it.
 - **The picture keeps rock wherever lava has lain,** so ground that's scooped clean still looks
-  covered. A fern that has burned stays green wherever the lava doesn't cover it.
+  covered, and a splat that's scooped up again leaves a lump. A fern that has burned stays green
+  wherever the lava doesn't cover it.
+- **A hot gob's lava can bring the news "It has reached the sea",** even while the flow is inland.
+- **New slope doesn't ask first,** and keeps the focus, so Space then starts another. It may need
+  the connection, if the browser hasn't kept the page's files.
+- **A leaves the focus alone,** unlike the button. If the button had it, Space then drops nothing.
+- **Another can cover part of the vent** on a phone that's held sideways.
 
 ## The rules, and what's proved
 
@@ -151,14 +157,16 @@ as only tested. There are 30 ticks in a second. They share three gaps:
    - Only tested: the heap's shape, that it stays inside the walls, what counts as the sea, the
      land that it makes, the news of reaching the sea, and that a row of heaps turns a flow.
    - That's only the moment of landing. It's only tested that the crust goes on holding as the lava
-     runs off the heap, that the bracing is no wider or stronger than it should be, and that it ends.
+     runs off the heap, that the bracing is no wider or stronger than it should be, and that it
+     ends.
 10. **A twin has exactly the units of the last gob that was dropped, and has set just as far.** It's
     all taken from molten rock within 3.4 cells of where the original first found lava. No other
     cell, no skin and no hole changes, and nor does Units erupted. After a drop, Another gives an
     empty stick a twin if there's that much lava there, and otherwise takes nothing. There's no twin
     unless one is asked for, and a stick that's pressed down can't ask.
     - Only tested: when the button shows, its sound and remarks, that it ends a pause and pokes
-      nothing, that no strand trails, and that New slope forgets the last gob.
+      nothing, that a double click keeps its twin, that no strand trails, and that New slope forgets
+      the last gob.
     - Nothing promises that there will be enough lava. Away from the vent, there seldom is for a
       full gob, however long you wait.
 
@@ -170,7 +178,8 @@ These are only tested too:
 - **What hasn't changed:** with nothing scooped, an eruption goes just as it did before there were
   gobs. Without Another, it goes just as it did before there were twins.
 - **The page:** the picture, a splat's wrinkles, which ferns burn, New land, the pressure gauge, the
-  controls, how long a remark stays, and that a resize leaves the lava alone.
+  controls, how long a remark stays, and that a resize leaves the lava alone. So is that it all fits
+  with larger text, and that the picture comes back after a reset of the graphics.
 
 No test looks at a toe's rounded shape or opens a real menu, and nobody has listened to the sounds.
 
@@ -194,4 +203,7 @@ The page uses Stet's look, icons, dialog, tooltips and shortcuts. It leaves out 
 remark comes with every poke, and one line that's replaced hides less of the lava than a stack would.
 
 To check it, run `stet prove --thorough` and `stet test --thorough --scripts`. The page's tests need
-Chromium. `proofs/found/` has the proofs that took a long search, so commit what's added there.
+Chromium. The scripts in `test/` need Python too, and drive Chromium themselves, since a page test
+can't change the size of the text or reset a canvas. To run one alone, use `stet build` and then
+`SITE=site/tmp/site test/larger_text.py`, say. `proofs/found/` has the proofs that took a long
+search, so commit what's added there.

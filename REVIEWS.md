@@ -1,5 +1,8 @@
 # Reviews
 
+The bugs below have since been fixed, and the owner has answered the questions. README.md says what
+holds today.
+
 ## 2027-01-08, at 7e0e79c
 
 I drove the built page in Chromium, with its real worker, by mouse, keys and emulated touch, in

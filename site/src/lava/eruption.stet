@@ -290,6 +290,8 @@ pub fn Eruption.drop(edit self, point: Vec2) -> Heap {
   }
 
   landed = heap.land(edit @field, point)
+
+  // A set gob only lifts the lava, and each cell is braced by at least as much as it's lifted.
   prove if molten == 0 { @field.rock.molten == before.rock.molten }
   prove if molten == 0 { identical(@field.skin, before.skin) }
   prove molten > 0 or every cell in 0..@field.skin.size {
