@@ -97,9 +97,9 @@ def show_everything(tab):
     tab.press("x")
     tab.press("p")
 
-    # Half an hour of Surge gives figures as long as these.
+    # An hour of Surge gives figures as long as these.
     tab.run("""() => {
-      for (const figure of document.querySelectorAll(".ledger dd")) figure.innerText = "888,888,888"
+      for (const it of document.querySelectorAll(".ledger dd")) it.innerText = "8,888,888,888"
       document.querySelector(".land dd").innerText = "88.88 m²"
     }""")
 
