@@ -222,5 +222,9 @@ h1 {
 @container (width < 21.875rem) {
   .dashboard { column-gap: 0.25rem; padding-inline: 0.5rem }
   .dashboard .gauges { gap: 0.4rem }
+
+  /* Figures that outgrow the row take another, and each keeps room for the sign before it. */
+  .dashboard .ledger { flex-wrap: wrap; gap: 0 }
   .ledger div { min-width: auto }
+  .ledger div + div { margin-left: 1rem }
 }
