@@ -17,7 +17,7 @@
   font-size: min(1rem, max(16px, var(--upright), var(--sideways)));
 }
 
-/* The layout goes by this one's width in rem, since a media query can't see the root's text size. */
+/* The layout goes by this one's width in rem, since a media query can't see that text size. */
 main {
   container-type: inline-size;
   display: grid;

@@ -41,8 +41,8 @@ class Tab:
 
     def run(self, function, *arguments):
         """Calls a JavaScript function in the page, and returns its result."""
-        code = f"({function})(...{json.dumps(arguments)})"
-        reply = self.call("Runtime.evaluate", expression=code, returnByValue=True, awaitPromise=True)
+        js = f"({function})(...{json.dumps(arguments)})"
+        reply = self.call("Runtime.evaluate", expression=js, returnByValue=True, awaitPromise=True)
         assert "exceptionDetails" not in reply, reply
         return reply["result"].get("value")
 
@@ -61,7 +61,8 @@ class Tab:
         return int(self.text(f".{name} dd").replace(",", ""))
 
     def box(self, selector):
-        return self.run("it => document.querySelector(it).getBoundingClientRect().toJSON()", selector)
+        measure = "it => document.querySelector(it).getBoundingClientRect().toJSON()"
+        return self.run(measure, selector)
 
     def mouse(self, action, x, y):
         self.call("Input.dispatchMouseEvent", type=action, x=x, y=y, button="left", clickCount=1)

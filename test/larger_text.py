@@ -123,7 +123,7 @@ def everything_fits(tab):
             for width, height in windows + [draw_window(dice) for _ in range(8)]:
                 tab.resize(width, height)
                 if found := tab.run(FAULTS):
-                    faults.append(f"{pixels} px, {width}x{height}, touch {is_touch_screen}: {found}")
+                    faults.append(f"{pixels}px, {width}x{height}, touch {is_touch_screen}: {found}")
 
     assert not faults, "\n".join([f"{len(faults)} layouts are wrong:", *faults])
 
@@ -135,7 +135,10 @@ def the_guide_has_the_browsers_text_size(tab):
     tab.press("?")
     wait_for("the guide", lambda: tab.text(".guide p"))
     assert tab.run("() => getComputedStyle(document.querySelector('.guide p')).fontSize") == "21px"
-    assert tab.run("() => (it => it.scrollWidth <= it.clientWidth)(document.querySelector('.guide'))")
+    assert tab.run("""() => {
+      const guide = document.querySelector(".guide")
+      return guide.scrollWidth <= guide.clientWidth
+    }""")
 
 
 for check in [everything_fits, the_guide_has_the_browsers_text_size, sound_comes_on]:

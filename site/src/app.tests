@@ -1327,7 +1327,7 @@ fn drag_and_release(tab: BrowserTab, presser: Presser, spot: (F64, F64)) {
   }
 }
 
-test "a press drops a twin at once, unless it begins where Another was clicked half a second before" {
+test "a press drops a twin at once, unless it begins where Another has just been clicked" {
   set_time_limit(10m)
   tab = open_page()
   _ = offer_black_twin(tab)

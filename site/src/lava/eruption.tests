@@ -390,7 +390,7 @@ test "a gob that lands wholly set adds its height to the crust's strength within
   expect strength_gained(before, eruption.field) == List.filled(7, height) + [0, 0]
 }
 
-test "later lava gets no strength from a gob that fell on dry ground, or on lava that has since set" {
+test "a gob leaves no strength behind on dry ground, or once the lava that it fell on has set" {
   var eruption = sheet(each(0, 100))
   load(edit eruption, 150)
   _ = eruption.drop(vec2(9, 5))
