@@ -93,6 +93,8 @@ this one has been tried only in Chromium.
   have come anyway, and the flow breaks out elsewhere. Further off, or in lava that arrives later,
   the usual rules hold, even if the gob dammed or pushed that lava. Braced crust still breaks if
   lava piles up high enough under it.
+- **Bracing can outlast its lava.** Where braced lava has been scooped away, a hot gob that lands
+  there can inherit the bracing.
 - **The picture keeps rock wherever lava has lain,** so ground that's scooped clean still looks
   covered, and a splat that's scooped up again leaves a lump. A fern that has burned stays green
   wherever the lava doesn't cover it.
