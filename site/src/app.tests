@@ -50,61 +50,6 @@ fn is_bare(tab: BrowserTab, x: F64, y: F64) -> Bool {
   color.r > 240 and color.g > 130 and color.b < 130
 }
 
-test "a poke bares the lava under the crust, which then skins over" {
-  set_time_limit(3m)
-  tab = open_page()
-  expect remark(tab) == remarks.welcome and not is_bare(tab, crust_x, middle(tab))
-  poke(tab, crust_x, middle(tab))
-  expect remark(tab).starts_with("You're through!") and is_bare(tab, crust_x, middle(tab))
-  wait(6s)
-  expect not is_bare(tab, crust_x, middle(tab))
-}
-
-test "a held finger keeps its hole open, until the touch is canceled" {
-  set_time_limit(3m)
-  tab = open_page()
-  tab.finger_down(canvas, crust_x, middle(tab))
-  wait(7s)
-  expect is_bare(tab, crust_x, middle(tab))
-  tab.cancel_touch()
-  wait(7s)
-  expect not is_bare(tab, crust_x, middle(tab))
-}
-
-test "a quick drag cuts a gash from end to end" {
-  set_time_limit(3m)
-  tab = open_page()
-  way = [crust_x, crust_x + 20.0, crust_x + 40.0, crust_x + 60.0]
-  expect way.all(x => not is_bare(tab, x, middle(tab)))
-
-  // No time passes, so it's all over between two frames.
-  tab.point_at(canvas, way[0], middle(tab))
-  tab.pointer_down()
-  tab.point_at(canvas, way[3], middle(tab))
-  tab.pointer_up()
-  wait(600ms)
-  expect way.all(x => is_bare(tab, x, middle(tab)))
-}
-
-test "a poke that misses says what it hit" {
-  set_time_limit(3m)
-  tab = open_page()
-  poke(tab, 400, 30)
-  expect remark(tab).starts_with("That's only the ground.") and not is_bare(tab, 400, 30)
-  poke(tab, 730, 200)
-  expect remark(tab).starts_with("That's the sea.")
-}
-
-test "the keyboard moves the stick and pokes" {
-  set_time_limit(3m)
-  tab = open_page()
-  tab.focus(canvas)
-  for _ in 0..30 { tab.press("right") }
-  tab.press("space")
-  wait(600ms)
-  expect remark(tab).starts_with("That's the sea.")
-}
-
 fn figure(tab: BrowserTab, name: Str) -> Int {
   tab.texts(css(".{name} dd")).join("").replace(",", "").to_int() else panic("it's a number")
 }
@@ -345,24 +290,6 @@ test "the stick is lifted if the focus leaves while Space is down" {
   tab.focus("Sound")
   wait(7s)
   expect not is_bare(tab, crust_x, middle(tab))
-}
-
-// Whether anything redder than the sea is in a short row that starts at the point.
-fn is_over_sea(tab: BrowserTab, x: Int, y: F64) -> Bool {
-  List.filled_by(9, step => tab.color_at(canvas, F64(x + step * 4), y)).any(it => it.r > it.b)
-}
-
-test "the stick follows the pointer, with a flame once it has been in the lava" {
-  set_time_limit(3m)
-  tab = open_page()
-  expect not is_over_sea(tab, 680, 260)
-  tab.point_at(canvas, 680, 160)
-  wait(1s)
-  expect is_over_sea(tab, 680, 260) and not is_over_sea(tab, 680, 125)
-  poke(tab, crust_x, middle(tab))
-  tab.point_at(canvas, 680, 160)
-  wait(1s)
-  expect is_over_sea(tab, 680, 125)
 }
 
 fn is_margin(tab: BrowserTab, x: F64, y: F64) -> Bool {
@@ -634,33 +561,6 @@ test "whenever a pause begins, nothing short of Play or a poke moves the lava or
   expect figures(tab) != before.0 and flow_colors(tab) != before.1 and sounds() != before.2
 }
 
-test "a remark goes after eight seconds of play, and a pause doesn't count" {
-  set_time_limit(3m)
-  tab = open_page(1280, 760)
-  poke(tab, 700, 100)
-  wait(6400ms)
-  expect remark(tab).starts_with("That's only the ground.")
-  wait(2s)
-  expect remark(tab) == ""
-
-  poke(tab, 700, 100)
-  tab.click("Pause")
-  wait(1m)
-  expect remark(tab).starts_with("That's only the ground.")
-}
-
-test "the welcome stays, and a remark that's said again gets its whole time again" {
-  set_time_limit(3m)
-  tab = open_page()
-  wait(9s)
-  expect remark(tab) == remarks.welcome
-  for _ in 0..2 {
-    poke(tab, 400, 30)
-    wait(6400ms)
-    expect remark(tab).starts_with("That's only the ground.")
-  }
-}
-
 // The points of a square, which has `count` of them along each side, `gap` pixels apart.
 fn square(middle_at: (F64, F64), count: Int, gap: F64) -> List<(F64, F64)> {
   offsets = List.filled_by(count, i => (F64(i) - F64(count - 1) / 2.0) * gap)
@@ -764,20 +664,6 @@ test "the arrows take the stick into a wide margin, where Space does nothing, an
   tab.press("space")
   wait(600ms)
   expect remark(tab).starts_with("That's only the ground.")
-}
-
-test "a drag from the ground says that it's through once it cuts the crust, and then says no more" {
-  set_time_limit(3m)
-  tab = open_page(300, 600)
-  tab.finger_down(canvas, 30, 135)
-  wait(600ms)
-  expect remark(tab).starts_with("That's only the ground.")
-  tab.finger_move(canvas, 150, 135)
-  wait(600ms)
-  expect remark(tab).starts_with("You're through!")
-  tab.finger_move(canvas, 150, 440)
-  wait(600ms)
-  expect remark(tab).starts_with("You're through!")
 }
 
 fn gob(tab: BrowserTab) -> Text { tab.texts(css(".gob")).join("") }

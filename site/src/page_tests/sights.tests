@@ -1,0 +1,19 @@
+// What a visitor reads, sees and hears.
+import test_tabs { BrowserTab, TestColor, css }
+
+import ./steps { Spot, canvas }
+
+pub fn remark(tab: BrowserTab) -> Text { tab.texts(css("header p")).join("") }
+
+pub fn color_at(tab: BrowserTab, spot: Spot) -> TestColor { tab.color_at(canvas, spot.x, spot.y) }
+
+// This looks just beside the spot, since the stick may be covering it.
+pub fn is_bare(tab: BrowserTab, spot: Spot) -> Bool {
+  color = color_at(tab, spot - Spot(7, 0))
+  color.r > 240 and color.g > 130 and color.b < 130
+}
+
+// The spots of a row, which runs to the right from `start`.
+pub fn row(start: Spot, count: Int, gap: F64) -> List<Spot> {
+  List.filled_by(count, i => start + Spot(F64(i) * gap, 0))
+}
