@@ -19,17 +19,6 @@ fn open_page(width: Int = 750, height: Int = 520) -> BrowserTab {
   tab
 }
 
-test "the sea is on the right, or at the bottom of an upright phone" {
-  set_time_limit(3m)
-  tab = open_page()
-  right = tab.color_at(canvas, 740, 200)
-  expect right.b > 2 * right.r
-  tab.resize(390, 800)
-  wait(1s)
-  bottom = tab.color_at(canvas, 100, tab.bounding_box(canvas).height - 5)
-  expect bottom.b > 2 * bottom.r
-}
-
 fn remark(tab: BrowserTab) -> Text { tab.texts(css("header p")).join("") }
 
 fn poke(tab: BrowserTab, x: F64, y: F64) {
@@ -197,40 +186,6 @@ test "Space that's still held from before a pause doesn't end it" {
   expect tab.is_visible("Play")
 }
 
-test "it fits a phone, where the lava flows down the screen and a finger finds it" {
-  set_time_limit(3m)
-  tab = open_page(360, 740)
-  expect not tab.overflows_horizontally(css("html"))
-  height = tab.bounding_box(canvas).height
-  expect height > 550
-  crust_y = crust_x * height / 750.0
-  expect not is_bare(tab, 180, crust_y)
-  tab.finger_down(canvas, 178, crust_y)
-  wait(1s)
-  expect is_bare(tab, 180, crust_y)
-}
-
-test "it fits a small phone too" {
-  set_time_limit(3m)
-  tab = open_page(320, 568)
-  expect not tab.overflows_horizontally(css("html"))
-}
-
-test "at any width, each control and figure is on the screen and clear of the others" {
-  set_time_limit(3m)
-  tab = open_page()
-  tab.click("Pause")
-  for width in 300..=1300 by 20 {
-    tab.resize(width, 520)
-    boxes = tab.bounding_boxes(css(".dashboard button, .dashboard dl > div"))
-    expect boxes.size == 15
-    for i, box in boxes {
-      expect box.x >= 0 and box.x + box.width <= F64(width) and box.width >= 24
-      expect not boxes[..i].any(other => other.overlaps(box))
-    }
-  }
-}
-
 test "for someone who prefers less motion, it opens paused, with the flow in view" {
   set_time_limit(3m)
   tab = open_blank_tab()
@@ -292,10 +247,6 @@ test "the stick is lifted if the focus leaves while Space is down" {
   expect not is_bare(tab, crust_x, middle(tab))
 }
 
-fn is_margin(tab: BrowserTab, x: F64, y: F64) -> Bool {
-  tab.color_at(canvas, x, y) == TestColor { a: 255 }
-}
-
 fn is_sea(tab: BrowserTab, x: F64, y: F64) -> Bool {
   color = tab.color_at(canvas, x, y)
   color.b > 2 * color.r
@@ -307,90 +258,6 @@ fn resize(tab: BrowserTab, width: Int, height: Int) {
 }
 
 fn figures(tab: BrowserTab) -> List<Text> { tab.texts(css(".dashboard dd")) }
-
-test "a window that's narrowed shows the whole slope between margins, with the same figures" {
-  set_time_limit(3m)
-  tab = open_page(1280, 760)
-  tab.click("Pause")
-  wait(400ms)
-  before = figures(tab)
-
-  resize(tab, 800, 760)
-  expect is_bare(tab, 87, middle(tab)) and is_sea(tab, 799, middle(tab))
-  expect not is_margin(tab, 0, middle(tab))
-  for side in [-1.0, 1.0] {
-    expect not is_margin(tab, 100, middle(tab) + side * 217.0)
-    expect is_margin(tab, 100, middle(tab) + side * 222.0)
-  }
-
-  expect figures(tab) == before
-
-  resize(tab, 1280, 760)
-  for (x, y) in [(3.0, 3.0), (1276.0, 696.0)] { expect not is_margin(tab, x, y) }
-  expect figures(tab) == before
-}
-
-test "a phone that's turned upright shows the vent and the far sea, and a finger finds the crust" {
-  set_time_limit(3m)
-  tab = open_page(844, 300)
-  resize(tab, 390, 700)
-  height = tab.bounding_box(canvas).height
-  expect is_bare(tab, 195, height * 0.11) and is_sea(tab, 150, height - 1.0)
-  expect is_margin(tab, 90, 200) and is_margin(tab, 300, 200)
-
-  crust_y = height * 0.29
-  expect not is_bare(tab, 197, crust_y)
-  tab.finger_down(canvas, 195, crust_y)
-  tab.finger_up()
-  wait(600ms)
-  expect is_bare(tab, 197, crust_y)
-}
-
-test "a press in the margin does nothing until it's dragged onto the map" {
-  set_time_limit(3m)
-  tab = open_page(1280, 760)
-  resize(tab, 800, 760)
-  poke(tab, crust_x, 105)
-  expect remark(tab) == remarks.welcome
-
-  tab.click("Pause")
-  tab.point_at(canvas, crust_x, 105)
-  tab.pointer_down()
-  tab.point_at(canvas, crust_x + 2.0, 60)
-  wait(600ms)
-  expect tab.is_visible("Play") and remark(tab) == remarks.welcome
-
-  way = [middle(tab) - 30.0, middle(tab), middle(tab) + 30.0]
-  expect way.all(y => not is_bare(tab, crust_x + 6.0, y))
-  tab.point_at(canvas, crust_x + 2.0, 600)
-  tab.pointer_up()
-  wait(600ms)
-  expect tab.is_visible("Pause") and remark(tab).starts_with("You're through!")
-  expect way.all(y => is_bare(tab, crust_x + 6.0, y))
-}
-
-fn is_plain_margin(tab: BrowserTab, y: F64) -> Bool {
-  List.filled_by(20, step => F64(640 + step * 4)).all(x => is_margin(tab, x, y))
-}
-
-test "steam stays out of the margin, but the stick takes its flame there and leaves no trail" {
-  set_time_limit(3m)
-  tab = open_page(750, 360)
-  resize(tab, 750, 700)
-  edge = middle(tab) - 135.0
-  expect is_plain_margin(tab, edge - 15.0) and not is_margin(tab, 660, edge + 3.0)
-
-  poke(tab, crust_x, middle(tab))
-  tab.point_at(canvas, 660, edge - 40.0)
-  wait(1s)
-  expect not is_plain_margin(tab, edge - 75.0)
-
-  // Putting it out at the very edge raises a cloud.
-  poke(tab, 660, edge + 3.0)
-  tab.point_at(canvas, 100, middle(tab))
-  wait(1600ms)
-  expect is_plain_margin(tab, edge - 15.0) and is_plain_margin(tab, edge - 75.0)
-}
 
 test "if a menu swallows the mouse's release, its next move cuts no gash and the hole heals" {
   set_time_limit(3m)
@@ -617,53 +484,6 @@ test "sparks show around an unprompted breakout" with Speaker = Listener {} {
   // A glowing crack may drift past a point too, so one flash isn't enough.
   expect flashes.size >= 3
   expect flashes.all(flash => opened.any(hole => (flash.0 - hole.0).hypot(flash.1 - hole.1) < 60))
-}
-
-test "a resize under a held stick cuts no gash, and it goes on poking under the pointer" {
-  set_time_limit(3m)
-  presser = each(Presser.mouse, :finger)
-  tab = open_page()
-  hold_crust(tab, presser)
-
-  // The map is now three quarters of the size, so the same spot is 73 pixels further down the flow.
-  resize(tab, 562, 520)
-  if presser == :mouse {
-    tab.point_at(canvas, crust_x + 1.0, middle(tab))
-  } else {
-    tab.finger_move(canvas, crust_x + 1.0, middle(tab))
-  }
-
-  wait(600ms)
-  resize(tab, 750, 520)
-  expect is_bare(tab, crust_x + 74.0, middle(tab))
-  expect not is_bare(tab, crust_x + 44.0, middle(tab))
-}
-
-test "however short the window is, the map has some room" {
-  set_time_limit(3m)
-  tab = open_page()
-  for width in [300, 750, 1280] {
-    for height in [40, 120] {
-      resize(tab, width, height)
-      expect tab.bounding_box(css(".scene")).height >= 48
-      expect not is_margin(tab, F64(width) / 2.0, middle(tab))
-    }
-  }
-}
-
-test "the arrows take the stick into a wide margin, where Space does nothing, and back" {
-  set_time_limit(3m)
-  tab = open_page(750, 360)
-  resize(tab, 750, 700)
-  tab.focus(canvas)
-  for _ in 0..12 { tab.press("up") }
-  tab.press("space")
-  wait(600ms)
-  expect remark(tab) == remarks.welcome
-  for _ in 0..2 { tab.press("down") }
-  tab.press("space")
-  wait(600ms)
-  expect remark(tab).starts_with("That's only the ground.")
 }
 
 fn gob(tab: BrowserTab) -> Text { tab.texts(css(".gob")).join("") }

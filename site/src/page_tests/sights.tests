@@ -5,12 +5,23 @@ import ./steps { Spot, canvas }
 
 pub fn remark(tab: BrowserTab) -> Text { tab.texts(css("header p")).join("") }
 
+pub fn figures(tab: BrowserTab) -> List<Text> { tab.texts(css(".dashboard dd")) }
+
 pub fn color_at(tab: BrowserTab, spot: Spot) -> TestColor { tab.color_at(canvas, spot.x, spot.y) }
 
 // This looks just beside the spot, since the stick may be covering it.
 pub fn is_bare(tab: BrowserTab, spot: Spot) -> Bool {
   color = color_at(tab, spot - Spot(7, 0))
   color.r > 240 and color.g > 130 and color.b < 130
+}
+
+pub fn is_sea(tab: BrowserTab, spot: Spot) -> Bool {
+  color = color_at(tab, spot)
+  color.b > 2 * color.r
+}
+
+pub fn is_margin(tab: BrowserTab, spot: Spot) -> Bool {
+  color_at(tab, spot) == TestColor { a: 255 }
 }
 
 // The spots of a row, which runs to the right from `start`.
