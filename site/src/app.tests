@@ -63,22 +63,6 @@ test "the figures add up, and grow as fast as the vent is set to" {
   expect tab.texts(css(".land dd")) == ["0.00 m²"]
 }
 
-test "a pause stops the lava until Play or a poke, and isn't made up for" {
-  set_time_limit(3m)
-  tab = open_page()
-  tab.click("Pause")
-  wait(400ms)
-  before = figure(tab, "erupted")
-  wait(2s)
-  expect figure(tab, "erupted") == before
-  tab.click("Play")
-  wait(1s)
-  expect before < figure(tab, "erupted") <= before + 181_200
-  tab.click("Pause")
-  poke(tab, crust_x, middle(tab))
-  expect tab.is_visible("Pause") and is_bare(tab, crust_x, middle(tab))
-}
-
 test "a new slope starts afresh, even if it's asked for twice while all is shut and paused" {
   set_time_limit(3m)
   tab = open_page()
@@ -91,21 +75,6 @@ test "a new slope starts afresh, even if it's asked for twice while all is shut 
   wait(1s)
   expect remark(tab) == remarks.welcome and tab.is_visible("Pause")
   expect 30 * 181_200 < figure(tab, "erupted") <= at_first + 36_240
-}
-
-test "the view under the crust comes and goes, even during a pause" {
-  set_time_limit(3m)
-  tab = open_page()
-  tab.click("Pause")
-  wait(400ms)
-  (crust, erupted) = (tab.color_at(canvas, crust_x, middle(tab)), figure(tab, "erupted"))
-  tab.click("See under the crust")
-  wait(600ms)
-  expect tab.is_visible("Near bursting") and tab.color_at(canvas, crust_x, middle(tab)) != crust
-  tab.click("See under the crust")
-  wait(600ms)
-  expect not tab.is_visible("Near bursting") and tab.color_at(canvas, crust_x, middle(tab)) == crust
-  expect figure(tab, "erupted") == erupted
 }
 
 test "the sound starts off, and the page goes on working with it on" {
@@ -174,28 +143,6 @@ test "a key that's held acts once, however often it repeats" {
 
     tab.key_up(key)
   }
-}
-
-test "Space that's still held from before a pause doesn't end it" {
-  set_time_limit(3m)
-  tab = open_page()
-  tab.focus(canvas)
-  tab.key_down("space")
-  tab.press("p")
-  tab.key_repeat("space")
-  expect tab.is_visible("Play")
-}
-
-test "for someone who prefers less motion, it opens paused, with the flow in view" {
-  set_time_limit(3m)
-  tab = open_blank_tab()
-  tab.resize(750, 520)
-  tab.set_frame_rate(5)
-  tab.set_reduced_motion(true)
-  tab.visit("/")
-  wait(1s)
-  expect tab.is_visible("Play") and figure(tab, "erupted") == 30 * 181_200
-  expect is_bare(tab, 92, middle(tab))
 }
 
 fn pressure(tab: BrowserTab) -> Int {
@@ -314,33 +261,6 @@ test "the stick lifts at any sign that its release was lost, anywhere on the pag
   expect not is_bare(tab, crust_x + 60.0, middle(tab))
 }
 
-test "for someone who prefers less motion, a new slope opens paused too" {
-  set_time_limit(3m)
-  tab = open_page()
-  tab.set_reduced_motion(true)
-  tab.reload()
-  wait(1s)
-  tab.click("Play")
-  wait(1s)
-  tab.click("New slope")
-  wait(2s)
-  expect tab.is_visible("Play") and figure(tab, "erupted") == 5_436_000
-  expect is_bare(tab, 92, middle(tab))
-}
-
-test "whether a new slope plays depends only on the preference for less motion as it then stands" {
-  set_time_limit(3m)
-  (prefers_less, was_paused) = (each(false, true), each(false, true))
-  tab = open_page()
-  if was_paused { tab.click("Pause") }
-  tab.set_reduced_motion(prefers_less)
-  tab.click("New slope")
-  wait(1s)
-  expect tab.is_visible(if prefers_less { "Play" } else { "Pause" })
-  expect (figure(tab, "erupted") == 5_436_000) == prefers_less
-  expect is_bare(tab, 92, middle(tab))
-}
-
 type Listener {}
 
 Listener is Speaker {
@@ -365,67 +285,6 @@ test "no sound starts before the sound is on, or after it's off" with Speaker = 
   poke(tab, 730, 200)
   wait(2s)
   expect sounds() == heard
-}
-
-test "pressing X during a pause starts no sound" with Speaker = Listener {} {
-  set_time_limit(3m)
-  tab = open_page()
-  tab.click("Sound")
-  wait(1s)
-  tab.click("Pause")
-  wait(400ms)
-  heard = sounds()
-  expect heard.has(:rumble)
-  for _ in 0..2 {
-    tab.press("x")
-    wait(600ms)
-  }
-
-  expect sounds() == heard
-}
-
-test "a frame that the worker was making as the page was paused doesn't move the lava" {
-  set_time_limit(3m)
-  tab = open_page()
-  tab.press("p")
-  before = figures(tab)
-  wait(1s)
-  expect figures(tab) == before
-}
-
-// The colors along the flow, just to one side of where the stick is held.
-fn flow_colors(tab: BrowserTab) -> List<TestColor> {
-  List.filled_by(12, step => tab.color_at(canvas, F64(130 + step * 15), middle(tab) - 40.0))
-}
-
-test "whenever a pause begins, nothing short of Play or a poke moves the lava or starts a sound"
-    with Speaker = Listener {} {
-  set_time_limit(5m)
-  tab = open_page()
-  tab.click("Sound")
-  hold_crust(tab, :mouse)
-
-  // The worker is busy at the first of these moments, and idle at the second.
-  wait(each(200ms, 300ms))
-  tab.press("p")
-  before = (figures(tab), flow_colors(tab), sounds())
-
-  // The stick is alight, and would hiss in the sea.
-  tab.point_at(canvas, 730, middle(tab))
-  for key in ["x", "s", "s", "x"] {
-    tab.press(key)
-    wait(400ms)
-  }
-
-  tab.pointer_up()
-  tab.click("Surge")
-  resize(tab, 390, 700)
-  resize(tab, 750, 520)
-  expect (figures(tab), flow_colors(tab), sounds()) == before
-
-  tab.click("Play")
-  wait(1s)
-  expect figures(tab) != before.0 and flow_colors(tab) != before.1 and sounds() != before.2
 }
 
 // The points of a square, which has `count` of them along each side, `gap` pixels apart.

@@ -2,10 +2,33 @@
 import test_tabs { BrowserTab, TestColor, css }
 
 import ./steps { Spot, canvas }
+import /site/src/audio { Sound, Speaker }
 
 pub fn remark(tab: BrowserTab) -> Text { tab.texts(css("header p")).join("") }
 
+// The name is "molten", "solid" or "erupted".
+pub fn figure(tab: BrowserTab, name: Str) -> Int {
+  tab.texts(css(".{name} dd")).join("").replace(",", "").to_int() else panic("it's a number")
+}
+
 pub fn figures(tab: BrowserTab) -> List<Text> { tab.texts(css(".dashboard dd")) }
+
+pub fn is_on(tab: BrowserTab, label: Str) -> Bool {
+  match tab.attribute(label, "aria-pressed") {
+    some("true") => true
+    some("false") => false
+    else => panic("it isn't a switch")
+  }
+}
+
+// A test that has `with Speaker = Listener {}` can ask for the sounds that have started so far.
+pub data Listener {}
+
+pub Listener is Speaker {
+  fn start(self, _sound: Sound, _level: F64) {}
+}
+
+pub fn sounds() -> List<Sound> { Speaker.start.calls.map(call => call.args.sound) }
 
 pub fn color_at(tab: BrowserTab, spot: Spot) -> TestColor { tab.color_at(canvas, spot.x, spot.y) }
 
