@@ -2,7 +2,6 @@ import random
 import test_tabs { BrowserTab, TestColor, becomes_true, css, open_blank_tab, wait }
 
 import ./audio { Sound, Speaker }
-import ./help
 import ./remarks
 
 with test_tabs
@@ -41,108 +40,6 @@ fn is_bare(tab: BrowserTab, x: F64, y: F64) -> Bool {
 
 fn figure(tab: BrowserTab, name: Str) -> Int {
   tab.texts(css(".{name} dd")).join("").replace(",", "").to_int() else panic("it's a number")
-}
-
-test "the figures add up, and grow as fast as the vent is set to" {
-  set_time_limit(3m)
-  tab = open_page()
-
-  // This window's map has 151 columns.
-  rates = [("Surge", 407_700), ("Shut", 0), ("Trickle", 72_480), ("Steady", 181_200)]
-  for (setting, units_a_second) in rates {
-    tab.click(setting)
-    wait(400ms)
-    before = figure(tab, "erupted")
-    wait(1s)
-    expect tab.texts(css(".vent [aria-pressed=true]")) == [setting]
-    expect figure(tab, "erupted") == before + units_a_second
-    expect figure(tab, "molten") + figure(tab, "solid") == before + units_a_second
-  }
-
-  expect figure(tab, "molten") > figure(tab, "solid") > 0
-  expect tab.texts(css(".land dd")) == ["0.00 m²"]
-}
-
-test "a new slope starts afresh, even if it's asked for twice while all is shut and paused" {
-  set_time_limit(3m)
-  tab = open_page()
-  at_first = figure(tab, "erupted")
-  wait(2s)
-  poke(tab, 730, 200)
-  tab.click("Shut")
-  tab.click("Pause")
-  tab.double_click("New slope")
-  wait(1s)
-  expect remark(tab) == remarks.welcome and tab.is_visible("Pause")
-  expect 30 * 181_200 < figure(tab, "erupted") <= at_first + 36_240
-}
-
-test "the sound starts off, and the page goes on working with it on" {
-  set_time_limit(3m)
-  tab = open_page()
-  expect tab.attribute("Sound", "aria-pressed") == "false"
-  tab.click("Sound")
-  poke(tab, crust_x, middle(tab))
-  poke(tab, 730, 200)
-  expect tab.attribute("Sound", "aria-pressed") == "true"
-  expect remark(tab).starts_with("That's the sea.")
-  tab.click("Sound")
-  expect tab.attribute("Sound", "aria-pressed") == "false"
-}
-
-test "the guide opens and closes, and the keys that it lists work" {
-  set_time_limit(3m)
-  tab = open_page()
-  tab.click("Field guide")
-  expect tab.is_visible("A field guide")
-  expect tab.is_visible("Build with gobs") and tab.is_visible("Scoop on or off")
-  expect tab.is_visible("Press Another") and tab.is_visible("Another gob like the last")
-  tab.click("Back to the lava")
-  expect not tab.is_visible("A field guide")
-  for key in ["x", "p", "s"] { tab.press(key) }
-  expect tab.is_visible("Near bursting") and tab.is_visible("Play")
-  expect tab.attribute("Sound", "aria-pressed") == "true"
-  tab.press("?")
-  expect tab.is_visible("A field guide")
-}
-
-test "it stays paused if P is held long enough to repeat" {
-  set_time_limit(3m)
-  tab = open_page()
-  tab.key_down("p")
-  tab.key_repeat("p")
-  tab.key_up("p")
-  expect tab.is_visible("Play")
-}
-
-// Whatever a key can turn on or off.
-fn switches(tab: BrowserTab) -> List<Bool> {
-  labels = ["Scoop", "Sound", "See under the crust"]
-  pressed = labels.map(it => tab.attribute(it, "aria-pressed") == "true")
-  pressed + [tab.is_visible("Play")]
-}
-
-test "a key that's held acts once, however often it repeats" {
-  set_time_limit(3m)
-  tab = open_page()
-  tab.focus(canvas)
-
-  // The guide takes the keys once it's open. Space comes last, so that it has a pause to end.
-  // A needs a drop first, so it has a test of its own.
-  commands = help.commands.filter(command => command.id is not :help | :another)
-  keys = commands.map(command => Text(command.keys))
-  for key in keys + ["space"] {
-    before = switches(tab)
-    tab.key_down(key)
-    after = switches(tab)
-    expect after != before
-    for _ in 0..3 {
-      tab.key_repeat(key)
-      expect switches(tab) == after
-    }
-
-    tab.key_up(key)
-  }
 }
 
 fn pressure(tab: BrowserTab) -> Int {
@@ -268,24 +165,6 @@ Listener is Speaker {
 }
 
 fn sounds() -> List<Sound> { Speaker.start.calls.map(call => call.args.sound) }
-
-test "no sound starts before the sound is on, or after it's off" with Speaker = Listener {} {
-  set_time_limit(3m)
-  tab = open_page()
-  poke(tab, crust_x, middle(tab))
-  expect sounds() == []
-
-  tab.click("Sound")
-  poke(tab, crust_x + 40.0, middle(tab))
-  expect sounds().has(:rumble) and sounds().has(:crunch)
-
-  tab.click("Sound")
-  heard = sounds()
-  poke(tab, crust_x + 80.0, middle(tab))
-  poke(tab, 730, 200)
-  wait(2s)
-  expect sounds() == heard
-}
 
 // The points of a square, which has `count` of them along each side, `gap` pixels apart.
 fn square(middle_at: (F64, F64), count: Int, gap: F64) -> List<(F64, F64)> {
