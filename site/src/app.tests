@@ -42,42 +42,6 @@ fn figure(tab: BrowserTab, name: Str) -> Int {
   tab.texts(css(".{name} dd")).join("").replace(",", "").to_int() else panic("it's a number")
 }
 
-fn pressure(tab: BrowserTab) -> Int {
-  percent = tab.attribute(css(".strain"), "aria-valuenow")?.to_int() else panic("it's a number")
-  covered = tab.bounding_box(css(".strain div")).width / tab.bounding_box(css(".strain")).width
-  expect (covered * 100.0).is_near(F64(100 - percent), 1.0)
-  percent
-}
-
-test "a whole eruption builds land, sets for good, and is crossed by the next" {
-  set_time_limit(10m)
-  tab = open_page(750, 360)
-  expect becomes_true(60s, () => remark(tab) == remarks.first_land)
-  expect tab.texts(css(".land dd")) != ["0.00 m²"]
-  tab.click("Pause")
-  wait(1s)
-  expect pressure(tab) > 50
-
-  tab.click("Play")
-  tab.click("Shut")
-  expect becomes_true(150s, () => remark(tab) == remarks.all_set)
-  wait(9s)
-  expect remark(tab) == remarks.all_set
-  poke(tab, crust_x, middle(tab))
-  expect remark(tab).starts_with("That has set for good.")
-    and not is_bare(tab, crust_x, middle(tab))
-  expect figure(tab, "molten") == 0 and figure(tab, "solid") == figure(tab, "erupted")
-  expect pressure(tab) == 0
-
-  tab.click("Surge")
-  wait(1s)
-  expect remark(tab) == remarks.revived
-  wait(14s)
-  expect remark(tab) == ""
-  poke(tab, crust_x, middle(tab))
-  expect remark(tab).starts_with("You're through!")
-}
-
 test "the stick is lifted if the focus leaves while Space is down" {
   set_time_limit(3m)
   tab = open_page()
@@ -177,51 +141,9 @@ fn is_pale(tab: BrowserTab, point: (F64, F64)) -> Bool {
   min(color.r, min(color.g, color.b)) > 130
 }
 
-test "pale steam shows over the shore once the flow gets there, and not inland" {
-  set_time_limit(5m)
-  tab = open_page(750, 360)
-  (shore, inland) = (square((570.0, 130.0), 8, 20), square((270.0, 130.0), 8, 20))
-
-  // The surf is pale too, but it's only a thin line.
-  expect shore.count(point => is_pale(tab, point)) < 3
-  expect becomes_true(60s, () => remark(tab) == remarks.first_land)
-  wait(4s)
-  expect shore.count(point => is_pale(tab, point)) > 8
-  expect not inland.any(point => is_pale(tab, point))
-}
-
 // Sparks and bare lava both have far more green in them than the crust or its glow.
 fn greens(tab: BrowserTab, points: [(F64, F64)]) -> List<Int> {
   points.map(point => tab.color_at(canvas, point.0, point.1).g)
-}
-
-test "sparks show around an unprompted breakout" with Speaker = Listener {} {
-  set_time_limit(5m)
-  tab = open_page(750, 360)
-  front = square((420.0, 134.0), 30, 3.5)
-
-  // The stick would be in the way.
-  tab.point_at(canvas, 700, 200)
-
-  // A pop tells of a breakout, just before anything shows.
-  tab.click("Sound")
-  expect becomes_true(10s, () => sounds().has(:pop))
-  before = greens(tab, front)
-  wait(200ms)
-  during = greens(tab, front)
-  wait(1s)
-  after = greens(tab, front)
-
-  // By now the crust has opened, and the sparks have gone out.
-  var opened = List<(F64, F64)>(), flashes = List<(F64, F64)>()
-  for i, point in front {
-    if after[i] > before[i] + 100 { opened.push(point) }
-    if during[i] > max(before[i], after[i]) + 50 { flashes.push(point) }
-  }
-
-  // A glowing crack may drift past a point too, so one flash isn't enough.
-  expect flashes.size >= 3
-  expect flashes.all(flash => opened.any(hole => (flash.0 - hole.0).hypot(flash.1 - hole.1) < 60))
 }
 
 fn gob(tab: BrowserTab) -> Text { tab.texts(css(".gob")).join("") }

@@ -47,7 +47,24 @@ pub fn is_margin(tab: BrowserTab, spot: Spot) -> Bool {
   color_at(tab, spot) == TestColor { a: 255 }
 }
 
+// Steam is pale, and so is the surf.
+pub fn is_pale(tab: BrowserTab, spot: Spot) -> Bool {
+  color = color_at(tab, spot)
+  min(color.r, min(color.g, color.b)) > 130
+}
+
+// Sparks and bare lava both have far more green in them than the crust or its glow.
+pub fn greens(tab: BrowserTab, spots: [Spot]) -> List<Int> {
+  spots.map(spot => color_at(tab, spot).g)
+}
+
 // The spots of a row, which runs to the right from `start`.
 pub fn row(start: Spot, count: Int, gap: F64) -> List<Spot> {
   List.filled_by(count, i => start + Spot(F64(i) * gap, 0))
+}
+
+// The spots of a square, which has `count` of them along each side.
+pub fn square(center: Spot, count: Int, gap: F64) -> List<Spot> {
+  offsets = List.filled_by(count, i => (F64(i) - F64(count - 1) / 2.0) * gap)
+  offsets.flat_map(down => offsets.map(right => center + Spot(right, down)))
 }
