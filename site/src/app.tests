@@ -55,17 +55,10 @@ test "the stick is lifted if the focus leaves while Space is down" {
   expect not is_bare(tab, crust_x, middle(tab))
 }
 
-fn is_sea(tab: BrowserTab, x: F64, y: F64) -> Bool {
-  color = tab.color_at(canvas, x, y)
-  color.b > 2 * color.r
-}
-
 fn resize(tab: BrowserTab, width: Int, height: Int) {
   tab.resize(width, height)
   wait(400ms)
 }
-
-fn figures(tab: BrowserTab) -> List<Text> { tab.texts(css(".dashboard dd")) }
 
 test "if a menu swallows the mouse's release, its next move cuts no gash and the hole heals" {
   set_time_limit(3m)
@@ -136,11 +129,6 @@ fn square(middle_at: (F64, F64), count: Int, gap: F64) -> List<(F64, F64)> {
   offsets.flat_map(down => offsets.map(right => (middle_at.0 + right, middle_at.1 + down)))
 }
 
-fn is_pale(tab: BrowserTab, point: (F64, F64)) -> Bool {
-  color = tab.color_at(canvas, point.0, point.1)
-  min(color.r, min(color.g, color.b)) > 130
-}
-
 // Sparks and bare lava both have far more green in them than the crust or its glow.
 fn greens(tab: BrowserTab, points: [(F64, F64)]) -> List<Int> {
   points.map(point => tab.color_at(canvas, point.0, point.1).g)
@@ -172,83 +160,6 @@ fn adds_up(tab: BrowserTab) -> Bool {
   figure(tab, "molten") + figure(tab, "solid") == figure(tab, "erupted")
 }
 
-test "only a press that begins with Scoop on lifts a gob, and a click lifts 60,000 units" {
-  set_time_limit(5m)
-  tab = open_page(1280, 760)
-  expect tab.attribute("Scoop", "aria-pressed") == "false"
-  hold_pool(tab)
-  tab.press("g")
-  wait(600ms)
-  tab.pointer_up()
-  expect gob(tab) == "" and tab.attribute("Scoop", "aria-pressed") == "true"
-
-  // At this rate a frame is one tick.
-  tab.set_frame_rate(30)
-  wait(400ms)
-  tab.pointer_down()
-  tab.pointer_up()
-  expect becomes_true(1s, () => gob(tab) != "")
-  expect gob(tab) == "60,000 on the stick, 0% set" and remark(tab) == remarks.scooped
-  expect adds_up(tab)
-}
-
-test "a gob sets in five seconds of play, and outlasts a pause and the margin but not New slope" {
-  set_time_limit(5m)
-  tab = open_page(1280, 760)
-  lift_gob(tab)
-  expect becomes_true(3s, () => gob(tab) == "180,000 on the stick, 40% set")
-  tab.press("p")
-  wait(1m)
-  resize(tab, 800, 760)
-  tab.press("x")
-  poke(tab, crust_x, 60)
-  expect gob(tab) == "180,000 on the stick, 40% set" and adds_up(tab) and tab.is_visible("Play")
-
-  // It goes on setting under a press in the margin.
-  tab.press("x")
-  tab.press("p")
-  tab.pointer_down()
-  wait(2600ms)
-  expect gob(tab) != "180,000 on the stick, 100% set"
-  wait(800ms)
-  tab.pointer_up()
-  expect gob(tab) == "180,000 on the stick, 100% set" and adds_up(tab)
-
-  tab.click("New slope")
-  wait(1s)
-  expect gob(tab) == "" and tab.attribute("Scoop", "aria-pressed") == "true"
-}
-
-test "a press that drops a gob ends a pause, and then neither cuts the crust nor scoops" {
-  set_time_limit(5m)
-  tab = open_page()
-  lift_gob(tab)
-  if each(false, true) { tab.press("g") }
-  tab.press("p")
-  tab.point_at(canvas, crust_x, 40)
-  tab.pointer_down()
-  tab.point_at(canvas, crust_x, middle(tab))
-  wait(600ms)
-  expect is_bare(tab, crust_x + 4.0, 40)
-
-  // The stick's flame would pass for bare lava.
-  tab.point_at(canvas, crust_x + 60.0, 400)
-  wait(600ms)
-  expect tab.is_visible("Pause") and gob(tab) == "" and remark(tab).starts_with("Splat!")
-  expect not is_bare(tab, crust_x, middle(tab)) and adds_up(tab)
-}
-
-test "a double click lifts a gob and drops it, before the page has heard of it" {
-  set_time_limit(3m)
-  tab = open_page()
-  tab.press("g")
-  tab.point_at(canvas, crust_x, middle(tab))
-  tab.pointer_down()
-  tab.pointer_up()
-  poke(tab, crust_x, middle(tab))
-  expect gob(tab) == "" and remark(tab).starts_with("Splat!")
-}
-
 test "a gob starts to set when a menu lifts the stick" {
   set_time_limit(3m)
   tab = open_page()
@@ -257,177 +168,6 @@ test "a gob starts to set when a menu lifts the stick" {
   tab.fire_event(canvas, "contextmenu")
   wait(6s)
   expect gob(tab) == "180,000 on the stick, 100% set"
-}
-
-test "on the narrowest phone, a finger lifts a gob and drops it, and so does Space" {
-  set_time_limit(3m)
-  tab = open_page(300, 600)
-  for box in tab.bounding_boxes(css(".dashboard button")) {
-    expect box.x >= 0 and box.x + box.width <= 300 and box.y + box.height <= 600
-  }
-
-  tab.tap("Scoop")
-  tab.finger_down(canvas, pool(tab).0, pool(tab).1)
-  wait(2s)
-  expect gob(tab) == "180,000 on the stick, 0% set"
-  tab.finger_up()
-  tab.finger_down(canvas, pool(tab).0 - 112.0, pool(tab).1)
-  tab.finger_up()
-  wait(600ms)
-  expect gob(tab) == "" and remark(tab).starts_with("Splat!")
-
-  tab.focus(canvas)
-  for _ in 0..8 { tab.press("right") }
-  tab.key_down("space")
-  wait(2s)
-  expect gob(tab) == "180,000 on the stick, 0% set"
-  tab.key_up("space")
-  for _ in 0..8 { tab.press("right") }
-  tab.press("space")
-  wait(600ms)
-  expect gob(tab) == "" and is_bare(tab, pool(tab).0 + 115.0, pool(tab).1)
-}
-
-test "scooping and dropping each make their own sound, once" with Speaker = Listener {} {
-  set_time_limit(3m)
-  tab = open_page()
-  tab.click("Sound")
-  lift_gob(tab)
-  expect sounds().count(sound => sound == :slurp) == 1 and not sounds().has(:plop)
-  tab.point_at(canvas, 400, 30)
-  tab.pointer_down()
-  wait(1s)
-  expect sounds().filter(sound => sound is :slurp | :plop | :thud) == [:slurp, :plop]
-}
-
-test "if the sea sets the last of the lava as a gob lands, the page says that it has all set" {
-  set_time_limit(10m)
-  tab = open_page(750, 360)
-  tab.click("Shut")
-  tab.press("g")
-  tab.point_at(canvas, crust_x, middle(tab))
-  tab.pointer_down()
-  wait(2s)
-
-  // The gob stays molten for as long as the stick is down, and here it keeps no hole open.
-  tab.point_at(canvas, crust_x, 5)
-  expect becomes_true(150s, () => gob(tab).starts_with("{figure(tab, "molten").with_commas()} on"))
-  expect remark(tab) != remarks.all_set
-  tab.pointer_up()
-  poke(tab, 730, 100)
-  expect remark(tab) == remarks.all_set and figure(tab, "molten") == 0 and adds_up(tab)
-
-  for (x, y) in [(crust_x, middle(tab)), (400.0, 10.0), (730.0, 200.0)] {
-    before = figures(tab)
-    tab.point_at(canvas, x, y)
-    tab.pointer_down()
-    wait(1s)
-    tab.pointer_up()
-    expect gob(tab) == "" and figures(tab) == before
-  }
-}
-
-test "the gob hangs from the stick, trails a strand, and fades from yellow through red to black" {
-  set_time_limit(5m)
-  tab = open_page()
-  lift_gob(tab)
-  (x, y) = (pool(tab).0, pool(tab).1 - 100.0)
-  tab.point_at(canvas, x, y)
-  wait(400ms)
-  strand = square((x + 2.0, y + 25.0), 6, 1)
-  expect greens(tab, strand).any(green => green > 100)
-  yellow = tab.color_at(canvas, x + 3.0, y - 28.0)
-  expect yellow.r > 240 and yellow.g > 180 and yellow.b < 130
-
-  wait(2600ms)
-  expect greens(tab, strand).all(green => green < 100)
-  tab.point_at(canvas, 700, 200)
-  wait(200ms)
-  red = tab.color_at(canvas, 703, 172)
-  expect red.r > 100 and red.r > 3 * max(red.g, red.b)
-
-  wait(2400ms)
-  black = tab.color_at(canvas, 703, 172)
-  expect max(black.r, black.b) < 60 and not is_sea(tab, 703, 172) and is_sea(tab, 670, 172)
-}
-
-fn is_rock(tab: BrowserTab, x: F64, y: F64) -> Bool {
-  color = tab.color_at(canvas, x, y)
-  color.r <= color.g <= color.b < min(2 * color.r, 120)
-}
-
-test "a gob that lands off the beach raises steam and leaves an island, with no news of the sea" {
-  set_time_limit(5m)
-  tab = open_page(1280, 760)
-  (x, y) = (905.0, 150.0)
-  expect is_sea(tab, x, y) and not is_sea(tab, x - 45.0, y)
-  lift_gob(tab)
-  wait(2s)
-  poke(tab, x, y)
-  tab.point_at(canvas, 1200, 600)
-  expect square((x, y - 15.0), 4, 8).count(point => is_pale(tab, point)) > 8
-  land = tab.texts(css(".land dd"))
-  expect "0.10 m²" <= land[0] <= "0.40 m²" and remark(tab).starts_with("Splash!") and adds_up(tab)
-  wait(5s)
-  expect is_rock(tab, x, y) and remark(tab).starts_with("Splash!")
-
-  lift_gob(tab)
-  poke(tab, 1250, y)
-  tab.point_at(canvas, 1200, 600)
-  wait(5s)
-  expect is_sea(tab, 1250, y) and tab.texts(css(".land dd")) == land
-}
-
-test "a gob that has set lands as a lump, with no sparks and no glow" {
-  set_time_limit(5m)
-  tab = open_page()
-  lift_gob(tab)
-  wait(9s)
-  expect not is_rock(tab, 397, 40)
-  tab.point_at(canvas, 400, 43)
-  tab.pointer_down()
-  tab.point_at(canvas, 700, 300)
-  wait(600ms)
-  expect is_rock(tab, 397, 40) and remark(tab).starts_with("Thunk!")
-  expect square((400.0, 43.0), 6, 4).all(point => tab.color_at(canvas, point.0, point.1).r < 130)
-}
-
-test "a gob that's dropped on a fern sets it alight for a while, and spreads into a wider splat" {
-  set_time_limit(5m)
-  tab = open_page(1280, 760)
-  (x, y) = (750.0, 135.0)
-  above = square((x + 8.0, y - 42.0), 5, 4)
-  expect tab.color_at(canvas, x, y).g > tab.color_at(canvas, x, y).r
-  lift_gob(tab)
-  tab.press("g")
-  tab.point_at(canvas, x, y)
-  tab.pointer_down()
-  tab.point_at(canvas, 330, 400)
-  wait(1400ms)
-
-  // By now the sparks have gone out. A heap is 18 pixels in radius.
-  expect above.any(point => tab.color_at(canvas, point.0, point.1).r > 200)
-  expect [-22.0, 22.0].map(step => tab.color_at(canvas, x + step, y)).all(it => it.r > 3 * it.g)
-  expect not is_bare(tab, 420, 340)
-  wait(2400ms)
-  expect above.all(point => tab.color_at(canvas, point.0, point.1).r < 130)
-}
-
-test "a stick that's dragged into lava during a pause lifts nothing until Play" {
-  set_time_limit(3m)
-  tab = open_page()
-  tab.press("g")
-  tab.point_at(canvas, pool(tab).0, 20)
-  tab.pointer_down()
-  wait(600ms)
-  tab.press("p")
-  tab.point_at(canvas, pool(tab).0, pool(tab).1)
-  tab.press("x")
-  wait(1s)
-  expect gob(tab) == "" and remark(tab).starts_with("That's only the ground.")
-  tab.press("p")
-  wait(2s)
-  expect gob(tab) == "180,000 on the stick, 0% set" and remark(tab) == remarks.scooped
 }
 
 fn drop_gob(tab: BrowserTab) { poke(tab, 400, 130) }
@@ -591,27 +331,6 @@ test "with too little lava at its source, Another says so, and makes no twin and
   wait(600ms)
   expect gob(tab) == "" and remark(tab) == remarks.too_little_lava and tab.is_visible("Another")
   expect sounds().has(:rumble) and not sounds().has(:slurp) and adds_up(tab)
-}
-
-// How many points on two lines through a spot are darker than the rock on both sides of them.
-fn grooves(tab: BrowserTab, x: F64, y: F64) -> Int {
-  [(1.0, 0.0), (0.0, 1.0)].sum(((right, down)) => {
-    line = List.filled_by(50, i => F64(i - 25))
-    blues = line.map(away => tab.color_at(canvas, x + right * away, y + down * away).b)
-    List.filled_by(44, i => min(blues[i], blues[i + 6]) - blues[i + 3]).count(depth => depth > 10)
-  })
-}
-
-test "a splat sets into wrinkled rock" {
-  set_time_limit(10m)
-  tab = open_page(1280, 760)
-  lift_gob(tab)
-  wait(600ms)
-  poke(tab, 200, 620)
-  tab.point_at(canvas, 1200, 600)
-  wait(1m)
-  expect square((202.0, 620.0), 5, 8).all(point => is_rock(tab, point.0, point.1))
-  expect grooves(tab, 202, 620) >= 6
 }
 
 const black_gob = "180,000 on the stick, 100% set"

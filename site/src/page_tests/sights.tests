@@ -13,6 +13,17 @@ pub fn figure(tab: BrowserTab, name: Str) -> Int {
 
 pub fn figures(tab: BrowserTab) -> List<Text> { tab.texts(css(".dashboard dd")) }
 
+pub fn adds_up(tab: BrowserTab) -> Bool {
+  figure(tab, "molten") + figure(tab, "solid") == figure(tab, "erupted")
+}
+
+// What the page says is on the stick, which is "" if that's empty.
+pub fn gob(tab: BrowserTab) -> Text { tab.texts(css(".gob")).join("") }
+
+// A full gob that hasn't begun to set, and one that has wholly set.
+pub const hot_gob = "180,000 on the stick, 0% set"
+pub const black_gob = "180,000 on the stick, 100% set"
+
 pub fn is_on(tab: BrowserTab, label: Str) -> Bool {
   match tab.attribute(label, "aria-pressed") {
     some("true") => true
@@ -45,6 +56,11 @@ pub fn is_sea(tab: BrowserTab, spot: Spot) -> Bool {
 
 pub fn is_margin(tab: BrowserTab, spot: Spot) -> Bool {
   color_at(tab, spot) == TestColor { a: 255 }
+}
+
+pub fn is_rock(tab: BrowserTab, spot: Spot) -> Bool {
+  color = color_at(tab, spot)
+  color.r <= color.g <= color.b < min(2 * color.r, 120)
 }
 
 // Steam is pale, and so is the surf.

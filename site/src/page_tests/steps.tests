@@ -1,6 +1,7 @@
 // What a visitor does. No step lets any time pass, unless it says so.
 import test_tabs { BrowserTab, css, open_blank_tab, wait }
 
+import ./sights { gob, hot_gob, is_on }
 import /site/src/stick { Hand }
 
 pub const canvas = css("canvas")
@@ -39,6 +40,13 @@ pub const crust_x = 220.0
 
 pub fn crust(tab: BrowserTab) -> Spot { Spot(crust_x, middle(tab)) }
 
+// The middle of the vent's pool.
+pub fn pool(tab: BrowserTab) -> Spot {
+  stage = tab.bounding_box(canvas)
+  if stage.width > stage.height { return Spot(stage.width * 0.11, stage.height / 2.0) }
+  Spot(stage.width / 2.0, stage.height * 0.11)
+}
+
 // These two are for the small window.
 pub const dry_ground = Spot(400, 30)
 pub const open_sea = Spot(730, 200)
@@ -75,5 +83,28 @@ pub fn release(tab: BrowserTab, hand: Hand = :mouse) {
 
 pub fn click(tab: BrowserTab, spot: Spot, hand: Hand = :mouse) {
   press(tab, spot, hand)
+  release(tab, hand)
+}
+
+pub fn click_button(tab: BrowserTab, label: Str, hand: Hand = :mouse) {
+  match hand {
+    :mouse => tab.click(label)
+    :finger(_) => tab.tap(label)
+    :keyboard => tab.press_in(label, "space")
+  }
+}
+
+// Turns Scoop on, and presses the vent's pool for two seconds. The hand stays down, with a full
+// gob.
+pub fn gather_gob(tab: BrowserTab, hand: Hand = :mouse) {
+  if not is_on(tab, "Scoop") { click_button(tab, "Scoop", hand) }
+  press(tab, pool(tab), hand)
+  wait(2s)
+  expect gob(tab) == hot_gob
+}
+
+// This takes those two seconds, and the gob then starts to set.
+pub fn lift_gob(tab: BrowserTab, hand: Hand = :mouse) {
+  gather_gob(tab, hand)
   release(tab, hand)
 }
