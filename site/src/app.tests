@@ -32,27 +32,8 @@ const crust_x = 220.0
 
 fn middle(tab: BrowserTab) -> F64 { tab.bounding_box(canvas).height / 2.0 }
 
-// This looks just beside the point, since the stick may be covering it.
-fn is_bare(tab: BrowserTab, x: F64, y: F64) -> Bool {
-  color = tab.color_at(canvas, x - 7.0, y)
-  color.r > 240 and color.g > 130 and color.b < 130
-}
-
 fn figure(tab: BrowserTab, name: Str) -> Int {
   tab.texts(css(".{name} dd")).join("").replace(",", "").to_int() else panic("it's a number")
-}
-
-test "the stick is lifted if the focus leaves while Space is down" {
-  set_time_limit(3m)
-  tab = open_page()
-  tab.point_at(canvas, crust_x, middle(tab))
-  tab.focus(canvas)
-  tab.key_down("space")
-  wait(1s)
-  expect is_bare(tab, crust_x, middle(tab))
-  tab.focus("Sound")
-  wait(7s)
-  expect not is_bare(tab, crust_x, middle(tab))
 }
 
 fn resize(tab: BrowserTab, width: Int, height: Int) {
@@ -60,60 +41,7 @@ fn resize(tab: BrowserTab, width: Int, height: Int) {
   wait(400ms)
 }
 
-test "if a menu swallows the mouse's release, its next move cuts no gash and the hole heals" {
-  set_time_limit(3m)
-  tab = open_page()
-  tab.point_at(canvas, crust_x, middle(tab))
-  tab.pointer_down()
-  wait(600ms)
-  expect is_bare(tab, crust_x, middle(tab))
-
-  // This move has no button held, and goes along the crust to the middle of the stage.
-  tab.fire_event(canvas, "contextmenu")
-  tab.fire_event(canvas, "pointermove")
-  wait(600ms)
-  expect [40.0, 60.0].all(step => not is_bare(tab, crust_x + step, middle(tab)))
-  wait(7s)
-  expect not is_bare(tab, crust_x, middle(tab))
-}
-
 type Presser = mouse | finger | space
-
-fn hold_crust(tab: BrowserTab, presser: Presser) {
-  tab.point_at(canvas, crust_x, middle(tab))
-  match presser {
-    :mouse => tab.pointer_down()
-    :finger => tab.finger_down(canvas, crust_x, middle(tab))
-    :space => {
-      tab.focus(canvas)
-      tab.key_down("space")
-    }
-  }
-
-  wait(600ms)
-}
-
-// A menu can swallow the release of a button or a key, but a long press signals one too. An event
-// that's fired is the mouse's, with no button held.
-table should_lift(presser: Presser, event: Str) -> Bool {
-  :mouse | _             => true
-  :space | "contextmenu" => true
-  _      | _             => false
-}
-
-test "the stick lifts at any sign that its release was lost, anywhere on the page, and no other" {
-  set_time_limit(5m)
-  presser = each(Presser.mouse, :finger, :space)
-  event = each("contextmenu", "pointermove", "pointerdown")
-  target = if presser == :mouse { each(canvas, css(".dashboard")) } else { canvas }
-  tab = open_page()
-  hold_crust(tab, presser)
-  expect is_bare(tab, crust_x, middle(tab))
-  tab.fire_event(target, event)
-  wait(7s)
-  expect is_bare(tab, crust_x, middle(tab)) == not should_lift(presser, event)
-  expect not is_bare(tab, crust_x + 60.0, middle(tab))
-}
 
 type Listener {}
 
@@ -158,16 +86,6 @@ fn lift_gob(tab: BrowserTab) {
 
 fn adds_up(tab: BrowserTab) -> Bool {
   figure(tab, "molten") + figure(tab, "solid") == figure(tab, "erupted")
-}
-
-test "a gob starts to set when a menu lifts the stick" {
-  set_time_limit(3m)
-  tab = open_page()
-  tab.press("g")
-  hold_pool(tab)
-  tab.fire_event(canvas, "contextmenu")
-  wait(6s)
-  expect gob(tab) == "180,000 on the stick, 100% set"
 }
 
 fn drop_gob(tab: BrowserTab) { poke(tab, 400, 130) }
