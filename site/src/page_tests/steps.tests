@@ -108,3 +108,11 @@ pub fn lift_gob(tab: BrowserTab, hand: Hand = :mouse) {
   gather_gob(tab, hand)
   release(tab, hand)
 }
+
+// Lifts a full gob, waits for it to set, drops it, and waits for the page to hear of that.
+pub fn drop_black_gob(tab: BrowserTab, spot: Spot) {
+  lift_gob(tab)
+  wait(5400ms)
+  click(tab, spot)
+  wait(600ms)
+}
