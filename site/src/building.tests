@@ -3,7 +3,7 @@ import random
 import shading { Vec2, vec2 }
 
 import ./grip { Deed, Grip, Hold, Press, Prod }
-import ./lava/crust { has_crust }
+import ./lava/crust { has_crust, strength }
 import ./lava/eruption { Eruption }
 import ./lava/grid { Grid }
 import ./lava/terrain { Terrain, sea_level }
@@ -320,6 +320,21 @@ test "the crust holds around a black gob, at the flow's edge or well inside it, 
   expect poked.field.is_molten(hole.cell) and not poked.field.skin[hole.cell].is_crust()
 
   expect not any_near(game.breakouts(59), spot)
+}
+
+test "a black gob and its twin on one spot brace the crust twice over, and no further out" {
+  set_time_limit(3m)
+  var game = Game(1)
+  game.lift(150)
+  (before, spot) = (game.eruption.field, vec2(70, 69))
+  (inside, outside) = (map.cell_at(vec2(76, 69)), map.cell_at(vec2(77, 69)))
+  game.press(spot)
+  expect strength(game.eruption.field, inside) == strength(before, inside) + 14_899
+  expect game.another() is :twin
+  game.press(spot)
+  expect strength(game.eruption.field, inside) == strength(before, inside) + 29_798
+  expect has_crust(before, outside)
+  expect strength(game.eruption.field, outside) == strength(before, outside)
 }
 
 test "wherever a black gob lands on crust, at most one in a hundred is followed by a new breakout" {

@@ -1,8 +1,10 @@
 // When Another shows, the twin that it gives, and how its button guards against stray presses.
 import random
-import test_tabs { BrowserTab, becomes_true, css, wait }
+import test_tabs { BrowserTab, becomes_true, css, role, wait }
 
-import ./sights { Listener, adds_up, black_gob, gob, greens, hot_gob, remark, sounds, square }
+import ./sights {
+  Listener, adds_up, black_gob, gob, greens, hot_gob, is_on, remark, sounds, square,
+}
 import ./steps {
   Spot, canvas, click, click_button, crust, crust_x, drop_black_gob, dry_ground, finger, lift_gob,
   move_to, open_page, pool, press, release,
@@ -13,8 +15,10 @@ import /site/src/stick { Hand }
 
 with test_tabs
 
-// This is dry ground in a window of 1280 by 760.
+// These are for a window of 1280 by 760, where the first two are dry ground.
 const above_the_flow = Spot(400, 130)
+const near_the_beach = Spot(780, 110)
+const middle_of_the_flow = Spot(340, 350)
 
 fn gob_units(tab: BrowserTab) -> Text { gob(tab).cut(' ').0 }
 
@@ -122,6 +126,19 @@ test "A does nothing under the press that drops, and a click on Another ends a p
   expect gob(tab).starts_with("180,000 on the stick") and tab.is_focused(canvas)
 }
 
+test "A leaves the focus on another control, so Space works that control and drops nothing" {
+  set_time_limit(5m)
+  tab = open_page(1280, 760)
+  drop_black_gob(tab, near_the_beach)
+  tab.focus("Sound")
+  tab.press("a")
+  wait(600ms)
+  expect gob(tab) == black_gob and tab.is_focused(role(:button, "Sound"))
+  tab.press("space")
+  wait(600ms)
+  expect gob(tab) == black_gob and is_on(tab, "Sound")
+}
+
 test "with too little lava at its source, Another says so, and makes no twin and no sound"
     with Speaker = Listener {} {
   set_time_limit(5m)
@@ -144,11 +161,26 @@ test "with too little lava at its source, Another says so, and makes no twin and
   expect sounds().has(:rumble) and not sounds().has(:slurp) and adds_up(tab)
 }
 
+test "A ends a pause even if there's too little lava for a twin" {
+  set_time_limit(5m)
+  tab = open_page(1280, 760)
+  tab.press("g")
+  press(tab, middle_of_the_flow)
+  wait(2s)
+  release(tab)
+  click(tab, near_the_beach)
+  wait(600ms)
+  tab.click("Pause")
+  tab.press("a")
+  wait(600ms)
+  expect tab.is_visible("Pause") and gob(tab) == "" and remark(tab) == remarks.too_little_lava
+}
+
 const advice = "Scoop from the vent's pool, which refills while the vent is open."
 
 test "a gob from the middle of the flow has no twin, and the page says where to get one that has" {
   set_time_limit(5m)
-  (width, height, source) = each((1280, 760, Spot(340, 350)), (300, 600, Spot(150, 135)))
+  (width, height, source) = each((1280, 760, middle_of_the_flow), (300, 600, Spot(150, 135)))
   tab = open_page(width, height)
   ground = Spot(30, 200)
   tab.press("g")
@@ -291,7 +323,7 @@ test "150 milliseconds after a click on Another, a press on dry ground or Space 
     tab.click("Another")
     wait(150ms)
     expect gob(tab) == black_gob
-    click(tab, Spot(780, 110), hand)
+    click(tab, near_the_beach, hand)
     wait(150ms)
     expect gob(tab) == "" and remark(tab).starts_with("Thunk!")
     wait(400ms)

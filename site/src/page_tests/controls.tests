@@ -9,6 +9,11 @@ import /site/src/remarks
 
 with test_tabs
 
+const switch_labels: List<Text> = ["Scoop", "Sound", "See under the crust"]
+
+// Those of the vent's buttons that show as pressed.
+fn vent(tab: BrowserTab) -> List<Text> { tab.texts(css(".vent [aria-pressed=true]")) }
+
 test "the figures add up, and grow as fast as the vent is set to" {
   set_time_limit(3m)
   tab = open_page()
@@ -20,7 +25,7 @@ test "the figures add up, and grow as fast as the vent is set to" {
     wait(400ms)
     before = figure(tab, "erupted")
     wait(1s)
-    expect tab.texts(css(".vent [aria-pressed=true]")) == [label]
+    expect vent(tab) == [label]
     expect figure(tab, "erupted") == before + units_a_second
     expect figure(tab, "molten") + figure(tab, "solid") == before + units_a_second
   }
@@ -82,6 +87,15 @@ test "a new slope starts afresh, even if it's asked for twice while all is shut 
   expect 30 * 181_200 < figure(tab, "erupted") <= at_first + 36_240
 }
 
+test "a new slope leaves Scoop, the view under the crust and Sound on, and puts the vent on Steady" {
+  set_time_limit(3m)
+  tab = open_page(1280, 760)
+  for label in switch_labels + ["Surge", "New slope"] { tab.click(label) }
+  wait(1s)
+  expect switch_labels.all(label => is_on(tab, label)) and tab.is_visible("Near bursting")
+  expect vent(tab) == ["Steady"]
+}
+
 test "the guide opens and closes, and the keys that it lists work" {
   set_time_limit(3m)
   tab = open_page()
@@ -99,8 +113,19 @@ test "the guide opens and closes, and the keys that it lists work" {
 
 // Whatever a key can turn on or off.
 fn switches(tab: BrowserTab) -> List<Bool> {
-  pressed = ["Scoop", "Sound", "See under the crust"].map(label => is_on(tab, label))
-  pressed + [tab.is_visible("Play")]
+  switch_labels.map(label => is_on(tab, label)) + [tab.is_visible("Play")]
+}
+
+test "while the guide is open the lava goes on and the shortcuts do nothing, and Escape closes it" {
+  set_time_limit(3m)
+  tab = open_page(1280, 760)
+  tab.click("Field guide")
+  for key in ["p", "x", "g", "s"] { tab.press(key) }
+  before = figure(tab, "erupted")
+  wait(1s)
+  expect figure(tab, "erupted") == before + 298_800 and tab.is_visible("A field guide")
+  tab.press("escape")
+  expect not tab.is_visible("A field guide") and switches(tab) == [false, false, false, false]
 }
 
 test "a key that's held acts once, however often it repeats" {

@@ -86,3 +86,14 @@ test "sparks show around an unprompted breakout" with Speaker = Listener {} {
   expect flashes.size >= 3
   expect flashes.all(flash => opened.any(hole => (flash.x - hole.x).hypot(flash.y - hole.y) < 60))
 }
+
+test "a frame runs six ticks at most, so a slow device gets slower lava" {
+  set_time_limit(3m)
+  (frames_a_second, units) = each((2, 362_400), (5, 906_000))
+  tab = open_page()
+  tab.set_frame_rate(frames_a_second)
+  wait(1s)
+  before = figure(tab, "erupted")
+  wait(5s)
+  expect figure(tab, "erupted") == before + units
+}

@@ -69,3 +69,15 @@ test "a gob starts to set when a menu lifts the stick" {
   wait(6s)
   expect gob(tab) == black_gob
 }
+
+test "a gob starts to set when the window loses the focus, with the mouse's button still down" {
+  set_time_limit(5m)
+  tab = open_page(1280, 760)
+  gather_gob(tab)
+
+  // This takes the focus from the window, but leaves it with its frames.
+  tab.hide()
+  tab.show()
+  wait(8s)
+  expect gob(tab) == black_gob
+}

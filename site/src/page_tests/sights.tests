@@ -1,5 +1,5 @@
 // What a visitor reads, sees and hears.
-import test_tabs { BrowserTab, TestColor, css }
+import test_tabs { BrowserTab, TestColor, css, role }
 
 import ./steps { Spot, canvas }
 import /site/src/audio { Sound, Speaker }
@@ -25,7 +25,7 @@ pub const hot_gob = "180,000 on the stick, 0% set"
 pub const black_gob = "180,000 on the stick, 100% set"
 
 pub fn is_on(tab: BrowserTab, label: Str) -> Bool {
-  match tab.attribute(label, "aria-pressed") {
+  match tab.attribute(role(:button, label), "aria-pressed") {
     some("true") => true
     some("false") => false
     else => panic("it isn't a switch")
