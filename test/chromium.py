@@ -1,5 +1,6 @@
 """Opens the built site in Chromium, for what a page test can't do: change the browser's text
-size, and reset its graphics. It talks the DevTools protocol, over a pipe."""
+size, reset its graphics, and use a pen or the middle button. It talks the DevTools protocol, over
+a pipe."""
 
 import contextlib
 import fcntl
@@ -64,12 +65,13 @@ class Tab:
         measure = "it => document.querySelector(it).getBoundingClientRect().toJSON()"
         return self.run(measure, selector)
 
-    def mouse(self, action, x, y):
-        self.call("Input.dispatchMouseEvent", type=action, x=x, y=y, button="left", clickCount=1)
+    def mouse(self, action, x, y, button="left", pointer="mouse"):
+        event = {"type": action, "x": x, "y": y, "button": button, "pointerType": pointer}
+        self.call("Input.dispatchMouseEvent", **event, clickCount=1)
 
-    def click_at(self, x, y):
-        self.mouse("mousePressed", x, y)
-        self.mouse("mouseReleased", x, y)
+    def click_at(self, x, y, **how):
+        self.mouse("mousePressed", x, y, **how)
+        self.mouse("mouseReleased", x, y, **how)
 
     def click(self, label):
         """Clicks whatever is at the middle of the control that has this label."""
