@@ -5,7 +5,8 @@ import random
 
 from chromium import open_tab, wait_for
 
-# The ticket's windows, and one on each side of every width at which the strip is laid out anew.
+# The two smallest windows that the page has to fit and some other small ones, and then one on each
+# side of every width at which the strip is laid out anew.
 WINDOWS = [(300, 600), (320, 700), (360, 700), (390, 800), (568, 320), (600, 700)]
 WINDOWS += [(width + step, 600) for width in (350, 560) for step in (-1, 0)]
 WINDOWS += [(width + step, 320) for width in (940, 1150) for step in (-1, 0)]

@@ -6,6 +6,7 @@ import ./grip { Deed, Grip, Hold, Press, Prod }
 import ./lava/crust { has_crust, strength }
 import ./lava/eruption { Eruption }
 import ./lava/grid { Grid }
+import ./lava/samples { digest_of }
 import ./lava/terrain { Terrain, sea_level }
 import ./readings { Readings }
 import ./remarks
@@ -259,18 +260,9 @@ test "twins that are asked for too fast run the pool short, until the vent has f
   expect game.another() is :twin and game.readings().gob_text() == "180,000 on the stick, 100% set"
 }
 
-fn Game.digest(self) -> Int {
-  rock = @eruption.field.rock
-  var digest = 0
-  for cell, units in rock.molten {
-    digest = (digest * 31 + units * 7 + rock.solid[cell]) % 1_000_000_007
-  }
-
-  digest
-}
-
-// The digests were recorded before there were twins, and before splats had wrinkles.
-test "without Another, gobs and the flow leave each unit where they always have" {
+// The digests guard where a gob's units are taken from and land, and how the flow goes on from
+// that.
+test "hot, warm and black gobs, on ground, lava and sea, leave each unit where it was recorded" {
   set_time_limit(5m)
   var game = Game(1)
   far_ground = vec2(40, 15)
@@ -279,7 +271,7 @@ test "without Another, gobs and the flow leave each unit where they always have"
   game.run(60 * 30)
   splat = map.cells_near(far_ground, 12)
   expect splat.sum(cell => game.eruption.field.rock.solid[cell]) == 180_000
-  expect game.digest() == 2_902_049
+  expect digest_of(game.eruption.field.rock) == 2_902_049
 
   for (ticks, spot) in [(0, vec2(70, 69)), (60, vec2(242, 20)), (75, far_ground), (150, vent)] {
     game.lift(ticks)
@@ -287,7 +279,7 @@ test "without Another, gobs and the flow leave each unit where they always have"
   }
 
   game.run(150)
-  expect game.digest() == 958_565_676
+  expect digest_of(game.eruption.field.rock) == 958_565_676
 }
 
 // Lets the flow go on with the stick empty, and returns where it broke out.

@@ -110,7 +110,8 @@ fn hand_of(actor: Actor) -> Hand {
 
 type Purpose = poking | scooping | unknown(scoops: Bool)
 
-// The tickets' rules, as if each action took effect at once.
+// README.md's rules for gobs and twins, as if each action took effect at once. It shares no code
+// and no constant with the grip, so that one slip can't change both.
 data Model {
   place: Place = :lava,
   presser: Actor? = none,

@@ -1,11 +1,23 @@
 import ./gob { Age }
-import ./grid { Grid }
-import ./samples { add_lava, at, plot, ramp }
+import ./samples {
+  add_lava, at, level_ground, load_gob, plain, plot, puddle, ramp, sheet, wide_plot,
+}
 
-const map = Grid { columns: 64, rows: 48 }
+// An eruption that goes on from a field that a test has laid out.
+pub fn erupting(field: Field) -> Eruption {
+  var eruption = Eruption(field.terrain)
+  eruption.field = field
+  eruption
+}
+
+// The same, with a full gob on the stick that has been setting for `ticks`.
+pub fn loaded(take field: Field, ticks: Size) -> Eruption {
+  load_gob(edit field, ticks)
+  erupting(field)
+}
 
 // Returns the number of unprompted breakouts.
-fn run(edit eruption: Eruption, seconds: Int, supply: Size) -> Int {
+pub fn run(edit eruption: Eruption, seconds: Int, supply: Size) -> Int {
   var breakouts = 0
   for _ in 0..seconds * ticks_per_second {
     if eruption.tick(supply).breakout is not none { breakouts += 1 }
@@ -16,8 +28,8 @@ fn run(edit eruption: Eruption, seconds: Int, supply: Size) -> Int {
 
 // A pool on level ground, whose edge has crusted over while the vent goes on filling it.
 fn sealed_pool() -> Eruption {
-  vent = map.cell_at(vec2(30, 24))
-  var eruption = Eruption(Terrain { grid: map, bed: List.filled(map.size(), 9000), vent })
+  vent = wide_plot.cell_at(vec2(30, 24))
+  var eruption = Eruption(level_ground(wide_plot, 9000, vent))
   _ = run(edit eruption, 20, 3000)
   eruption
 }
@@ -25,13 +37,13 @@ fn sealed_pool() -> Eruption {
 test "a prod lets out a lobe where the crust would otherwise have held" {
   var left = sealed_pool(), prodded = sealed_pool()
   _ = run(edit left, 3, 3000)
-  southward = map.columns
+  southward = wide_plot.columns
   held = prodded.field.active_cells().filter(cell => {
     crust.has_crust(prodded.field, cell) and not left.field.is_molten(cell + southward)
   })
 
   edge = held.last() else panic("some of the edge holds")
-  expect prodded.prod(map.point_of(edge)) == :crust
+  expect prodded.prod(wide_plot.point_of(edge)) == :crust
   _ = run(edit prodded, 3, 3000)
   beyond = edge + 2 * southward
   expect prodded.field.is_molten(beyond) and not left.field.is_molten(beyond)
@@ -39,12 +51,12 @@ test "a prod lets out a lobe where the crust would otherwise have held" {
 
 test "a cold crust stays put while lava runs beneath it" {
   set_time_limit(120s)
-  var eruption = Eruption(Terrain.generate(map, 3))
+  var eruption = Eruption(Terrain.generate(wide_plot, 3))
   _ = run(edit eruption, 30, 5000)
   before = eruption.field.skin
   _ = eruption.tick(5000)
   roof = eruption.field.active_cells().filter(cell => {
-    is_cold = map.neighbors(cell).all(other => before[other].warmth < 0.05)
+    is_cold = wide_plot.neighbors(cell).all(other => before[other].warmth < 0.05)
     is_cold and eruption.drift[cell].length() > 0.01
   })
 
@@ -71,7 +83,7 @@ test "a flow carries its skin downhill, rolls it out ahead, and crumples it at t
 
 test "left alone, a flow breaks out again and again, and builds land" {
   set_time_limit(120s)
-  var eruption = Eruption(Terrain.generate(map, 3))
+  var eruption = Eruption(Terrain.generate(wide_plot, 3))
   expect run(edit eruption, 60, 5000) >= 5
   expect cooling.new_land(eruption.field) > 0
 }
@@ -97,7 +109,7 @@ test "the stick tells the ground from the sea, and opens nothing in either" {
 }
 
 test "the thinnest rock that has set is still rock to the stick" {
-  var eruption = puddle(1)
+  var eruption = erupting(puddle(1))
   _ = eruption.tick(0)
   expect eruption.prod(vec2(9, 5)) == :set_rock and eruption.wounds.is_empty()
 }
@@ -146,15 +158,15 @@ test "the stick finds the nearest lava within two and a half cells" {
   expect eruption.wounds.map(hole => hole.cell) == [at(9, 5), at(14, 5)]
 }
 
-type Move = feed(u16) | poke(i8, i8) | scoop(i8, i8) | carry(u8) | drop(u8, u8)
-type Moves = List<Move> where it.size <= 8
+type Step = feed(u16) | poke(i8, i8) | scoop(i8, i8) | carry(u8) | drop(u8, u8)
+type Steps = List<Step> where it.size <= 8
 
-test "whatever anyone does, the rock adds up and what has set stays" (moves: Moves) {
+test "whatever anyone does, the rock adds up and what has set stays" (steps: Steps) {
   set_time_limit(120s)
   var eruption = Eruption(ramp(700, 100)), supplied = 0
-  for move in moves {
+  for step in steps {
     before = eruption.field.rock.solid
-    match move {
+    match step {
       :poke(x, y) => _ = eruption.prod(vec2(F32(x), F32(y)))
       :scoop(x, y) => if eruption.field.rock.gob.age == 0 { eruption.scoop(vec2(F32(x), F32(y))) }
       :carry(ticks) => for _ in 0..ticks { eruption.age_gob() }
@@ -184,15 +196,8 @@ fn ticks_open(edit eruption: Eruption, cell: Int) -> Int {
   ticks
 }
 
-// A cell of lava with a cold crust, all by itself on level ground.
-fn puddle(depth: Int) -> Eruption {
-  var eruption = Eruption(ramp(50_000, 0))
-  add_lava(edit eruption.field, at(9, 5), depth, warmth: 0)
-  eruption
-}
-
 test "a breakout bares the lava for a second and two thirds, and a prod for three" {
-  var bursting = puddle(9000), quiet = puddle(1000)
+  var bursting = erupting(puddle(9000)), quiet = erupting(puddle(1000))
   for _ in 1..18 { expect bursting.tick(0).breakout is none }
   expect bursting.tick(0).breakout == at(9, 5)
   expect ticks_open(edit bursting, at(9, 5)) == 50
@@ -224,11 +229,11 @@ type Spill { column: u8, row: u8, depth: Depth }
 type Spills = List<Spill> where it.size <= 4
 
 test "on any slope, lava that's left alone sets, and never bursts in vain" (
-  drop: u16,
+  fall: u16,
   spills: Spills,
 ) {
   set_time_limit(120s)
-  var eruption = Eruption(ramp(2_000_000, drop))
+  var eruption = Eruption(ramp(2_000_000, fall))
   for spill in spills {
     cell = at(1 + spill.column % 18, 1 + spill.row % 9)
     add_lava(edit eruption.field, cell, spill.depth, warmth: 0)
@@ -244,15 +249,8 @@ test "on any slope, lava that's left alone sets, and never bursts in vain" (
   }
 }
 
-// Lava of an even depth with a cold crust, all over level ground.
-fn sheet(depth: Int) -> Eruption {
-  var eruption = Eruption(ramp(50_000, 0))
-  for cell in plot.cells_near(vec2(9, 5), 20) { add_lava(edit eruption.field, cell, depth, 0) }
-  eruption
-}
-
 test "a gob starts at 60,000 units and grows by 4,000 to 180,000, from within 3.4 cells" {
-  var eruption = sheet(9000)
+  var eruption = erupting(sheet(9000))
   for later in 0..=40 {
     eruption.scoop(vec2(9, 5))
     expect eruption.field.rock.gob == Gob { units: min(60_000 + 4000 * later, 180_000) }
@@ -277,7 +275,7 @@ test "a scoop takes what there is, and nothing unless the stick is in lava" {
 
 test "a twin thins the lava within 3.4 cells evenly, and its set part counts as solid at once" {
   (age, solid) = each((0, 0), (60, 14_800), (150, 37_000))
-  var eruption = sheet(9000)
+  var eruption = erupting(sheet(9000))
   original = Gob { units: 37_000, age: Age(age) }
   expect eruption.twin(original, vec2(9, 5))
   rock = eruption.field.rock
@@ -297,16 +295,8 @@ test "a twin is whole or isn't made at all, and needs no lava at the very middle
   }
 }
 
-// Puts a full gob on the stick, without taking any from the map, and lets it set for a while.
-fn load(edit eruption: Eruption, ticks: Int) {
-  eruption.field.rock.erupt(0, 180_000)
-  eruption.field.rock.scoop([0], 180_000)
-  for _ in 0..ticks { eruption.age_gob() }
-}
-
 test "a heap is round, and highest in the middle" {
-  var eruption = Eruption(ramp(50_000, 0))
-  load(edit eruption, 150)
+  var eruption = loaded(plain(), 150)
   _ = eruption.drop(vec2(9, 5))
   solid = eruption.field.rock.solid
   for step in [1, -1, plot.columns, -plot.columns] {
@@ -317,8 +307,7 @@ test "a heap is round, and highest in the middle" {
 
 test "a gob that has set goes under the lava and leaves its crust, and a molten one lands bare" {
   (ticks, solid) = each((150, 180_000), (60, 72_000), (0, 0))
-  var eruption = sheet(1000)
-  load(edit eruption, ticks)
+  var eruption = loaded(sheet(1000), Size(ticks))
   before = eruption.field
   _ = eruption.drop(vec2(9, 5))
   after = eruption.field
@@ -332,8 +321,7 @@ test "anywhere on the map, even at its very corners, a gob all lands inside the 
   set_time_limit(120s)
   for x in [-0.01, 0, 0.5, 9.3, 18.5, 19, F32(19.01)] {
     for y in [-0.01, 0, 0.5, 5.5, 10, F32(10.01)] {
-      var eruption = Eruption(ramp(50_000, 0))
-      load(edit eruption, 75)
+      var eruption = loaded(plain(), 75)
       _ = eruption.drop(vec2(x, y))
       rock = eruption.field.rock
       expect rock.solid.sum() == 90_000 and rock.molten.sum() == 90_000
@@ -348,8 +336,7 @@ test "anywhere on the map, even at its very corners, a gob all lands inside the 
 test "a gob sets as it lands just if the tip is over the sea, and the land that it makes is noted" {
   // The sea begins at column 11.
   (x, solid) = each((10, 72_000), (11, 180_000))
-  var eruption = Eruption(ramp(1000, 100))
-  load(edit eruption, 60)
+  var eruption = loaded(Field(ramp(1000, 100)), 60)
   expect eruption.drop(vec2(F32(x), 5)).molten() == 180_000 - solid
   expect eruption.field.rock.solid.sum() == solid
   expect eruption.field.heaped_land == cooling.new_land(eruption.field) > 10
@@ -357,8 +344,7 @@ test "a gob sets as it lands just if the tip is over the sea, and the land that 
 
 test "a molten gob spreads wider than its heap, and within a minute has all set" {
   set_time_limit(120s)
-  var eruption = Eruption(Terrain { grid: map, bed: List.filled(map.size(), 9000), vent: 100 })
-  load(edit eruption, 30)
+  var eruption = loaded(Field(level_ground(wide_plot, 9000, 100)), 30)
   _ = eruption.drop(vec2(30, 24))
   _ = run(edit eruption, 2, 0)
   expect eruption.field.rock.molten.count(units => units > 0) > 2 * 37
@@ -375,9 +361,7 @@ fn strength_gained(before: Field, after: Field) -> List<Int> {
 
 test "a gob that lands wholly set adds its height to the crust's strength within 6.8 cells" {
   (ticks, ground, braces) = each((150, 50_000, true), (149, 50_000, false), (0, -2000, true))
-  var eruption = sheet(1000)
-  eruption.field.terrain = ramp(ground, 0)
-  load(edit eruption, ticks)
+  var eruption = loaded(Field { ..sheet(1000), terrain: ramp(ground, 0) }, Size(ticks))
   before = eruption.field
   _ = eruption.drop(vec2(9, 5))
   height = if braces {
@@ -391,18 +375,16 @@ test "a gob that lands wholly set adds its height to the crust's strength within
 }
 
 test "a gob leaves no strength behind on dry ground, or once the lava that it fell on has set" {
-  var eruption = sheet(each(0, 100))
-  load(edit eruption, 150)
+  var eruption = loaded(sheet(each(0, 100)), 150)
   _ = eruption.drop(vec2(9, 5))
   while eruption.field.rock.molten.sum() > 0 { _ = eruption.tick(0) }
-  untouched = Field { ..sheet(0).field, skin: eruption.field.skin, ticks: eruption.field.ticks }
+  untouched = Field { ..sheet(0), skin: eruption.field.skin, ticks: eruption.field.ticks }
   expect strength_gained(untouched, eruption.field) == List.filled(9, 0)
 }
 
 test "lava that piles up high enough beside a black gob still breaks out" {
   (depth, bursts) = each((9000, false), (24_000, true))
-  var eruption = puddle(depth)
-  load(edit eruption, 150)
+  var eruption = loaded(puddle(depth), 150)
   _ = eruption.drop(vec2(13, 5))
   expect run(edit eruption, 1, 0) == if bursts { 1 } else { 0 }
 }

@@ -6,7 +6,7 @@ fn eastward(speed_at: fn(Int) -> F32) -> List<Vec2> {
   List.filled_by(channel.size(), cell => vec2(speed_at(cell), 0))
 }
 
-fn sheet(warmth: F32) -> List<Patch> { List.filled(channel.size(), Patch { warmth }) }
+fn even_skin(warmth: F32) -> List<Patch> { List.filled(channel.size(), Patch { warmth }) }
 
 test "bare lava is runny for a second, and has a crust within five" {
   var patch = Patch.bare(0)
@@ -17,7 +17,7 @@ test "bare lava is runny for a second, and has a crust within five" {
 }
 
 test "skin is carried downstream, and stays smooth at a steady speed" {
-  var skin = sheet(0.5)
+  var skin = even_skin(0.5)
   skin[12].formed_at = 7
   for _ in 0..3 { carry(edit skin, channel, row, eastward(_ => 1)) }
   expect row.filter(cell => skin[cell].formed_at == 7) == [15]
@@ -26,7 +26,7 @@ test "skin is carried downstream, and stays smooth at a steady speed" {
 }
 
 test "ropes are carried along with the skin" {
-  var skin = sheet(0.5)
+  var skin = even_skin(0.5)
   skin[12].crumple = 0.5
   for _ in 0..3 { carry(edit skin, channel, row, eastward(_ => 1)) }
   expect row.filter(cell => skin[cell].crumple > 0) == [15]
@@ -37,19 +37,19 @@ test "warm skin takes on the lava's speed, and a cold crust none of it" {
 }
 
 test "skin crumples just where the flow slows" {
-  var skin = sheet(0.5)
+  var skin = even_skin(0.5)
   carry(edit skin, channel, row, eastward(cell => if cell < 15 { 0.5 } else { 0.1 }))
   expect row.filter(cell => skin[cell].crumple > 0) == [15]
 }
 
 test "skin stays smooth where the flow speeds up" {
-  var skin = sheet(0.5)
+  var skin = even_skin(0.5)
   carry(edit skin, channel, row, eastward(cell => if cell < 15 { 0.1 } else { 0.5 }))
   expect skin.all(patch => patch.crumple == 0)
 }
 
 test "bare lava doesn't crumple" {
-  var skin = sheet(1)
+  var skin = even_skin(1)
   carry(edit skin, channel, row, eastward(cell => if cell < 15 { 0.5 } else { 0.1 }))
   expect skin.all(patch => patch.crumple == 0)
 }

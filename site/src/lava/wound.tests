@@ -1,18 +1,11 @@
 import shading { vec2 }
 
-import ./samples { add_lava, at, plain, plot }
-
-// A sheet of lava with a cold crust, ten seconds into the eruption.
-fn sheet() -> Field {
-  var field = plain()
-  field.ticks = 10 * ticks_per_second
-  for cell in 0..plot.size() { add_lava(edit field, cell, 1000, warmth: 0) }
-  field
-}
+import ./samples { at, plot, sheet }
 
 test "a hole is a small disc of new skin" {
   (cause, cells) = each((Cause.breakout, 21), (Cause.prod, 37), (Cause.vent, 45))
-  var field = sheet()
+  var field = sheet(1000)
+  field.ticks = 10 * ticks_per_second
   bare(edit field, Wound { cell: at(9, 5), cause, opened_at: field.ticks })
   bared = field.skin.filter(patch => patch.warmth > 0)
   expect bared.size == cells and bared.all(patch => patch.formed_at == field.now())
@@ -20,7 +13,7 @@ test "a hole is a small disc of new skin" {
 }
 
 test "lava wells outward from a hole, but not over rock that has set" {
-  var field = sheet(), drift = List.filled(plot.size(), vec2(0, 0))
+  var field = sheet(1000), drift = List.filled(plot.size(), vec2(0, 0))
   field.rock.set(at(10, 6), 1000)
   well_up(edit drift, field, Wound { cell: at(9, 5), cause: :prod, opened_at: field.ticks })
   expect drift[at(11, 5)].x > 0 and drift[at(7, 5)].x < 0

@@ -5,7 +5,7 @@ import /site/src/lava/eruption { Eruption }
 import /site/src/lava/gob { Gob }
 import /site/src/lava/grid { Grid }
 import /site/src/lava/heap { land }
-import /site/src/lava/samples { add_lava, plain, plot, ramp }
+import /site/src/lava/samples { add_lava, level_ground, load_gob, plain, plot, ramp }
 
 data Shade { red: Int, green: Int, blue: Int }
 
@@ -92,9 +92,7 @@ test "crumpled skin has a glowing trough every eight or nine pixels, and smooth 
 }
 
 fn drop_set_gob(edit field: Field, edit painter: Painter, at: Vec2) {
-  field.rock.erupt(0, 180_000)
-  field.rock.scoop([0], 180_000)
-  field.rock.age_gob(150)
+  load_gob(edit field, 150)
   heap = land(edit field, at)
   painter.add_heap(field, heap)
   painter.paint(field, 1)
@@ -147,7 +145,7 @@ fn grooves_near(painter: Painter, at: Vec2) -> Int {
 test "splats set wrinkled, even side by side and a moment apart, and are then forgotten" {
   set_time_limit(3m)
   (map, spots) = (Grid { columns: 40, rows: 24 }, [vec2(13, 12), vec2(26, 12)])
-  terrain = Terrain { grid: map, bed: List.filled(map.size(), 50_000), vent: 41 }
+  terrain = level_ground(map, 50_000, 41)
   var eruption = Eruption(terrain), painter = Painter(terrain, 1)
   for tick in 0..60 * 30 {
     if tick == 300 or tick == 324 {
