@@ -41,3 +41,17 @@ test "lava that piles up high enough beside a black gob still breaks out" {
   _ = eruption.drop(vec2(13, 5))
   expect run(edit eruption, 1, 0) == if bursts { 1 } else { 0 }
 }
+
+// This is a limit that README.md gives, and not something that anyone wants.
+test "where braced lava has been scooped away, a hot gob that lands there inherits the bracing" {
+  var eruption = loaded(puddle(1000), 150)
+  _ = eruption.drop(vec2(13, 5))
+  bracing = eruption.field.bracing[at(9, 5)]
+  eruption.scoop(vec2(9, 5))
+  _ = run(edit eruption, 1, 0)
+  expect bracing > 0 and eruption.field.rock.molten.sum() == 0
+
+  _ = eruption.drop(vec2(9, 5))
+  _ = eruption.tick(0)
+  expect eruption.field.is_molten(at(9, 5)) and eruption.field.bracing[at(9, 5)] == bracing
+}
