@@ -177,7 +177,7 @@ test "a black gob's twin moves 180,000 from Molten to Solid, out of the pool and
   var game = Game(1)
   game.lift(150)
   game.press(vec2(100, 10))
-  (before, holes) = (game.eruption.field, game.eruption.wounds)
+  (before, holes) = (game.eruption.field, game.eruption.holes)
   (molten, solid, erupted) = game.figures()
   expect game.another() is :twin
   expect game.readings().gob_text() == "180,000 on the stick, 100% set"
@@ -190,7 +190,7 @@ test "a black gob's twin moves 180,000 from Molten to Solid, out of the pool and
   }
 
   expect after.rock.solid == before.rock.solid and after.skin == before.skin
-  expect game.eruption.wounds == holes
+  expect game.eruption.holes == holes
 }
 
 test "a gob and four twins, a second apart, make a wall of 900,000 within twelve seconds" {
@@ -306,8 +306,8 @@ test "the crust holds around a black gob, at the flow's edge or well inside it, 
 
   // The lava has run off the heap's top, so this is the crust on its side.
   var poked = copy game.eruption
-  expect poked.prod(spot + vec2(-2, 0)) == :crust
-  hole = poked.wounds.last() else panic("a poke opens one")
+  expect poked.poke(spot + vec2(-2, 0)) == :crust
+  hole = poked.holes.last() else panic("a poke opens one")
   _ = poked.tick(steady)
   expect poked.field.is_molten(hole.cell) and not poked.field.skin[hole.cell].is_crust()
 
@@ -354,9 +354,9 @@ test "wherever a black gob lands on crust, at most one in a hundred is followed 
 
 test "whenever a gob from the flow has no twin, one from the pool of an open vent has" {
   set_time_limit(10m)
-  (seed, setting) = each((u32(1), Vent.trickle), (2, :steady), (3, :surge))
+  (seed, choice) = each((u32(1), Vent.trickle), (2, :steady), (3, :surge))
   var game = Game(seed), dice = random.new(seed), refusals = 0
-  game.supply = Size(setting.rate * map.columns)
+  game.supply = Size(choice.rate * map.columns)
   game.run(150)
   lava = game.eruption.field.active_cells().filter(cell => game.eruption.field.is_molten(cell))
   ground = vec2(100, 10)

@@ -39,9 +39,9 @@ view VentControl() {
   <div class="vent">
     <span id="vent-label">"Vent"</span>
     <div class="segmented" role="group" aria-labelledby="vent-label">
-      for setting in Vent.all {
-        <button aria-pressed={session.vent == setting} on.click={session.set_vent(setting)}>
-          {setting.label}
+      for choice in Vent.all {
+        <button aria-pressed={session.vent == choice} on.click={session.set_vent(choice)}>
+          {choice.label}
         </button>
       }
     </div>

@@ -10,7 +10,8 @@ import ./lava/rock { units_set }
 // Each press has its own number. `scoops` is whether Scoop was on as it began.
 pub data Press { number: Int = 0, scoops: Bool = false }
 
-// A point that the stick's tip has been at, on the map, while it was pressed down.
+// A point that the stick's tip has been at, on the map, while it was pressed down. The page sends
+// prods without knowing what they'll do, and each becomes a poke, a drop or nothing.
 pub data Prod { at: Vec2, press: Press = Press {} }
 
 // What the stick is asked to do. The order matters, since Another may come just after a drop.
@@ -19,6 +20,7 @@ pub type Move = prod(Prod) | another
 // Where the press that made the latest prod has got to.
 pub type Hold = lifted | in_margin | on_map(tip: Vec2)
 
+// A prod that went into whatever was there, and opened a hole if that was lava.
 pub data Poke {
   at: Vec2,
   touch: Touch,
@@ -67,11 +69,11 @@ pub fn Grip.prod(edit self, edit eruption: Eruption, prod: Prod) -> Deed {
   // A new press drops any gob, and then does nothing more. Any other prod is a poke.
   claim @press == prod.press and @has_dropped == (drops or is_spent)
   claim Eruption.drop.calls.size == if drops { 1 } else { 0 }
-  claim Eruption.prod.calls.size == if drops or is_spent { 0 } else { 1 }
+  claim Eruption.poke.calls.size == if drops or is_spent { 0 } else { 1 }
   claim match result {
     :drop(heap) => drops and identical(heap.at, prod.at)
     :nothing => is_spent and identical(eruption, old eruption)
-    :poke(poke) => identical(poke.at, prod.at) and Eruption.prod returned poke.touch
+    :poke(poke) => identical(poke.at, prod.at) and Eruption.poke returned poke.touch
     :twin | :too_little_lava => false
   }
 
@@ -86,7 +88,7 @@ pub fn Grip.prod(edit self, edit eruption: Eruption, prod: Prod) -> Deed {
   claim @original == if drops { some(old eruption.field.rock.gob) } else { old @original }
   claim identical(@source, if Eruption.scoop called { prod.at } else { old @source })
 
-  claim before Eruption.prod(_, point) { identical(point, prod.at) }
+  claim before Eruption.poke(_, point) { identical(point, prod.at) }
   claim before Eruption.scoop(_, point) { identical(point, prod.at) }
   claim before Eruption.drop(_, point) { identical(point, prod.at) }
   claim units_set(eruption.field.rock) >= units_set(old eruption.field.rock)
@@ -104,7 +106,7 @@ pub fn Grip.prod(edit self, edit eruption: Eruption, prod: Prod) -> Deed {
     return :drop(eruption.drop(prod.at))
   }
 
-  touch = eruption.prod(prod.at)
+  touch = eruption.poke(prod.at)
   is_first_lava = touch.is_lava() and not @has_found_lava
   poke = Poke { at: prod.at, touch, is_first, is_first_lava, scoops: prod.press.scoops }
   if is_first_lava { @has_found_lava = true }

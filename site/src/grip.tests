@@ -48,13 +48,13 @@ test "a second press drops the gob even before a tick has passed, and then does 
   _ = grip.prod(edit eruption, Prod { at: in_lava, press: scooping })
   expect grip.prod(edit eruption, Prod { at: on_ground, press }) is :drop(_)
 
-  before = (eruption.field.rock, eruption.wounds)
+  before = (eruption.field.rock, eruption.holes)
   for _ in 0..3 {
     expect grip.prod(edit eruption, Prod { at: vec2(2, 2), press }) is :nothing
     grip.tick(edit eruption, :on_map(vec2(2, 2)))
   }
 
-  expect (eruption.field.rock, eruption.wounds) == before and eruption.field.rock.gob.is_empty()
+  expect (eruption.field.rock, eruption.holes) == before and eruption.field.rock.gob.is_empty()
 }
 
 test "Another does nothing before the first drop, or while there's a gob on the stick" {

@@ -82,7 +82,7 @@ export fn Scene.new(grid: Grid, seed: u32) -> Scene {
 export fn Scene.advance(edit self, orders: Orders) -> Frame {
   spec map = old @eruption.field.terrain.grid
 
-  // The eruption goes on for just the ticks that were asked for, at the vent's setting.
+  // The eruption goes on for just the ticks that were asked for, at the vent's rate.
   claim @eruption.field.ticks == old @eruption.field.ticks + orders.ticks
   claim @eruption.field.rock.erupted
     == old @eruption.field.rock.erupted + orders.ticks * orders.vent.rate * map.columns
@@ -102,7 +102,7 @@ export fn Scene.advance(edit self, orders: Orders) -> Frame {
   claim never uses Grip.prod except [Grip.make]
   claim never uses Grip.another except [Grip.make]
   claim never uses Eruption.twin except [Grip.another]
-  claim never uses Eruption.prod except [Grip.prod]
+  claim never uses Eruption.poke except [Grip.prod]
   claim never uses Eruption.drop except [Grip.prod]
   claim never uses Eruption.scoop except [Grip.prod, Grip.tick]
   claim never uses Eruption.age_gob except [Grip.tick]

@@ -38,7 +38,7 @@ pub fn resize(size: Vec2) {
   @stage = size
 }
 
-pub fn set_vent(setting: Vent) { @vent = setting }
+pub fn set_vent(choice: Vent) { @vent = choice }
 
 pub fn toggle_pause() { @is_paused = not @is_paused }
 
@@ -58,7 +58,7 @@ pub fn move_stick(hand: Hand, spot: Vec2) {
   had_landed = @poker.has_landed
   @poker.move_to(hand, @camera.to_map(spot.max(vec2(0, 0)).min(@stage)))
 
-  // A press in the margin becomes a poke once it's dragged onto the map.
+  // A press in the margin counts once it's dragged onto the map.
   if @poker.has_landed and not had_landed { @is_paused = false }
 }
 
@@ -102,7 +102,7 @@ task erupt {
     return
   }
 
-  // Pokes that were made in the dark are dropped.
+  // Whatever the stick did in the dark is forgotten.
   _ = @poker.take_moves()
   @remark = Remark(remarks.welcome)
   var played_until = await Window.next_frame()

@@ -118,7 +118,7 @@ pub fn Stick.ask_for_another(edit self) -> Bool {
 
 // A stick that's held down goes on prodding, which keeps its hole open.
 pub fn Stick.take_moves(edit self) -> List<Move> {
-  // It never pokes the margin, and always pokes while it's held down on the map.
+  // It never prods the margin, and always prods while it's held down on the map.
   claim every move in result {
     if move is :prod(prod) { @map.has(prod.at) }
   }

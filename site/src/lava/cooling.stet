@@ -15,7 +15,7 @@ const scouring_speed: F32 = 1.6
 const quenched_cooling: F32 = 4
 
 // How hard the sea is washing over a point, from 0 between waves to 1 at a crest.
-pub fn surge(point: Vec2, now: F32) -> F32 {
+pub fn wave_at(point: Vec2, now: F32) -> F32 {
   bend = sin(point.y * 0.07) * 1.3 + point.y * 0.03
   smoothstep(0.2, 1, sin(now * 1.6 + point.x * 0.17 + bend))
 }
@@ -28,7 +28,7 @@ pub fn touches_sea(field: Field, cell: Int) -> Bool {
 // Cools a cell whose lava moves at `speed` for one tick, and returns how hard the sea quenched it.
 pub fn cool(edit field: Field, cell: Int, speed: F32) -> F32 {
   is_wet = field.is_molten(cell) and touches_sea(field, cell)
-  quench = if is_wet { surge(field.terrain.grid.point_of(cell), field.now()) } else { 0 }
+  quench = if is_wet { wave_at(field.terrain.grid.point_of(cell), field.now()) } else { 0 }
   field.skin[cell].cool(tick_seconds * (1 + quench * (quenched_cooling - 1)))
 
   stillness = if field.skin[cell].is_crust() { smoothstep(scouring_speed, 0, speed) } else { 0 }

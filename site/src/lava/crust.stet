@@ -18,7 +18,7 @@ pub fn has_crust(field: Field, cell: Int) -> Bool {
 }
 
 // How far the lava's head is above the lowest place that it could escape to. Lava that's too thin
-// to spread can't escape to dry ground. The sea pushes back, so a drop under water counts for half.
+// to spread can't escape to dry ground. The sea pushes back, so a fall under water counts for half.
 pub fn pressure(field: Field, cell: Int) -> Int {
   grid = field.terrain.grid
   can_spread = field.rock.molten[cell] >= spreading_depth

@@ -1,13 +1,13 @@
 import ./field { ticks_per_second }
 import ./samples { add_lava, at, plain, plot, ramp }
 
-test "pressure counts the lava, the crust's load and the drop beyond" {
+test "pressure counts the lava, the crust's load and the fall beyond" {
   var field = Field(ramp(50_000, 300))
   add_lava(edit field, at(5, 5), 2000, warmth: 0)
   expect pressure(field, at(5, 5)) == 2000 + 1200 + 300
 }
 
-test "for lava that's too thin to spread, a drop counts only if there's lava below" {
+test "for lava that's too thin to spread, a fall counts only if there's lava below" {
   var field = Field(ramp(90_000, 7000))
   add_lava(edit field, at(5, 2), 1250)
   add_lava(edit field, at(5, 5), 1249)
@@ -16,7 +16,7 @@ test "for lava that's too thin to spread, a drop counts only if there's lava bel
   expect [2, 5, 8].map(row => pressure(field, at(5, row))) == [1250 + 7000, 0, 7000]
 }
 
-test "the drop is to the lowest of the four neighbors, whichever that is" {
+test "the fall is to the lowest of the four neighbors, whichever that is" {
   lowest = each(at(4, 5), at(6, 5), at(5, 4), at(5, 6))
   var field = plain()
   add_lava(edit field, at(5, 5), 2000, warmth: 0)
@@ -119,7 +119,7 @@ test "neither bare lava nor set rock has a crust to break" {
   expect weakest_spot(field) is none
 }
 
-test "a drop under water counts for half" {
+test "a fall under water counts for half" {
   var field = Field(ramp(-2500, 0))
   add_lava(edit field, at(5, 5), 2000, warmth: 0)
   expect pressure(field, at(5, 5)) == 700 + 1250

@@ -8,8 +8,8 @@ fn run(edit field: Field, ticks: Int) {
   for _ in 0..ticks { current.flow(edit field, field.active_cells()) }
 }
 
-fn bare_slope(drop: Int) -> Field {
-  var field = Field(ramp(50_000, drop))
+fn bare_slope(fall: Int) -> Field {
+  var field = Field(ramp(50_000, fall))
   field.skin.fill(Patch.bare(0))
   field
 }

@@ -1,4 +1,4 @@
-// A whole eruption. The rest of the page can change it only by `tick`, `prod`, `scoop`, `twin`,
+// A whole eruption. The rest of the page can change it only by `tick`, `poke`, `scoop`, `twin`,
 // `age_gob` and `drop`, so their claims cover all that ever happens to the lava.
 import shading { Vec2, vec2 }
 
@@ -11,7 +11,7 @@ import ./heap { Heap }
 import ./rock { Rock, is_heaped, stays_set, units_set }
 import ./skin { Patch }
 import ./terrain { Terrain }
-import ./wound { Wound, bare, well_up }
+import ./hole as wound { Hole, bare, well_up }
 
 // A breakout needs this long to ease the pressure, before the crust is tested again.
 const ticks_between_tests = 18
@@ -30,7 +30,7 @@ pub data Report { breakout: Int?, quenches: List<Quench> }
 
 pub type Eruption {
   pub readonly field: Field,
-  pub readonly wounds: List<Wound>,
+  pub readonly holes: List<Hole>,
   // How far the lava in each cell moved in the last tick.
   pub readonly drift: List<Vec2>,
   current: Current,
@@ -47,17 +47,17 @@ pub type Eruption {
   claim @field.rock.gob.units <= 180_000
 
 pub fn Eruption.new(take terrain: Terrain) -> Eruption {
-  claim result.field.rock.erupted == 0 and result.wounds.is_empty()
+  claim result.field.rock.erupted == 0 and result.holes.is_empty()
   claim identical(result.field.terrain, terrain)
 
   cells = terrain.bed.size
   drift = List.filled(cells, vec2(0, 0))
-  Eruption { field: Field(terrain), wounds: [], drift, current: Current(cells) }
+  Eruption { field: Field(terrain), holes: [], drift, current: Current(cells) }
 }
 
 // Lets `supply` units out of the vent, and moves everything on by one tick.
 pub fn Eruption.tick(edit self, supply: Size) -> Report {
-  spec unhealed = (old @wounds).filter(hole => hole.is_open(old @field.ticks + 1))
+  spec unhealed = (old @holes).filter(hole => hole.is_open(old @field.ticks + 1))
   spec grid = old @field.terrain.grid
   spec vent = old @field.terrain.vent
   claim @field.ticks == old @field.ticks + 1
@@ -77,9 +77,9 @@ pub fn Eruption.tick(edit self, supply: Size) -> Report {
 
   // A hole stays for just as long as it's open, and the only new one is that breakout's.
   claim if result.breakout is some(cell) {
-    @wounds == unhealed + [Wound { cell, cause: :breakout, opened_at: @field.ticks }]
+    @holes == unhealed + [Hole { cell, cause: :breakout, opened_at: @field.ticks }]
   } else {
-    @wounds == unhealed
+    @holes == unhealed
   }
 
   // Lava is bared at each of those holes and at an open vent, and nowhere else.
@@ -115,10 +115,10 @@ pub fn Eruption.tick(edit self, supply: Size) -> Report {
   @field.ticks += 1
   @field.rock.erupt(@field.terrain.vent, supply)
   ticks = @field.ticks
-  @wounds.retain(hole => hole.is_open(ticks))
-  var holes = copy @wounds
+  @holes.retain(hole => hole.is_open(ticks))
+  var holes = copy @holes
   if supply > 0 {
-    holes.push(Wound { cell: @field.terrain.vent, cause: :vent, opened_at: ticks })
+    holes.push(Hole { cell: @field.terrain.vent, cause: :vent, opened_at: ticks })
   }
 
   cells = @field.active_cells()
@@ -128,58 +128,58 @@ pub fn Eruption.tick(edit self, supply: Size) -> Report {
 
   breakout = if ticks % ticks_between_tests == 0 { crust.weakest_spot(@field) } else { none }
   if breakout is some(cell) {
-    @wounds.push(Wound { cell, cause: :breakout, opened_at: ticks })
+    @holes.push(Hole { cell, cause: :breakout, opened_at: ticks })
   }
 
   Report { breakout, quenches }
 }
 
 // Whether the cell is in one of the holes, or in the mouth of a vent that's open.
-spec fn is_bared(field: Field, holes: [Wound], supply: Int, cell: Int) -> Bool {
-  mouth = Wound { cell: field.terrain.vent, cause: :vent, opened_at: field.ticks }
+spec fn is_bared(field: Field, holes: [Hole], supply: Int, cell: Int) -> Bool {
+  mouth = Hole { cell: field.terrain.vent, cause: :vent, opened_at: field.ticks }
   (supply > 0 and mouth.covers(field.terrain.grid, cell))
     or any hole in holes { hole.covers(field.terrain.grid, cell) }
 }
 
 // Pokes the stick in at a point, which breaks the skin if there's molten rock in reach.
-pub fn Eruption.prod(edit self, point: Vec2) -> Touch {
+pub fn Eruption.poke(edit self, point: Vec2) -> Touch {
   // The stick can't add, take or move any rock, or open a hole in rock that has set.
   claim identical(@field, old @field)
-  claim every hole in @wounds { (old @wounds).has(hole) or @field.is_molten(hole.cell) }
+  claim every hole in @holes { (old @holes).has(hole) or @field.is_molten(hole.cell) }
 
   // It gets through whenever there's lava in reach, and opens one hole there. The others stay open.
   spec grid = old @field.terrain.grid
   claim (result is :crust | :bare_lava)
     == any cell in grid.cells_near(point, stick_reach) { @field.is_molten(cell) }
   claim if result is :crust | :bare_lava {
-    @wounds.last() is some(opened)
-      and opened == Wound { cell: opened.cell, cause: :prod, opened_at: @field.ticks }
+    @holes.last() is some(opened)
+      and opened == Hole { cell: opened.cell, cause: :poke, opened_at: @field.ticks }
       and grid.is_near(opened.cell, point, stick_reach)
       and (result == :crust) == crust.has_crust(@field, opened.cell)
-      and @wounds == (old @wounds).filter(hole => hole.cell != opened.cell) + [opened]
+      and @holes == (old @holes).filter(hole => hole.cell != opened.cell) + [opened]
   } else {
-    @wounds == old @wounds
+    @holes == old @holes
   }
 
   // If there are open holes in reach, it renews the nearest.
   spec in_reach = grid.cells_near(point, stick_reach).filter(cell => (old @field).is_molten(cell))
-  claim every hole in old @wounds {
+  claim every hole in old @holes {
     if in_reach.has(hole.cell) {
-      @wounds.last() is some(opened)
-        and (old @wounds).any(earlier => earlier.cell == opened.cell)
+      @holes.last() is some(opened)
+        and (old @holes).any(earlier => earlier.cell == opened.cell)
         and (grid.point_of(opened.cell) - point).length()
           <= (grid.point_of(hole.cell) - point).length()
     }
   }
 
-  cell = lava_in_reach(@field, @wounds, point) else return dry_touch(@field, point)
-  @wounds.retain(hole => hole.cell != cell)
-  @wounds.push(Wound { cell, cause: :prod, opened_at: @field.ticks })
+  cell = lava_in_reach(@field, @holes, point) else return dry_touch(@field, point)
+  @holes.retain(hole => hole.cell != cell)
+  @holes.push(Hole { cell, cause: :poke, opened_at: @field.ticks })
   if @field.skin[cell].is_crust() { :crust } else { :bare_lava }
 }
 
 // The stick slips into a hole that's already open, so that holes don't pile up as it's wiggled.
-fn lava_in_reach(field: Field, holes: [Wound], point: Vec2) -> Int? {
+fn lava_in_reach(field: Field, holes: [Hole], point: Vec2) -> Int? {
   grid = field.terrain.grid
   molten = grid.cells_near(point, stick_reach).filter(cell => field.is_molten(cell))
   open = molten.filter(cell => holes.any(hole => hole.cell == cell))
@@ -206,7 +206,7 @@ pub fn Eruption.scoop(edit self, point: Vec2) {
       + if is_in_lava { min(wanted, in_reach.sum(cell => before.rock.molten[cell])) } else { 0 }
 
   // Only molten rock is lifted, from near the tip, and the figures stay as they were.
-  claim identical(@field, Field { ..before, rock: @field.rock }) and @wounds == old @wounds
+  claim identical(@field, Field { ..before, rock: @field.rock }) and @holes == old @holes
   claim @field.rock.solid == before.rock.solid and @field.rock.erupted == before.rock.erupted
   claim units_set(@field.rock) == units_set(before.rock)
   claim every cell in 0..@field.skin.size {
@@ -231,7 +231,7 @@ pub fn Eruption.twin(edit self, original: Gob, source: Vec2) -> Bool {
   claim if result { @field.rock.gob == original } else { identical(self, old self) }
 
   // It's all taken from molten rock near the source, and no hole opens there.
-  claim identical(@field, Field { ..before, rock: @field.rock }) and @wounds == old @wounds
+  claim identical(@field, Field { ..before, rock: @field.rock }) and @holes == old @holes
   claim @field.rock.solid == before.rock.solid and @field.rock.erupted == before.rock.erupted
   claim if result {
     @field.rock.molten.sum() == before.rock.molten.sum() - original.units
@@ -252,7 +252,7 @@ pub fn Eruption.twin(edit self, original: Gob, source: Vec2) -> Bool {
 // Lets any gob on the stick set for one tick.
 pub fn Eruption.age_gob(edit self) {
   spec before = old @field.rock
-  claim identical(@field, Field { ..old @field, rock: @field.rock }) and @wounds == old @wounds
+  claim identical(@field, Field { ..old @field, rock: @field.rock }) and @holes == old @holes
   claim @field.rock.molten == before.molten and @field.rock.solid == before.solid
   claim @field.rock.erupted == before.erupted and @field.rock.gob.units == before.gob.units
   claim before.gob.is_empty() or @field.rock.gob.age == min(before.gob.age + 1, 150)
@@ -275,7 +275,7 @@ pub fn Eruption.drop(edit self, point: Vec2) -> Heap {
   claim is_heaped(before.rock.solid, @field.rock.solid, in_reach, before.rock.gob.units - molten)
 
   // Lava is bared just where some lands, so a gob that has wholly set breaks no crust.
-  claim @wounds == old @wounds and @field.ticks == before.ticks
+  claim @holes == old @holes and @field.ticks == before.ticks
   claim every cell in 0..@field.skin.size {
     if @field.rock.molten[cell] > before.rock.molten[cell] {
       @field.skin[cell].warmth == 1
@@ -309,7 +309,7 @@ pub fn Eruption.drop(edit self, point: Vec2) -> Heap {
   landed
 }
 
-fn Eruption.move_lava(edit self, cells: [Int], holes: [Wound]) {
+fn Eruption.move_lava(edit self, cells: [Int], holes: [Hole]) {
   // Skin changes only in the holes, and lava spreads only where it's then exposed.
   claim every cell in 0..@field.skin.size {
     identical(@field.skin[cell], (old @field.skin)[cell])

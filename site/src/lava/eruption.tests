@@ -34,19 +34,19 @@ fn sealed_pool() -> Eruption {
   eruption
 }
 
-test "a prod lets out a lobe where the crust would otherwise have held" {
-  var left = sealed_pool(), prodded = sealed_pool()
+test "a poke lets out a lobe where the crust would otherwise have held" {
+  var left = sealed_pool(), poked = sealed_pool()
   _ = run(edit left, 3, 3000)
   southward = wide_plot.columns
-  held = prodded.field.active_cells().filter(cell => {
-    crust.has_crust(prodded.field, cell) and not left.field.is_molten(cell + southward)
+  held = poked.field.active_cells().filter(cell => {
+    crust.has_crust(poked.field, cell) and not left.field.is_molten(cell + southward)
   })
 
   edge = held.last() else panic("some of the edge holds")
-  expect prodded.prod(wide_plot.point_of(edge)) == :crust
-  _ = run(edit prodded, 3, 3000)
+  expect poked.poke(wide_plot.point_of(edge)) == :crust
+  _ = run(edit poked, 3, 3000)
   beyond = edge + 2 * southward
-  expect prodded.field.is_molten(beyond) and not left.field.is_molten(beyond)
+  expect poked.field.is_molten(beyond) and not left.field.is_molten(beyond)
 }
 
 test "a cold crust stays put while lava runs beneath it" {
@@ -88,37 +88,37 @@ test "left alone, a flow breaks out again and again, and builds land" {
   expect cooling.new_land(eruption.field) > 0
 }
 
-test "once it has all set, no prod moves it, but the vent can cover it again" {
+test "once it has all set, no poke moves it, but the vent can cover it again" {
   set_time_limit(120s)
   var eruption = sealed_pool()
   _ = run(edit eruption, 60, 0)
   before = eruption.field.rock.solid
   expect before.sum() == 20 * 30 * 3000
-  expect eruption.prod(vec2(30, 24)) == :set_rock
+  expect eruption.poke(vec2(30, 24)) == :set_rock
   _ = run(edit eruption, 2, 0)
   expect eruption.field.rock.solid == before
   _ = run(edit eruption, 1, 4000)
-  expect eruption.prod(vec2(31, 24)) == :bare_lava
+  expect eruption.poke(vec2(31, 24)) == :bare_lava
 }
 
 test "the stick tells the ground from the sea, and opens nothing in either" {
   var eruption = Eruption(ramp(1000, 100))
-  expect eruption.prod(vec2(3, 3)) == :ground
-  expect eruption.prod(vec2(17, 3)) == :sea
-  expect eruption.wounds.is_empty()
+  expect eruption.poke(vec2(3, 3)) == :ground
+  expect eruption.poke(vec2(17, 3)) == :sea
+  expect eruption.holes.is_empty()
 }
 
 test "the thinnest rock that has set is still rock to the stick" {
   var eruption = erupting(puddle(1))
   _ = eruption.tick(0)
-  expect eruption.prod(vec2(9, 5)) == :set_rock and eruption.wounds.is_empty()
+  expect eruption.poke(vec2(9, 5)) == :set_rock and eruption.holes.is_empty()
 }
 
 test "a stick that's wiggled in a hole keeps just that one open" {
   var eruption = Eruption(ramp(50_000, 0))
   _ = run(edit eruption, 1, 5000)
-  for x in [4, 5, 3, 4] { _ = eruption.prod(vec2(F32(x), 5)) }
-  expect eruption.wounds.map(hole => plot.point_of(hole.cell)) == [vec2(4, 5)]
+  for x in [4, 5, 3, 4] { _ = eruption.poke(vec2(F32(x), 5)) }
+  expect eruption.holes.map(hole => plot.point_of(hole.cell)) == [vec2(4, 5)]
 }
 
 // Lava with a cold crust, all along the middle row of level ground.
@@ -130,32 +130,32 @@ fn crusted_row() -> Eruption {
 
 test "each poke leaves its own hole, which heals in its own time" {
   var eruption = crusted_row()
-  _ = eruption.prod(vec2(3, 5))
+  _ = eruption.poke(vec2(3, 5))
   _ = run(edit eruption, 2, 0)
-  _ = eruption.prod(vec2(15, 5))
-  expect eruption.wounds.map(hole => hole.cell) == [at(3, 5), at(15, 5)]
+  _ = eruption.poke(vec2(15, 5))
+  expect eruption.holes.map(hole => hole.cell) == [at(3, 5), at(15, 5)]
   _ = run(edit eruption, 1, 0)
   expect [at(3, 5), at(15, 5)].all(cell => eruption.field.skin[cell].warmth > 0.9)
-  expect eruption.wounds.map(hole => hole.cell) == [at(15, 5)]
+  expect eruption.holes.map(hole => hole.cell) == [at(15, 5)]
 }
 
 test "poking an open hole renews it, even with an older one in reach" {
   var eruption = crusted_row()
-  _ = eruption.prod(vec2(9, 5))
-  _ = eruption.prod(vec2(11.4, 6))
+  _ = eruption.poke(vec2(9, 5))
+  _ = eruption.poke(vec2(11.4, 6))
   _ = run(edit eruption, 2, 0)
-  expect eruption.wounds.map(hole => hole.cell) == [at(9, 5), at(11, 5)]
-  _ = eruption.prod(vec2(11, 5))
+  expect eruption.holes.map(hole => hole.cell) == [at(9, 5), at(11, 5)]
+  _ = eruption.poke(vec2(11, 5))
   _ = run(edit eruption, 2, 0)
-  expect eruption.wounds.map(hole => hole.cell) == [at(11, 5)]
+  expect eruption.holes.map(hole => hole.cell) == [at(11, 5)]
 }
 
 test "the stick finds the nearest lava within two and a half cells" {
   var eruption = crusted_row()
-  expect eruption.prod(vec2(9, 7.6)) == :ground
-  expect eruption.prod(vec2(9, 7.5)) == :crust
-  expect eruption.prod(vec2(14.4, 4)) == :crust
-  expect eruption.wounds.map(hole => hole.cell) == [at(9, 5), at(14, 5)]
+  expect eruption.poke(vec2(9, 7.6)) == :ground
+  expect eruption.poke(vec2(9, 7.5)) == :crust
+  expect eruption.poke(vec2(14.4, 4)) == :crust
+  expect eruption.holes.map(hole => hole.cell) == [at(9, 5), at(14, 5)]
 }
 
 type Step = feed(u16) | poke(i8, i8) | scoop(i8, i8) | carry(u8) | drop(u8, u8)
@@ -167,7 +167,7 @@ test "whatever anyone does, the rock adds up and what has set stays" (steps: Ste
   for step in steps {
     before = eruption.field.rock.solid
     match step {
-      :poke(x, y) => _ = eruption.prod(vec2(F32(x), F32(y)))
+      :poke(x, y) => _ = eruption.poke(vec2(F32(x), F32(y)))
       :scoop(x, y) => if eruption.field.rock.gob.age == 0 { eruption.scoop(vec2(F32(x), F32(y))) }
       :carry(ticks) => for _ in 0..ticks { eruption.age_gob() }
       :drop(x, y) => _ = eruption.drop(vec2(F32(x), F32(y)).min(plot.extent()))
@@ -187,7 +187,7 @@ test "whatever anyone does, the rock adds up and what has set stays" (steps: Ste
 // How many ticks go by before the hole at `cell` heals. All that time, the lava there is bare.
 fn ticks_open(edit eruption: Eruption, cell: Int) -> Int {
   var ticks = 0
-  while eruption.wounds.any(hole => hole.cell == cell) {
+  while eruption.holes.any(hole => hole.cell == cell) {
     _ = eruption.tick(0)
     ticks += 1
     expect eruption.field.skin[cell].warmth > 0.45
@@ -196,13 +196,13 @@ fn ticks_open(edit eruption: Eruption, cell: Int) -> Int {
   ticks
 }
 
-test "a breakout bares the lava for a second and two thirds, and a prod for three" {
+test "a breakout bares the lava for a second and two thirds, and a poke for three" {
   var bursting = erupting(puddle(9000)), quiet = erupting(puddle(1000))
   for _ in 1..18 { expect bursting.tick(0).breakout is none }
   expect bursting.tick(0).breakout == at(9, 5)
   expect ticks_open(edit bursting, at(9, 5)) == 50
 
-  expect quiet.prod(vec2(9, 5)) == :crust
+  expect quiet.poke(vec2(9, 5)) == :crust
   expect ticks_open(edit quiet, at(9, 5)) == 90
 }
 
@@ -279,7 +279,7 @@ test "a twin thins the lava within 3.4 cells evenly, and its set part counts as 
   original = Gob { units: 37_000, age: Age(age) }
   expect eruption.twin(original, vec2(9, 5))
   rock = eruption.field.rock
-  expect rock.gob == original and rock.all_solid() == solid and eruption.wounds.is_empty()
+  expect rock.gob == original and rock.all_solid() == solid and eruption.holes.is_empty()
   expect rock.molten.count(units => units == 8000) == 37 and rock.molten[at(12, 7)] == 9000
 }
 

@@ -15,7 +15,7 @@ fn watch(seed: u32, check: fn(Field, Eruption)) {
   var eruption = Eruption(Terrain.generate(wide_plot, seed))
   for (seconds, supply) in [(25, 5000), (25, 0), (10, 20_000)] {
     for second in 0..seconds {
-      if second % 7 == 6 { _ = eruption.prod(vec2(F32(10 + second), 24)) }
+      if second % 7 == 6 { _ = eruption.poke(vec2(F32(10 + second), 24)) }
       for _ in 0..30 {
         before = eruption.field
         _ = eruption.tick(Size(supply))
@@ -26,7 +26,7 @@ fn watch(seed: u32, check: fn(Field, Eruption)) {
 }
 
 fn is_by_a_hole(eruption: Eruption, cell: Int, is_vent_open: Bool) -> Bool {
-  var holes = eruption.wounds.map(hole => hole.cell)
+  var holes = eruption.holes.map(hole => hole.cell)
   if is_vent_open { holes.push(eruption.field.terrain.vent) }
   holes.any(hole => (wide_plot.point_of(hole) - wide_plot.point_of(cell)).length() <= hole_reach)
 }

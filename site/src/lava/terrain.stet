@@ -6,7 +6,7 @@ import ./grid { Grid }
 
 pub const sea_level = 0
 
-// These are the drops from one cell to the next.
+// The ground falls by this much from one cell to the next.
 const land_slope = 45.0
 const seabed_slope = 180.0
 

@@ -10,7 +10,7 @@ import ./lump { lump_radius, lump_reach, paint_lump }
 import ./pahoehoe
 import ./relief { Relief }
 import ./sea { surf_depth, under_water, wave_height }
-import ./setting { Setting, settings_of }
+import ./surroundings { Surroundings, surroundings_of }
 import ./splats { Splat, wrinkled_skin }
 import ./texture { Texture }
 import /site/src/lava/field { Field }
@@ -86,18 +86,18 @@ pub fn Painter.paint_all(edit self, field: Field) { @paint(field, longest_wait) 
 pub fn Painter.paint(edit self, field: Field, turns: Int) {
   grid = field.terrain.grid
   @turn += turns
-  settings = settings_of(field)
+  surroundings = surroundings_of(field)
   heights = @relief.heights(field)
   @splats.retain(splat => not splat.has_set(field))
   skin = wrinkled_skin(field, @splats, @clouds)
-  for cell, here in settings {
+  for cell, here in surroundings {
     if here.has_lava() {
       @looks[cell] = look_at(field, skin, heights, grid.cell_at(grid.point_of(cell)))
       if @relief.is_heaped[cell] { @looks[cell].slope += slope_over_heap(field, cell) }
     }
   }
 
-  var waits = List.filled_by(grid.size(), cell => patience(settings[cell], @looks[cell]))
+  var waits = List.filled_by(grid.size(), cell => patience(surroundings[cell], @looks[cell]))
   for cell in replace(edit @urgent, []) {
     waits[cell] = 1
     for square in [cell, cell - 1, cell - grid.columns, cell - grid.columns - 1] {
@@ -109,21 +109,21 @@ pub fn Painter.paint(edit self, field: Field, turns: Int) {
     for column in 0..grid.columns - 1 {
       cell = row * grid.columns + column
       corners = [cell, cell + 1, cell + grid.columns, cell + grid.columns + 1]
-      is_plain = corners.all(corner => settings[corner].is_plain())
+      is_plain = corners.all(corner => surroundings[corner].is_plain())
       if is_plain and @is_plain[cell] { continue }
       wait =
         min(min(waits[corners[0]], waits[corners[1]]), min(waits[corners[2]], waits[corners[3]]))
       if (@turn + row) % wait >= turns { continue }
       @is_plain[cell] = is_plain
-      @paint_square(Square { column, row, corners }, settings, field.now())
+      @paint_square(Square { column, row, corners }, surroundings, field.now())
     }
   }
 }
 
 // How many turns a square may wait.
-fn patience(here: Setting, lava: Look) -> Int {
+fn patience(here: Surroundings, lava: Look) -> Int {
   warmth = if here.has_lava() { lava.warmth } else { 0 }
-  is_surf = here.surge > 0 and -surf_depth < here.height < wave_height
+  is_surf = here.wave > 0 and -surf_depth < here.height < wave_height
   if warmth > 0.13 or (is_surf and here.height > -wave_height) { return 1 }
   if is_surf { return 2 }
   if warmth > 0.03 or (here.firelight > 0.004 and here.cover < 0.9) { return 3 }
@@ -133,26 +133,26 @@ fn patience(here: Setting, lava: Look) -> Int {
 // Its corners are the cells to its northwest, northeast, southwest and southeast.
 data Square { column: Int, row: Int, corners: [Int; 4] }
 
-fn Painter.paint_square(edit self, square: Square, settings: [Setting], now: F32) {
+fn Painter.paint_square(edit self, square: Square, surroundings: [Surroundings], now: F32) {
   [northwest, northeast, southwest, southeast] = square.corners
   for down in 0..pixels_per_cell {
     south = F32(down) * pixel_size
-    west_setting = settings[northwest] * (1 - south) + settings[southwest] * south
-    east_setting = settings[northeast] * (1 - south) + settings[southeast] * south
+    west_surroundings = surroundings[northwest] * (1 - south) + surroundings[southwest] * south
+    east_surroundings = surroundings[northeast] * (1 - south) + surroundings[southeast] * south
     west_look = @looks[northwest] * (1 - south) + @looks[southwest] * south
     east_look = @looks[northeast] * (1 - south) + @looks[southeast] * south
     for across in 0..pixels_per_cell {
       east = F32(across) * pixel_size
       (x, y) = (square.column * pixels_per_cell + across, square.row * pixels_per_cell + down)
       pixel = y * @ground.width + x
-      here = west_setting + (east_setting - west_setting) * east
+      here = west_surroundings + (east_surroundings - west_surroundings) * east
       dry = if here.has_lava() {
         @lay_lava(x, y, here.cover, west_look + (east_look - west_look) * east)
       } else {
         @ground.colors[pixel]
       }
 
-      color = under_water(dry, here.height, here.surge, @clouds, vec2(F32(x), F32(y)), now)
+      color = under_water(dry, here.height, here.wave, @clouds, vec2(F32(x), F32(y)), now)
       lit = color.times(firelight) * smoothstep(0.5, 0.2, here.cover)
         + haze * (1 - here.cover * 0.7)
       put(edit @pixels, pixel, color + lit * here.firelight)

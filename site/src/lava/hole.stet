@@ -9,18 +9,18 @@ import ./skin { Patch }
 pub table Cause | radius: F32 | open_ticks: Int          | welling_speed: F32 {
   vent          | 4           | 1                        | 2.5
   breakout      | 2.8         | ticks_per_second * 5 / 3 | 0.5
-  prod          | 3.4         | ticks_per_second * 3     | 2
+  poke          | 3.4         | ticks_per_second * 3     | 2
 }
 
-pub data Wound { cell: Int, cause: Cause, opened_at: Int }
+pub data Hole { cell: Int, cause: Cause, opened_at: Int }
 
-pub fn Wound.is_open(self, ticks: Int) -> Bool { ticks - @opened_at < @cause.open_ticks }
+pub fn Hole.is_open(self, ticks: Int) -> Bool { ticks - @opened_at < @cause.open_ticks }
 
-pub spec fn Wound.covers(self, grid: Grid, cell: Int) -> Bool {
+pub spec fn Hole.covers(self, grid: Grid, cell: Int) -> Bool {
   grid.is_near(cell, grid.point_of(@cell), @cause.radius)
 }
 
-pub fn bare(edit field: Field, hole: Wound) {
+pub fn bare(edit field: Field, hole: Hole) {
   // It changes only the skin over molten rock, within the hole's radius.
   claim identical(field, Field { ..old field, skin: field.skin })
   claim field.skin.size == old field.skin.size
@@ -39,7 +39,7 @@ pub fn bare(edit field: Field, hole: Wound) {
 }
 
 // Adds one tick's welling from the hole to how far the lava in each cell has moved.
-pub fn well_up(edit drift: [Vec2], field: Field, hole: Wound) {
+pub fn well_up(edit drift: [Vec2], field: Field, hole: Hole) {
   grid = field.terrain.grid
   (center, radius) = (grid.point_of(hole.cell), hole.cause.radius)
   for cell in grid.cells_near(center, radius * 3) {
