@@ -40,7 +40,7 @@ view Page() {
         <h1>"Poke the Lava"</h1>
         <p role="status">{session.remark.shown()}</p>
         if session.shows_xray { <Legend/> }
-        if session.figures.gob_text() is some(words) { <div class="gob">{words}</div> }
+        if session.readings.gob_text() is some(words) { <div class="gob">{words}</div> }
         if session.offers_another { <Another/> }
       </header>
     </section>

@@ -10,8 +10,8 @@ const fewest_columns = 150
 const most_cells: F32 = 33_800
 const screen_pixels_per_cell: F32 = 5
 
-pub fn grid_for(stage: Vec2) -> Grid {
-  (long, short) = (max(stage.x, stage.y), min(stage.x, stage.y))
+pub fn grid_for(stage_size: Vec2) -> Grid {
+  (long, short) = (max(stage_size.x, stage_size.y), min(stage_size.x, stage_size.y))
   narrowness = max(short / max(long, 1), 0.34)
   wanted = min(long / screen_pixels_per_cell, (most_cells / narrowness).sqrt())
   columns = wanted.to_int_clamped(fewest_columns)
@@ -23,12 +23,12 @@ pub fn grid_for(stage: Vec2) -> Grid {
 pub data Camera { origin: Vec2, size: Vec2, scale: F32, is_upright: Bool }
 
 // The whole map shows, as large as fits. If their shapes differ, it has equal margins on two sides.
-pub fn Camera.new(grid: Grid, stage: Vec2) -> Camera {
-  is_upright = stage.y > stage.x
+pub fn Camera.new(grid: Grid, stage_size: Vec2) -> Camera {
+  is_upright = stage_size.y > stage_size.x
   extent = swapped_if(is_upright, grid.extent())
-  scale = min(stage.x / extent.x, stage.y / extent.y)
+  scale = min(stage_size.x / extent.x, stage_size.y / extent.y)
   size = extent * scale
-  Camera { origin: (stage - size) * 0.5, size, scale, is_upright }
+  Camera { origin: (stage_size - size) * 0.5, size, scale, is_upright }
 }
 
 pub fn Camera.to_stage(self, point: Vec2) -> Vec2 {

@@ -23,17 +23,17 @@ test "any map shows whole in any window, centered, unstretched and as large as f
   resized: (Pixels, Pixels),
 ) {
   grid = grid_for(vec2(F32(opened.0), F32(opened.1)))
-  stage = vec2(F32(resized.0), F32(resized.1))
-  camera = Camera(grid, stage)
+  stage_size = vec2(F32(resized.0), F32(resized.1))
+  camera = Camera(grid, stage_size)
   (length, breadth) = (F32(grid.columns - 1), F32(grid.rows - 1))
   (first, last) = (camera.to_stage(vec2(0, 0)), camera.to_stage(vec2(length, breadth)))
 
   // Neither margin is less than nothing, and one of them is nothing.
   expect min(first.x, first.y).abs() < 0.01
-  expect (stage - last - first).length() < 0.01
+  expect (stage_size - last - first).length() < 0.01
 
   // The slope runs along the longer side.
   size = last - first
-  (along, across) = if stage.y > stage.x { (size.y, size.x) } else { (size.x, size.y) }
+  (along, across) = if stage_size.y > stage_size.x { (size.y, size.x) } else { (size.x, size.y) }
   expect (along * breadth / length - across).abs() < 0.01
 }

@@ -14,7 +14,7 @@ pub view Dashboard(on.help) {
 }
 
 view Figures() {
-  live readings = session.figures
+  live readings = session.readings
 
   <dl class="ledger">
     <div class="molten"><dt>"Molten"</dt><dd>{@readings.molten.with_commas()}</dd></div>

@@ -9,11 +9,11 @@ import ./lava/gob { full_gob }
 import ./lava/heap { Heap }
 import ./scene { Frame, Vent }
 
-pub var sky = Air()
+pub var air = Air()
 
-pub fn clear() { @sky = Air() }
+pub fn clear() { @air = Air() }
 
-pub fn pass_time(seconds: F32) { @sky.pass_time(seconds) }
+pub fn pass_time(seconds: F32) { @air.pass_time(seconds) }
 
 pub fn follow(frame: Frame, vent: Vent, seconds: F32) {
   // Sparks fly at each breakout and steam rises where it's reported, and neither anywhere else.
@@ -34,10 +34,10 @@ pub fn follow(frame: Frame, vent: Vent, seconds: F32) {
     count >= 1 or (kind == :spark and identical(at, frame.vent_at))
   }
 
-  @sky.release(:spark, frame.vent_at, F32(vent.rate) * seconds * 0.6)
-  for point in frame.breakouts { @sky.release(:spark, point, 7) }
-  for point in frame.steam { @sky.release(:steam, point, 1) }
-  for point in frame.lit_ferns { @sky.light_fern(point) }
+  @air.release(:spark, frame.vent_at, F32(vent.rate) * seconds * 0.6)
+  for point in frame.breakouts { @air.release(:spark, point, 7) }
+  for point in frame.steam { @air.release(:steam, point, 1) }
+  for point in frame.lit_ferns { @air.light_fern(point) }
 
   if vent != :shut { audio.play(:rumble, F64(vent.rate) / F64(Vent.surge.rate)) }
   if not frame.breakouts.is_empty() { audio.play(:pop) }
@@ -50,8 +50,8 @@ pub fn strike(poke: Poke) {
   if poke.lifts_gob() { audio.play(:slurp) }
   force: F32 = if poke.is_first { 1 } else { 0.03 }
   match poke.touch {
-    :crust | :bare_lava => @sky.release(:spark, poke.at, 26 * force)
-    :set_rock | :ground => @sky.release(:smoke, poke.at, 3 * force)
+    :crust | :bare_lava => @air.release(:spark, poke.at, 26 * force)
+    :set_rock | :ground => @air.release(:smoke, poke.at, 3 * force)
     :sea => {}
   }
 }
@@ -76,21 +76,21 @@ pub fn land(heap: Heap) {
   if heap.gob.molten() == 0 { return }
   force = 0.3 + 0.7 * F32(heap.gob.molten()) / F32(full_gob)
   if heap.is_in_sea {
-    @sky.release(:steam, heap.at, 16 * force)
+    @air.release(:steam, heap.at, 16 * force)
     audio.play(:hiss, F64(force))
   } else {
-    @sky.release(:spark, heap.at, 50 * force)
+    @air.release(:spark, heap.at, 50 * force)
   }
 }
 
 pub fn twin() { audio.play(:slurp) }
 
 pub fn burn(tip: Vec2, heat: F32, seconds: F32) {
-  @sky.release(:flame, tip, max(heat - 0.3, 0) * seconds * 90)
-  @sky.release(:smoke, tip, min(heat, 0.3) * seconds * 50)
+  @air.release(:flame, tip, max(heat - 0.3, 0) * seconds * 90)
+  @air.release(:smoke, tip, min(heat, 0.3) * seconds * 50)
 }
 
 pub fn douse(tip: Vec2, heat: F32) {
-  @sky.release(:steam, tip, heat * 9)
+  @air.release(:steam, tip, heat * 9)
   if heat > 0 { audio.play(:hiss, heat) }
 }

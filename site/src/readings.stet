@@ -1,4 +1,5 @@
-// The figures that the page shows. They're counted afresh from the cells each time.
+// The readings are counted afresh from the cells for each frame. The page's figures, its gauge and
+// its news all come from them.
 import ./lava/cooling
 import ./lava/crust
 import ./lava/field { Field }

@@ -125,7 +125,7 @@ export fn Scene.advance(edit self, orders: Orders) -> Frame {
     Eruption.tick.calls.filter_map(call => call.result?.breakout).map(cell => map.point_of(cell)),
   )
 
-  // The painter keeps up with every tick, and the figures are those of the rock as it now lies.
+  // The painter keeps up with every tick, and the readings are those of the rock as it now lies.
   claim Painter.follow.calls.size == orders.ticks
   claim result.readings == Readings.of(@eruption.field)
   claim result.offers_another == (@grip.original is not none and result.readings.gob.is_empty())

@@ -18,11 +18,11 @@ const tick_milliseconds = 1000.0 / F64(ticks_per_second)
 // A slow device, or a tab that was hidden, gets slower lava and doesn't try to catch up.
 const most_ticks_per_frame = 6
 
-pub var stage = vec2(0, 0)
-pub var layout = grid_for(vec2(0, 0))
-pub var figures = Readings {}
+pub var stage_size = vec2(0, 0)
+pub var map = grid_for(vec2(0, 0))
+pub var readings = Readings {}
 pub var offers_another = false
-pub var poker = Stick(@layout, vec2(0, 0))
+pub var stick = Stick(@map, vec2(0, 0))
 pub var remark = Remark(remarks.loading)
 pub var vent = Vent.steady
 pub var is_paused = prefers_less_motion()
@@ -31,11 +31,11 @@ pub var scoops = false
 
 var slopes_begun = 1
 
-pub live camera = Camera(@layout, @stage)
+pub live camera = Camera(@map, @stage_size)
 
 pub fn resize(size: Vec2) {
-  if size != @stage { @poker.displace() }
-  @stage = size
+  if size != @stage_size { @stick.displace() }
+  @stage_size = size
 }
 
 pub fn set_vent(choice: Vent) { @vent = choice }
@@ -55,55 +55,55 @@ pub fn start_over() {
 fn prefers_less_motion() -> Bool { Window.matches_media("(prefers-reduced-motion: reduce)") }
 
 pub fn move_stick(hand: Hand, spot: Vec2) {
-  had_landed = @poker.has_landed
-  @poker.move_to(hand, @camera.to_map(spot.max(vec2(0, 0)).min(@stage)))
+  had_landed = @stick.has_landed
+  @stick.move_to(hand, @camera.to_map(spot.max(vec2(0, 0)).min(@stage_size)))
 
   // A press in the margin counts once it's dragged onto the map.
-  if @poker.has_landed and not had_landed { @is_paused = false }
+  if @stick.has_landed and not had_landed { @is_paused = false }
 }
 
 pub fn press_stick(hand: Hand) {
-  @poker.press(hand, scoops: @scoops)
-  if @poker.has_landed { @is_paused = false }
+  @stick.press(hand, scoops: @scoops)
+  if @stick.has_landed { @is_paused = false }
 }
 
-pub fn release_stick(hand: Hand) { @poker.release(hand) }
+pub fn release_stick(hand: Hand) { @stick.release(hand) }
 
 pub fn ask_for_another() {
   // In play the worker may be a drop ahead of the page, so it's asked even if there's no offer yet.
   if @is_paused and not @offers_another { return }
-  if @poker.ask_for_another() { @is_paused = false }
+  if @stick.ask_for_another() { @is_paused = false }
 }
 
 pub fn pass_time(seconds: F32) {
   if @is_paused { return }
   @remark.pass_time(seconds)
-  @poker.pass_time(seconds)
+  @stick.pass_time(seconds)
   effects.pass_time(seconds)
-  effects.burn(@camera.to_map(@poker.tip_on_stage(@camera)), @poker.heat, seconds)
+  effects.burn(@camera.to_map(@stick.tip_on_stage(@camera)), @stick.heat, seconds)
 }
 
 // A button that's let go in another window is never reported.
-task drop_stick {
+task release_stick_on_blur {
   loop {
     await Window.wait_for(["blur"])
-    if @poker.pressed_by is some(hand) { release_stick(hand) }
+    if @stick.pressed_by is some(hand) { release_stick(hand) }
   }
 }
 
 task erupt {
-  run while @stage.x > 0
+  run while @stage_size.x > 0
   restart on @slopes_begun
 
-  (map, seed) = (grid_for(@stage), u32(Random.below(1_000_000)))
-  begin_on(map)
-  var kept = await worker.keep(() => Scene(map, seed)) else {
+  (new_map, seed) = (grid_for(@stage_size), u32(Random.below(1_000_000)))
+  begin_on(new_map)
+  var kept = await worker.keep(() => Scene(new_map, seed)) else {
     @remark = Remark(remarks.not_loaded)
     return
   }
 
   // Whatever the stick did in the dark is forgotten.
-  _ = @poker.take_moves()
+  _ = @stick.take_moves()
   @remark = Remark(remarks.welcome)
   var played_until = await Window.next_frame()
   loop {
@@ -114,20 +114,20 @@ task erupt {
     if ticks == 0 and is_up_to_date { continue }
 
     // A stick that's dragged into lava during a pause lifts nothing until Play.
-    moves = if @is_paused { [] } else { @poker.take_moves() }
-    orders = Orders { ticks, vent: @vent, moves, hold: @poker.hold(), wants_xray: @shows_xray }
+    moves = if @is_paused { [] } else { @stick.take_moves() }
+    orders = Orders { ticks, vent: @vent, moves, hold: @stick.hold(), wants_xray: @shows_xray }
     frame = await kept.run((edit it) => it.advance(orders))
     show(frame)
     effects.follow(frame, orders.vent, F32(ticks) * tick_seconds)
   }
 }
 
-fn begin_on(map: Grid) {
-  @layout = map
+fn begin_on(new_map: Grid) {
+  @map = new_map
   film.clear()
-  @figures = Readings {}
+  @readings = Readings {}
   @offers_another = false
-  @poker = Stick(map, vec2(F32(map.columns), F32(map.rows)) * 0.56)
+  @stick = Stick(@map, vec2(F32(@map.columns), F32(@map.rows)) * 0.56)
   @remark = Remark(remarks.loading)
   effects.clear()
 }
@@ -136,14 +136,14 @@ fn show(frame: Frame) {
   var news: Text? = none
   if @is_paused and not film.is_blank {
     // The worker may have begun this frame before the pause, so its lava has to wait for Play.
-    if film.has_xray != (frame.xray is not none) { film.keep_xray(frame, @layout) }
+    if film.has_xray != (frame.xray is not none) { film.keep_xray(frame, @map) }
   } else {
-    film.keep(frame, @layout)
-    news = remarks.about_change(@figures, frame.readings)
+    film.keep(frame, @map)
+    news = remarks.about_change(@readings, frame.readings)
     say(news)
-    @figures = frame.readings
+    @readings = frame.readings
     @offers_another = frame.offers_another
-    @poker.carry(frame.readings.gob)
+    @stick.carry(frame.readings.gob)
   }
 
   for deed in frame.deeds {
@@ -157,7 +157,7 @@ fn show(frame: Frame) {
       }
       :twin => {
         // The last gob's strand may not have parted yet.
-        @poker.cut_strand()
+        @stick.cut_strand()
         effects.twin()
         say(news else remarks.twinned)
       }
@@ -169,9 +169,9 @@ fn show(frame: Frame) {
 
 fn answer(poke: Poke) {
   effects.strike(poke)
-  if poke.touch == :sea { effects.douse(poke.at, @poker.heat) }
-  @poker.feel(poke.touch)
-  if poke.scoops and poke.touch.is_lava() { @poker.pull_strand(poke.at) }
+  if poke.touch == :sea { effects.douse(poke.at, @stick.heat) }
+  @stick.feel(poke.touch)
+  if poke.scoops and poke.touch.is_lava() { @stick.pull_strand(poke.at) }
   say(remarks.about_poke(poke))
 }
 

@@ -82,11 +82,11 @@ fn steer(event: KeyEvent) {
 }
 
 fn nudge(right: F32, down: F32) {
-  spot = session.camera.to_stage(session.poker.tip) + vec2(right, down)
+  spot = session.camera.to_stage(session.stick.tip) + vec2(right, down)
 
   // Even a new map leaves a sliver of margin, where a held arrow would put the stick out of action.
   sliver = session.camera.origin.map(margin => if margin < key_step { margin } else { 0 })
-  session.move_stick(:keyboard, spot.max(sliver).min(session.stage - sliver))
+  session.move_stick(:keyboard, spot.max(sliver).min(session.stage_size - sliver))
 }
 
 fn animate(canvas: HTMLCanvasElement) {
@@ -95,12 +95,12 @@ fn animate(canvas: HTMLCanvasElement) {
   var last_frame = await Window.next_frame()
   loop {
     fit(canvas, pen)
-    pen.clear_rect(0, 0, session.stage.x, session.stage.y)
+    pen.clear_rect(0, 0, session.stage_size.x, session.stage_size.y)
     if not film.is_blank {
       film.draw(pen, session.camera)
-      draw_stick(pen, session.poker, session.camera, session.stage)
-      draw_air(pen, effects.sky, session.camera, sprites)
-      draw_gob(pen, session.poker, session.camera)
+      draw_stick(pen, session.stick, session.camera, session.stage_size)
+      draw_air(pen, effects.air, session.camera, sprites)
+      draw_gob(pen, session.stick, session.camera)
     }
 
     now = await Window.next_frame()

@@ -9,9 +9,9 @@ import ./stick { Stick }
 
 const segment_length: F32 = 14
 
-pub fn draw_stick(pen: CanvasRenderingContext2D, stick: Stick, camera: Camera, stage: Vec2) {
+pub fn draw_stick(pen: CanvasRenderingContext2D, stick: Stick, camera: Camera, stage_size: Vec2) {
   aim = camera.to_stage(stick.tip)
-  hand = vec2(aim.x * 0.6 + stage.x * 0.4 + 60, stage.y + 220)
+  hand = vec2(aim.x * 0.6 + stage_size.x * 0.4 + 60, stage_size.y + 220)
   length = (hand - aim).length()
 
   draw_ring(pen, aim, stick_reach * camera.scale, stick.lift)

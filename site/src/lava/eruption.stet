@@ -11,7 +11,7 @@ import ./heap { Heap }
 import ./rock { Rock, is_heaped, stays_set, units_set }
 import ./skin { Patch }
 import ./terrain { Terrain }
-import ./hole as wound { Hole, bare, well_up }
+import ./hole { Hole, bare, well_up }
 
 // A breakout needs this long to ease the pressure, before the crust is tested again.
 const ticks_between_tests = 18
