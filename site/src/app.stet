@@ -2,9 +2,9 @@ import site
 import widgets/shortcuts
 import widgets/tooltips
 
+import ./another { Another }
 import ./audio { Speaker }
 import ./dashboard { Dashboard }
-import ./double_click
 import ./help { Guide }
 import ./session
 import ./stage { Stage }
@@ -48,31 +48,6 @@ view Page() {
     if @shows_guide { <Guide on.close={@shows_guide = false}/> }
     <tooltips.Tooltips/>
   </main>
-}
-
-view Another() {
-  var was_pressed = false
-
-  <button
-    class="another"
-    aria-keyshortcuts="A"
-    on.pointerdown={@was_pressed = true}
-    on.mousedown={
-      // If the button hasn't gone yet, it would take the focus from the lava, and then go with it.
-      if double_click.is_second_half(event) { event.prevent_default() }
-    }
-    on.click={
-      // A finger that drops a gob just here finds the button under it as it lifts, and clicks it.
-      if (event.touch or event.pen) and not @was_pressed { return }
-      session.ask_for_another()
-      double_click.begin(event)
-
-      // The button is about to go, and it's the lava that Space drops the twin on.
-      Window.focus("lava")
-    }
-  >
-    "Another"
-  </button>
 }
 
 view Legend() {

@@ -3,7 +3,7 @@ import browser
 import shading { vec2 }
 
 import ./air_drawing { draw_air, make_sprites }
-import ./double_click
+import ./another
 import ./effects
 import ./film
 import ./gob_drawing { draw_gob }
@@ -25,7 +25,7 @@ pub view Stage() {
       await animate(element)
     }
     on.pointerdown={
-      if double_click.is_second_half(event) { return }
+      if another.is_second_press(event) { return }
       follow(event)
       if event.button == 0 { session.press_stick(hand_of(event)) }
     }
