@@ -83,14 +83,6 @@ pub fn pass_time(seconds: F32) {
   effects.burn(@camera.to_map(@stick.tip_on_stage(@camera)), @stick.heat, seconds)
 }
 
-// A button that's let go in another window is never reported.
-task release_stick_on_blur {
-  loop {
-    await Window.wait_for(["blur"])
-    if @stick.pressed_by is some(hand) { release_stick(hand) }
-  }
-}
-
 task erupt {
   run while @stage_size.x > 0
   restart on @slopes_begun

@@ -3,16 +3,13 @@ import browser
 import shading { vec2 }
 
 import ./air_drawing { draw_air, make_sprites }
-import ./another
 import ./effects
 import ./film
 import ./gob_drawing { draw_gob }
+import ./hands
+import ./lost_releases
 import ./session
-import ./stick { Hand }
 import ./stick_drawing { draw_stick }
-
-// An arrow key moves the stick this many pixels.
-const key_step: F32 = 14
 
 pub view Stage() {
   <canvas
@@ -21,72 +18,16 @@ pub view Stage() {
     aria-label="The lava flow. The arrow keys move the stick, and Space pokes, scoops and drops."
     tabindex="0"
     on.mount={
-      watch_for_lost_releases()
+      lost_releases.watch(element)
       await animate(element)
     }
-    on.pointerdown={
-      if another.is_second_press(event) { return }
-      follow(event)
-      if event.button == 0 { session.press_stick(hand_of(event)) }
-    }
-    on.pointermove={follow(event)}
-    on.pointerup={session.release_stick(hand_of(event))}
-    on.pointercancel={session.release_stick(hand_of(event))}
-    on.keydown={steer(event)}
-    on.keyup={if event.key == " " { session.release_stick(:keyboard) }}
-    on.blur={session.release_stick(:keyboard)}
+    on.pointerdown={hands.pointer_down(event)}
+    on.pointermove={hands.pointer_move(event)}
+    on.pointerup={hands.pointer_up(event)}
+    on.pointercancel={hands.pointer_up(event)}
+    on.keydown={hands.key_down(event)}
+    on.keyup={hands.key_up(event)}
   ></canvas>
-}
-
-fn hand_of(event: PointerEvent) -> Hand {
-  if event.touch or event.pen { :finger(event.id) } else { :mouse }
-}
-
-// The browser's menu can swallow the release of a button or a key. These hear the whole page, and
-// do so before the canvas does, so the move that shows a release was lost cuts no gash.
-fn watch_for_lost_releases() {
-  // A finger's long press signals a menu too, and has to go on holding.
-  window.on_contextmenu(_ => {
-    session.release_stick(:mouse)
-    session.release_stick(:keyboard)
-  })
-
-  window.on_pointermove(event => if event.buttons & 1 == 0 { release(event) }, capture: true)
-  window.on_pointerdown(event => release(event), capture: true)
-}
-
-// A finger that leaves the screen is always reported, by pointerup or pointercancel.
-fn release(event: browser.PointerEvent) {
-  match event.pointer_type {
-    "touch" => {}
-    "pen" => session.release_stick(:finger(event.pointer_id))
-    else => session.release_stick(:mouse)
-  }
-}
-
-fn follow(event: PointerEvent) {
-  session.move_stick(hand_of(event), vec2(F32(event.x), F32(event.y)))
-}
-
-fn steer(event: KeyEvent) {
-  match event.key {
-    "ArrowLeft" => nudge(-key_step, 0)
-    "ArrowRight" => nudge(key_step, 0)
-    "ArrowUp" => nudge(0, -key_step)
-    "ArrowDown" => nudge(0, key_step)
-    " " => if not event.repeat { session.press_stick(:keyboard) }
-    else => return
-  }
-
-  event.prevent_default()
-}
-
-fn nudge(right: F32, down: F32) {
-  spot = session.camera.to_stage(session.stick.tip) + vec2(right, down)
-
-  // Even a new map leaves a sliver of margin, where a held arrow would put the stick out of action.
-  sliver = session.camera.origin.map(margin => if margin < key_step { margin } else { 0 })
-  session.move_stick(:keyboard, spot.max(sliver).min(session.stage_size - sliver))
 }
 
 fn animate(canvas: HTMLCanvasElement) {
