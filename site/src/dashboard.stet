@@ -31,7 +31,7 @@ view Figures() {
         </div>
       </dd>
     </div>
-    <div class="land"><dt>"New land"</dt><dd>{@readings.new_land()}</dd></div>
+    <div class="land"><dt>"New land"</dt><dd>{@readings.new_land_text()}</dd></div>
   </dl>
 }
 

@@ -1,6 +1,5 @@
 // The readings are counted afresh from the cells for each frame. The page's figures, its gauge and
 // its news all come from them.
-import ./lava/cooling
 import ./lava/crust
 import ./lava/field { Field }
 import ./lava/gob { Gob }
@@ -31,13 +30,13 @@ pub fn Readings.of(field: Field) -> Readings {
     solid: field.rock.all_solid(),
     erupted: field.rock.erupted,
     gob: field.rock.gob,
-    new_land_cells: cooling.new_land(field),
+    new_land_cells: field.new_land(),
     heaped_land_cells: field.heaped_land,
     strain: highest_strain(field),
   }
 }
 
-pub fn Readings.new_land(self) -> Text {
+pub fn Readings.new_land_text(self) -> Text {
   "{(F64(@new_land_cells) / F64(cells_per_square_meter)).to_fixed(2)} m²"
 }
 

@@ -1,14 +1,14 @@
-import ./lava/samples { add_lava, at, plain, ramp }
+import ./lava/samples { add_lava, at, beach, plain, ramp }
 
 expect Readings.of(plain()) == Readings {}
 
 test "the readings count every cell" {
-  var field = Field(ramp(1000, 100))
+  var field = beach()
   for column in [3, 12, 13] { add_lava(edit field, at(column, 5), 1000) }
   for column in [3, 12, 13] { field.rock.set(at(column, 5), 400) }
   readings = Readings.of(field)
   expect readings == Readings { molten: 1800, solid: 1200, erupted: 3000, new_land_cells: 2 }
-  expect readings.new_land() == "0.02 m²"
+  expect readings.new_land_text() == "0.02 m²"
 }
 
 test "a gob's molten part counts as molten, and its set part as solid" {

@@ -2,7 +2,6 @@
 import shading { Vec2, sin, smoothstep }
 
 import ./field { Field, tick_seconds }
-import ./terrain { sea_level }
 
 // These are the units that set in one cell in one tick.
 const still_setting: F32 = 4
@@ -37,14 +36,4 @@ pub fn cool(edit field: Field, cell: Int, speed: F32) -> F32 {
   field.rock.set(cell, units.round().to_int_clamped(0))
   if not field.is_molten(cell) { field.bracing[cell] = 0 }
   quench
-}
-
-// The cells that were sea, and where rock that has set now stands clear of the water.
-pub fn new_land(field: Field) -> Int {
-  var cells = 0
-  for cell, bed in field.terrain.bed {
-    if bed < sea_level and field.ground(cell) >= sea_level { cells += 1 }
-  }
-
-  cells
 }

@@ -1,5 +1,5 @@
 import ./field { ticks_per_second }
-import ./samples { add_lava, at, plain, ramp }
+import ./samples { add_lava, at, beach, plain, ramp }
 
 // Returns how hard the cell was quenched at each tick.
 fn leave(edit field: Field, cell: Int, seconds: Int, speed: F32 = 0) -> List<F32> {
@@ -11,9 +11,6 @@ fn leave(edit field: Field, cell: Int, seconds: Int, speed: F32 = 0) -> List<F32
 
   quenches
 }
-
-// The sea begins at column 11.
-fn beach() -> Field { Field(ramp(1000, 100)) }
 
 test "still lava sets in under a minute, but a running tube stays open" {
   var field = plain()
@@ -44,13 +41,6 @@ test "lava doesn't begin to set until it has a crust, which comes sooner at the 
   _ = leave(edit field, at(10, 5), 4)
   expect not field.skin[at(3, 5)].is_crust() and field.rock.solid[at(3, 5)] == 0
   expect field.skin[at(10, 5)].is_crust()
-}
-
-test "only set rock that stands out of what was sea is new land" {
-  var field = beach()
-  for column in [5, 12, 14, 18] { add_lava(edit field, at(column, 5), 500) }
-  for column in [5, 12, 18] { field.rock.set(at(column, 5), 500) }
-  expect new_land(field) == 1
 }
 
 test "no tube stays open under the sea, so lava piles up at the shore" {

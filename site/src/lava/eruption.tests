@@ -85,7 +85,7 @@ test "left alone, a flow breaks out again and again, and builds land" {
   set_time_limit(120s)
   var eruption = Eruption(Terrain.generate(wide_plot, 3))
   expect run(edit eruption, 60, 5000) >= 5
-  expect cooling.new_land(eruption.field) > 0
+  expect eruption.field.new_land() > 0
 }
 
 test "once it has all set, no poke moves it, but the vent can cover it again" {

@@ -48,6 +48,16 @@ pub fn Field.head(self, cell: Int) -> Int {
   @surface(cell) + load.to_int_clamped()
 }
 
+// How many cells were sea, and now have rock that has set standing clear of the water.
+pub fn Field.new_land(self) -> Int {
+  var cells = 0
+  for cell, bed in @terrain.bed {
+    if bed < sea_level and @ground(cell) >= sea_level { cells += 1 }
+  }
+
+  cells
+}
+
 // The cells that lava is in or beside, which are the only ones that can change.
 pub fn Field.active_cells(self) -> List<Int> {
   grid = @terrain.grid

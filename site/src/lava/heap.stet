@@ -1,7 +1,6 @@
 // How a gob lands.
 import shading { Vec2 }
 
-import ./cooling { new_land }
 import ./field { Field }
 import ./gob { Gob, gob_reach, setting_ticks }
 import ./skin { Patch }
@@ -33,10 +32,10 @@ pub fn land(edit field: Field, point: Vec2) -> Heap {
     (profile((grid.point_of(cell) - point).length()) * 1_000_000).to_int_clamped(0)
   })
 
-  (before, land_before) = (field.rock, new_land(field))
+  (before, land_before) = (field.rock, field.new_land())
   if heap.is_in_sea { field.rock.age_gob(setting_ticks) }
   field.rock.drop(cells, weights)
-  field.heaped_land += new_land(field) - land_before
+  field.heaped_land += field.new_land() - land_before
   for cell in cells {
     if field.rock.molten[cell] > before.molten[cell] { field.skin[cell] = Patch.bare(field.now()) }
   }

@@ -1,8 +1,7 @@
 import shading { vec2 }
 
-import ./cooling
 import ./eruption { loaded, run }
-import ./samples { at, level_ground, plain, plot, ramp, sheet, wide_plot }
+import ./samples { at, beach, level_ground, plain, plot, ramp, sheet, wide_plot }
 
 test "a heap is round, and highest in the middle" {
   var eruption = loaded(plain(), 150)
@@ -45,10 +44,10 @@ test "anywhere on the map, even at its very corners, a gob all lands inside the 
 test "a gob sets as it lands just if the tip is over the sea, and the land that it makes is noted" {
   // The sea begins at column 11.
   (x, solid) = each((10, 72_000), (11, 180_000))
-  var eruption = loaded(Field(ramp(1000, 100)), 60)
+  var eruption = loaded(beach(), 60)
   expect eruption.drop(vec2(F32(x), 5)).molten() == 180_000 - solid
   expect eruption.field.rock.solid.sum() == solid
-  expect eruption.field.heaped_land == cooling.new_land(eruption.field) > 10
+  expect eruption.field.heaped_land == eruption.field.new_land() > 10
 }
 
 test "a molten gob spreads wider than its heap, and within a minute has all set" {

@@ -24,6 +24,9 @@ pub fn level_ground(grid: Grid, height: Int, vent: Int) -> Terrain {
 
 pub fn plain() -> Field { Field(ramp(50_000, 0)) }
 
+// The sea begins at column 11.
+pub fn beach() -> Field { Field(ramp(1000, 100)) }
+
 pub fn add_lava(edit field: Field, cell: Int, units: Int, warmth: F32 = 1) {
   field.rock.erupt(cell, units)
   field.skin[cell] = Patch { warmth }
