@@ -1,6 +1,7 @@
 // How lava sets: slowly where it lies still under a crust, and quickly where the sea reaches it.
 import shading { Vec2, sin, smoothstep }
 
+import ./bracing
 import ./field { Field, tick_seconds }
 
 // These are the units that set in one cell in one tick.
@@ -34,6 +35,8 @@ pub fn cool(edit field: Field, cell: Int, speed: F32) -> F32 {
   soaking = if field.is_under_water(cell) and field.skin[cell].is_crust() { 1 } else { quench }
   units = stillness * still_setting + soaking * quenched_setting
   field.rock.set(cell, units.round().to_int_clamped(0))
-  if not field.is_molten(cell) { field.bracing[cell] = 0 }
+
+  // This is the last thing that a tick does to a cell's lava, so any that will go has gone by now.
+  bracing.end_if_lava_has_gone(edit field, cell)
   quench
 }

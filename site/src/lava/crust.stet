@@ -3,7 +3,6 @@ import shading { random, sqrt }
 
 import ./current { spreading_depth }
 import ./field { Field }
-import ./rock { stays_set }
 import ./terrain { sea_level }
 
 // A crust thickens with the square root of its age.
@@ -93,20 +92,4 @@ pub spec fn is_no_nearer_bursting(before: Field, after: Field, cell: Int) -> Boo
       new_pressure - old_pressure <= new_strength - old_strength
     }
   }
-}
-
-// Raising the ground adds no more to a cell's pressure than the height that it's lifted by.
-pub proof fn bracing_bears_the_lift(before: Field, after: Field, cell: Int) {
-  require identical(after, Field {
-    ..before,
-    rock: after.rock,
-    bracing: after.bracing,
-    heaped_land: after.heaped_land,
-  })
-
-  require after.rock.molten == before.rock.molten, stays_set(before.rock, after.rock)
-  require 0 <= cell < after.rock.solid.size, cell < before.bracing.size, cell < after.bracing.size
-  require after.rock.solid[cell] - before.rock.solid[cell]
-    <= after.bracing[cell] - before.bracing[cell]
-  claim is_no_nearer_bursting(before, after, cell)
 }

@@ -2,6 +2,7 @@
 // `age_gob` and `drop`, so their claims cover all that ever happens to the lava.
 import shading { Vec2, vec2 }
 
+import ./bracing
 import ./cooling
 import ./crust { holds_everywhere, is_weakest }
 import ./current { Current }
@@ -290,20 +291,9 @@ pub fn Eruption.drop(edit self, point: Vec2) -> Heap {
   }
 
   landed = heap.land(edit @field, point)
-
-  // A set gob only lifts the lava, and each cell is braced by at least as much as it's lifted.
-  prove if molten == 0 { @field.rock.molten == before.rock.molten }
-  prove if molten == 0 { identical(@field.skin, before.skin) }
-  prove molten > 0 or every cell in 0..@field.skin.size {
-    not @field.is_molten(cell)
-      or @field.rock.solid[cell] - before.rock.solid[cell]
-        <= @field.bracing[cell] - before.bracing[cell]
-  }
-
-  prove every cell in 0..@field.skin.size {
-    molten > 0 or not @field.is_molten(cell) or crust.is_no_nearer_bursting(before, @field, cell)
-  } by {
-    if molten == 0 and @field.is_molten(cell) { crust.bracing_bears_the_lift(before, @field, cell) }
+  if landed.molten() == 0 {
+    // This is the step that proves the last claim.
+    proof bracing.bears_the_lift(before, @field)
   }
 
   landed

@@ -17,7 +17,7 @@ pub data Field {
   terrain: Terrain,
   rock: Rock,
   skin: List<Patch>,
-  // The strength that set gobs have added to each cell's crust. It lasts as long as the lava there.
+  // The strength that set gobs have added to each cell's crust, as bracing.stet explains.
   bracing: List<Int>,
   ticks: Int = 0,
   // The cells of sea that a gob has turned into land just by landing there.
