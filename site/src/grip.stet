@@ -151,6 +151,8 @@ pub fn Grip.another(edit self, edit eruption: Eruption) -> Deed {
 
 // A gob grows for as long as the press that lifted it lasts, and sets from then on.
 pub fn Grip.tick(edit self, edit eruption: Eruption, hold: Hold) {
+  // It sets in 150 ticks, and grows by up to 4,000 units in a tick. lava/gob.stet says why these
+  // claims spell those out.
   spec before = old eruption.field.rock.gob
   claim if before.is_empty() { identical(eruption, old eruption) }
   claim @press == if hold is :lifted { none } else { old @press }

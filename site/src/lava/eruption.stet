@@ -1,5 +1,8 @@
 // A whole eruption. The rest of the page can change it only by `tick`, `poke`, `scoop`, `twin`,
 // `age_gob` and `drop`, so their claims cover all that ever happens to the lava.
+//
+// The claims spell out a gob's numbers, for the reason that gob.stet gives. It starts at 60,000
+// units, grows by 4,000 in a tick to 180,000, comes from within 3.4 cells, and sets in 150 ticks.
 import shading { Vec2, vec2 }
 
 import ./bracing

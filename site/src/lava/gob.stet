@@ -1,4 +1,8 @@
 // The lava that's on the stick. It's molten until the stick lifts, and then sets evenly.
+//
+// The claims about gobs, here and in other files, spell out these numbers on purpose. They take
+// them from README.md's rules, so a slip in a constant fails a proof. If they used the constants'
+// names, they would change along with the slip, and still pass.
 import ./field { ticks_per_second }
 
 // A gob is gathered from within this many cells of the stick's tip, and lands within as many.
@@ -18,6 +22,7 @@ pub data Gob { units: Size = 0, age: Age = 0 }
 pub fn Gob.is_empty(self) -> Bool { @units == 0 }
 
 pub fn Gob.solid(self) -> Int {
+  // It sets evenly over 150 ticks.
   claim result == @units * @age / 150
   claim 0 <= result <= @units
 

@@ -1,5 +1,7 @@
 // The ledger of all the rock that has left the vent, in whole units for each cell of the map and
 // for the stick. Other files can read it, but can change it only by the methods here.
+//
+// The 150 in the claims is the ticks that a gob takes to set. gob.stet says why it's spelled out.
 import ./gob { Gob, setting_ticks }
 import ./grid { is_ascending }
 import ./shares { shares_of }
