@@ -1,5 +1,5 @@
 // What the page says about what has just happened.
-import ./grip { Poke }
+import ./grip { Deed, Poke }
 import ./lava/eruption { Touch }
 import ./lava/heap { Heap }
 import ./readings { Readings }
@@ -38,13 +38,37 @@ pub table about(touch: Touch) -> Str {
   :sea                 => "That's the sea. It's good for putting a stick out."
 }
 
+// There's room for one remark, so this gives the last that a frame calls for. News of the flow,
+// such as that the sea has just set the last of the lava, is bigger than that of a drop or of
+// Another. A poke's remark answers what the stick is doing now, so it replaces even that.
+pub fn about_frame(before: Readings, after: Readings, deeds: [Deed]) -> Text? {
+  news = about_change(before, after)
+  var latest = news
+  for deed in deeds {
+    words = about_deed(deed) else continue
+    latest = if deed is :poke(_) { words } else { news else words }
+  }
+
+  latest
+}
+
+fn about_deed(deed: Deed) -> Text? {
+  match deed {
+    :poke(poke) => about_poke(poke)
+    :drop(heap) => about_heap(heap)
+    :twin => twinned
+    :too_little_lava => too_little_lava
+    :nothing => none
+  }
+}
+
 // Only the first thing that a press hits, and its first lava, get one, so a drag doesn't chatter.
-pub fn about_poke(poke: Poke) -> Text? {
+fn about_poke(poke: Poke) -> Text? {
   if poke.lifts_gob() { return scooped }
   if poke.is_first or poke.is_first_lava { about(poke.touch) } else { none }
 }
 
-pub fn about_heap(heap: Heap) -> Text {
+fn about_heap(heap: Heap) -> Text {
   if heap.is_in_sea {
     return "Splash! Gobs make islands where it's shallow, and sink where it's deep."
   }

@@ -5,7 +5,7 @@ import worker
 import ./camera { Camera, grid_for }
 import ./effects
 import ./film
-import ./grip { Poke }
+import ./grip { Deed, Poke }
 import ./lava/field { tick_seconds, ticks_per_second }
 import ./lava/grid { Grid }
 import ./readings { Readings }
@@ -125,48 +125,46 @@ fn begin_on(new_map: Grid) {
 }
 
 fn show(frame: Frame) {
-  var news: Text? = none
-  if @is_paused and not film.is_blank {
-    // The worker may have begun this frame before the pause, so its lava has to wait for Play.
-    if film.has_xray != (frame.xray is not none) { film.keep_xray(frame, @map) }
-  } else {
-    film.keep(frame, @map)
-    news = remarks.about_change(@readings, frame.readings)
-    say(news)
-    @readings = frame.readings
-    @offers_another = frame.offers_another
-    @stick.carry(frame.readings.gob)
-  }
+  before = @readings
+  if is_lava_held_back() { keep_only_xray(frame) } else { keep(frame) }
+  for deed in frame.deeds { answer(deed) }
+  if remarks.about_frame(before, @readings, frame.deeds) is some(words) { @remark = Remark(words) }
+}
 
-  for deed in frame.deeds {
-    match deed {
-      :poke(poke) => answer(poke)
-      :drop(heap) => {
-        effects.land(heap)
+// The worker may have begun a frame before the pause, so its lava has to wait for Play. A slope
+// that opens paused still needs its first picture.
+fn is_lava_held_back() -> Bool { @is_paused and not film.is_blank }
 
-        // If the sea has just set the last of the lava, that's the bigger news.
-        say(news else remarks.about_heap(heap))
-      }
-      :twin => {
-        // The last gob's strand may not have parted yet.
-        @stick.cut_strand()
-        effects.twin()
-        say(news else remarks.twinned)
-      }
-      :too_little_lava => say(news else remarks.too_little_lava)
-      :nothing => {}
-    }
+// The view under the crust comes and goes during a pause, but doesn't move.
+fn keep_only_xray(frame: Frame) {
+  if film.has_xray != (frame.xray is not none) { film.keep_xray(frame, @map) }
+}
+
+fn keep(frame: Frame) {
+  film.keep(frame, @map)
+  @readings = frame.readings
+  @offers_another = frame.offers_another
+  @stick.carry(frame.readings.gob)
+}
+
+fn answer(deed: Deed) {
+  match deed {
+    :poke(poke) => answer_poke(poke)
+    :drop(heap) => effects.land(heap)
+    :twin => answer_twin()
+    :too_little_lava | :nothing => {}
   }
 }
 
-fn answer(poke: Poke) {
+fn answer_poke(poke: Poke) {
   effects.strike(poke)
   if poke.touch == :sea { effects.douse(poke.at, @stick.heat) }
   @stick.feel(poke.touch)
   if poke.scoops and poke.touch.is_lava() { @stick.pull_strand(poke.at) }
-  say(remarks.about_poke(poke))
 }
 
-fn say(news: Text?) {
-  if news is some(words) { @remark = Remark(words) }
+fn answer_twin() {
+  // The last gob's strand may not have parted yet.
+  @stick.cut_strand()
+  effects.twin()
 }
