@@ -14,6 +14,7 @@ import ./surroundings { Surroundings, surroundings_of }
 import ./splats { Splat, wrinkled_skin }
 import ./texture { Texture }
 import /site/src/lava/field { Field }
+import /site/src/lava/grid { Grid }
 import /site/src/lava/heap { Heap }
 import /site/src/lava/terrain { Terrain }
 
@@ -84,11 +85,22 @@ pub fn Painter.paint_all(edit self, field: Field) { @paint(field, longest_wait) 
 
 // Most of the picture changes slowly, so its rows take turns to be repainted.
 pub fn Painter.paint(edit self, field: Field, turns: Int) {
-  grid = field.terrain.grid
   @turn += turns
   surroundings = surroundings_of(field)
-  heights = @relief.heights(field)
+  @retire_splats(field)
+  @update_looks(field, surroundings)
+  var waits = List.filled_by(@looks.size, cell => patience(surroundings[cell], @looks[cell]))
+  @hurry_heaps(field.terrain.grid, edit waits)
+  @paint_due_squares(field, surroundings, waits, turns)
+}
+
+fn Painter.retire_splats(edit self, field: Field) {
   @splats.retain(splat => not splat.has_set(field))
+}
+
+fn Painter.update_looks(edit self, field: Field, surroundings: [Surroundings]) {
+  grid = field.terrain.grid
+  heights = @relief.heights(field)
   skin = wrinkled_skin(field, @splats, @clouds)
   for cell, here in surroundings {
     if here.has_lava() {
@@ -96,15 +108,27 @@ pub fn Painter.paint(edit self, field: Field, turns: Int) {
       if @relief.is_heaped[cell] { @looks[cell].slope += slope_over_heap(field, cell) }
     }
   }
+}
 
-  var waits = List.filled_by(grid.size(), cell => patience(surroundings[cell], @looks[cell]))
+// A new heap has to show whole at once. It has changed the ground, so even a plain square is stale.
+fn Painter.hurry_heaps(edit self, grid: Grid, edit waits: [Int]) {
   for cell in replace(edit @urgent, []) {
     waits[cell] = 1
     for square in [cell, cell - 1, cell - grid.columns, cell - grid.columns - 1] {
       @is_plain[square] = false
     }
   }
+}
 
+// A square is due if its least patient corner's wait has come round in the last `turns` turns.
+fn Painter.paint_due_squares(
+  edit self,
+  field: Field,
+  surroundings: [Surroundings],
+  waits: [Int],
+  turns: Int,
+) {
+  grid = field.terrain.grid
   for row in 0..grid.rows - 1 {
     for column in 0..grid.columns - 1 {
       cell = row * grid.columns + column
