@@ -243,7 +243,7 @@ dies away. Nobody has listened to the sounds.
 | `scene.stet` | This runs all that as Wasm in a worker, at up to 30 frames a second. |
 | `session.stet` | This has the page's state and its main loop. |
 | `hands.stet`, `lost_releases.stet` | These turn pointers and keys into what the stick does. |
-| `stage.stet`, `dashboard.stet`, `help.stet` | These are the canvas, the strip under it, and the guide. |
+| `stage.stet`, `dashboard.stet`, `help.stet` | These are the canvas, the strip and the guide. |
 | `another.stet` | This is the Another button, with its guards against stray presses. |
 | `page_tests/` | These open the page, with a file for each subject. |
 | `lava/rules.tests` | This watches whole eruptions, and checks the map after every tick. |

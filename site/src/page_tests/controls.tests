@@ -87,7 +87,7 @@ test "a new slope starts afresh, even if it's asked for twice while all is shut 
   expect 30 * 181_200 < figure(tab, "erupted") <= at_first + 36_240
 }
 
-test "a new slope leaves Scoop, the view under the crust and Sound on, and puts the vent on Steady" {
+test "a new slope leaves Scoop, the view under the crust and Sound on, with the vent on Steady" {
   set_time_limit(3m)
   tab = open_page(1280, 760)
   for label in switch_labels + ["Surge", "New slope"] { tab.click(label) }
