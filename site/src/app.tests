@@ -1,8 +1,9 @@
-// The example under "Try it" in README.md, with the words that it quotes.
+// The example under "Try it" in README.md, with the words that it quotes. The rest of the page's
+// tests are in page_tests/.
 import test_tabs { wait }
 
-import ./sights { black_gob, gob, hot_gob, is_bare, remark }
-import ./steps { Spot, click, open_page, pool, press, release }
+import ./page_tests/sights { black_gob, gob, hot_gob, is_bare, remark }
+import ./page_tests/steps { Spot, click, open_page, pool, press, release }
 
 with test_tabs
 
